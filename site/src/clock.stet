@@ -1,0 +1,17 @@
+// The evening runs from six o'clock until midnight. Each of its minutes is one beat of the music.
+
+pub const first_hour = 6
+pub const evening_minutes = 360
+pub const last_minute = evening_minutes - 1
+
+// At this pace an evening takes one real minute.
+pub const beats_per_second = 6
+
+// Minutes are counted from the start of the evening.
+pub type Minute = Int where 0 <= it <= last_minute
+
+pub fn clock_time(minute: Int) -> Text { "{first_hour + minute / 60}:{(minute % 60).zero_pad(2)}" }
+
+expect clock_time(0) == "6:00"
+expect clock_time(125) == "8:05"
+expect clock_time(evening_minutes) == "12:00"
