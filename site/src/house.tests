@@ -1,0 +1,51 @@
+fn house_of(count: Int) -> House {
+  var house = House([])
+  for _ in 0..count { house.move_in() }
+  house
+}
+
+test "newcomers fill the emptiest floor, and take a name that's free" {
+  var house = house_of(10)
+  expect house.residents.map(resident => resident.home) == [1, 2, 3, 4, 5, 6, 7, 8, 1, 2]
+  house.move_out(4)
+  house.move_in()
+  expect house.residents[9].name == "Esme" and house.residents[9].home == 5
+}
+
+test "a full house takes nobody else" { expect house_of(30).residents.size == 24 }
+
+test "moving to a floor that one visits turns that visit round" {
+  var resident = Resident(0, 2, Schedule { times: [0, 10, 20, 30, 40, 50], hosts: [5, 7] })
+  resident.move_to(5)
+  expect resident.home == 5 and resident.schedule.hosts == [2, 7]
+}
+
+test "a name is trimmed, and can't be blank" {
+  var resident = Resident(1, 2, Schedule { times: [0, 50] })
+  resident.rename(" Émile ")
+  expect resident.name == "Émile" and resident.initial() == "É"
+  resident.rename("  ")
+  expect resident.name == "Bruno"
+}
+
+test "a tuning is recognized until one floor is changed" (tuning: Tuning) {
+  var house = House([], tuning: tuning)
+  expect house.tuning() == tuning
+  house.pitches[3] += 1
+  expect house.tuning() is none
+}
+
+test "a saved house reads back, unless it has been made impossible" {
+  saved = json.encode(house_of(2))
+  expect json.try_decode<House>(saved) == house_of(2)
+  (good, bad) = each(
+    ("[5,350]", "[350,5]"),
+    ("[5,350]", "[5]"),
+    ("[5,350]", "[5,360]"),
+    (`"id":1`, `"id":0`),
+    (`"home":1`, `"home":0`),
+    (`"capacity":4`, `"capacity":0`),
+    ("[53,", "["),
+  )
+  expect json.try_decode<House>(saved.replace(good, bad)) is none
+}

@@ -1,0 +1,42 @@
+import json { Json }
+import ./floors { Apartment, top_floor }
+import ./schedule { Schedule }
+
+pub const most_residents = 24
+
+// Each begins with its own letter, since the score marks a note with an initial.
+const usual_names: List<Text> = [
+  "Ada", "Bruno", "Cleo", "Dev", "Esme", "Femi", "Greta", "Hugo", "Ines", "Jun", "Kofi", "Lena",
+  "Mateo", "Noor", "Otto", "Priya", "Quinn", "Rosa", "Sami", "Theo", "Uma", "Vera", "Wim", "Yara",
+]
+
+pub type ResidentId = Int where 0 <= it < most_residents
+
+pub data Resident { key id: ResidentId, name: Text, home: Apartment, schedule: Schedule }
+  where not schedule.hosts.has(home)
+
+pub Resident is Json
+
+pub fn Resident.new(id: ResidentId, home: Apartment, take schedule: Schedule) -> Resident {
+  Resident { id, name: usual_names[id], home, schedule }
+}
+
+pub fn Resident.initial(self) -> Text {
+  for letter in @name.chars { return "{letter}" }
+  "?"
+}
+
+// A blank name brings back the one that they moved in with.
+pub fn Resident.rename(edit self, name: Str) {
+  @name = if name.is_blank() { usual_names[@id] } else { name.trim() }
+}
+
+// Nobody visits their own apartment, so a visit to the new floor becomes one to the old.
+pub fn Resident.move_to(edit self, home: Apartment) {
+  hosts = @schedule.hosts.map(host => if host == home { @home } else { host })
+  self = Resident { ..self, home, schedule: Schedule { times: @schedule.times, hosts } }
+}
+
+pub fn Resident.visit_a_neighbor(edit self) {
+  @schedule.add_visit(if @home == top_floor { @home - 1 } else { @home + 1 })
+}
