@@ -66,10 +66,13 @@ fn House.emptiest_apartment(self) -> Apartment {
 pub fn House.move_in(edit self) {
   id = @free_id() else return
   schedule = Schedule { times: [5 + 6 * id, 350 - 4 * id] }
+
+  // allow(slow-guard): A house has at most 24 residents.
   @residents.push(Resident(id, @emptiest_apartment(), schedule))
 }
 
 pub fn House.move_out(edit self, id: ResidentId) {
+  // allow(slow-guard): A house has at most 24 residents.
   @residents.retain(resident => resident.id != id)
 }
 

@@ -38,5 +38,6 @@ pub fn Resident.move_to(edit self, home: Apartment) {
 }
 
 pub fn Resident.visit_a_neighbor(edit self) {
+  // allow(slow-guard): An evening has room for only a few dozen visits.
   @schedule.add_visit(if @home == top_floor { @home - 1 } else { @home + 1 })
 }

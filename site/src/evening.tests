@@ -1,0 +1,59 @@
+import ./clock { Minute }
+import ./dispatch { Policy }
+import ./floors { Apartment, Floor }
+import ./place { Trip }
+import ./resident { Resident }
+import ./schedule { Schedule }
+
+// Everyone comes home at 6:00, to a house with one car.
+fn crowd(homes: [Apartment]) -> House {
+  residents =
+    List.filled_by(homes.size, id => Resident(id, homes[id], Schedule { times: [0, 300] }))
+  House { ..House(residents), cars: 1 }
+}
+
+fn stops(house: House, car: Size = 0) -> List<Floor> {
+  cars = play_out(house).map(scene => scene.cars[car])
+  cars.filter(it => it.activity is :stopped(_)).map(it => it.floor)
+}
+
+test "a resident comes home, pays a visit and goes to bed" {
+  scenes = play_out(House([Resident(0, 3, Schedule { times: [10, 60, 100, 300], hosts: [5] })]))
+  places = scenes.map(scene => scene.places[0])
+  way_home = Trip { car: 0, from: 0, to: 3, since: 10 }
+  expect places[9..12] == [:away, :waiting(way_home), :riding(way_home)]
+  expect places[14..16] == [:riding(way_home), :home]
+  expect places[59] == :home and places[64] == :visiting(5) and places[99] == :visiting(5)
+  expect places[104] == :home and places[299..301] == [:home, :asleep]
+}
+
+test "the policy decides the order in which a crowd gets home" {
+  house = crowd([7, 2, 8, 3])
+  expect stops(House { ..house, policy: :sweep }) == [0, 2, 3, 7, 8]
+  expect stops(House { ..house, policy: :oldest }) == [0, 7, 2, 8, 3]
+}
+
+test "a full car leaves people behind, and comes back for them" (policy: Policy) {
+  expect stops(House { ..crowd([2, 3, 4]), capacity: 2, policy }) == [0, 2, 3, 0, 4]
+}
+
+test "whoever has waited longest gets on first" {
+  var house = House { ..crowd([8, 2, 3]), capacity: 1 }
+  house.residents[1].schedule.move_time(0, 6)
+  house.residents[2].schedule.move_time(0, 4)
+  expect stops(house) == [0, 8, 0, 3, 0, 2]
+}
+
+test "a crowd fills one car before it sends for the next" {
+  house = House { ..crowd([2, 3, 4]), capacity: 2, cars: 2 }
+  expect stops(house, car: 0) == [0, 2, 3]
+  expect stops(house, car: 1) == [0, 4]
+}
+
+test "someone whose bedtime passes in the car gets home before they sleep" {
+  scenes = play_out(House([Resident(0, 8, Schedule { times: [0, 5] })]))
+  expect scenes[9].places[0] is :riding(_)
+  expect scenes[10].places[0] == :home and scenes[11].places[0] == :asleep
+}
+
+test "nothing moves in an empty house" { expect stops(House([])).is_empty() }

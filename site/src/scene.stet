@@ -1,0 +1,151 @@
+// One minute of the evening, and how it leads to the next.
+import ./clock { Minute }
+import ./dispatch { Call, Car, drive, obeys }
+import ./floors { Apartment, Floor }
+import ./house { Capacity, House }
+import ./place { Place, Trip, has_stopped, is_one_step }
+import ./resident { Resident }
+
+// `places` has one place for each of the house's residents, in the same order.
+pub type Scene {
+  pub readonly places: List<Place>,
+  pub readonly cars: List<Car>,
+  pub readonly capacity: Capacity,
+}
+  claim is_within_capacity(@places, @capacity)
+
+spec fn is_within_capacity(places: [Place], capacity: Capacity) -> Bool {
+  every car: Int { riders(places, car) <= capacity }
+}
+
+pub spec fn Scene.is_of(self, house: House) -> Bool {
+  @places.size == house.residents.size and @cars.size == house.cars and @capacity == house.capacity
+}
+
+pub spec fn Scene.follows(self, before: Scene, house: House) -> Bool {
+  @is_of(house)
+    and before.is_of(house)
+    and every car in 0..house.cars {
+      obeys(house.policy, before.calls_for(car), before.cars[car], @cars[car])
+    }
+    and every who in 0..house.residents.size {
+      is_one_step(before.places[who], @places[who], house.residents[who].home, @cars)
+    }
+}
+
+// Before the evening begins, everyone is out and the cars are in the lobby.
+pub fn Scene.new(house: House) -> Scene {
+  claim result.is_of(house)
+
+  Scene {
+    places: List.filled(house.residents.size, Place.away),
+    cars: List.filled(house.cars, Car {}),
+    capacity: house.capacity,
+  }
+}
+
+pub fn riders(places: [Place], car: Int) -> Int { places.count(place => place.is_in_car(car)) }
+
+// A full car doesn't hear the people who are waiting for it.
+fn Scene.call_from(self, caller: Size, car: Size) -> Call? {
+  match try @places.get(caller) {
+    :riding(trip) if trip.car == car => Call { caller, floor: trip.to, since: trip.since }
+    :waiting(trip) if trip.car == car and riders(@places, car) < @capacity => Call {
+      caller,
+      floor: trip.from,
+      since: trip.since,
+    }
+    else => none
+  }
+}
+
+pub fn Scene.calls_for(self, car: Size) -> List<Call> {
+  // No call is made up, and none is left out.
+  claim every call in result { @call_from(call.caller, car) == call }
+  claim every who in 0..@places.size {
+    if @call_from(who, car) is some(call) { result.has(call) }
+  }
+
+  var calls = List<Call>()
+  for who in 0..@places.size {
+    if @call_from(who, car) is some(call) { calls.push(call) }
+  }
+
+  calls
+}
+
+pub fn Scene.next(self, house: House, minute: Minute) -> Scene {
+  proved require @is_of(house)
+  claim result.follows(self, house)
+
+  cars = List.filled_by(@cars.size, car => drive(house.policy, @calls_for(car), @cars[car]))
+  var places = @places
+  for who, resident in house.residents {
+    places[who] = match @places[who] {
+      :waiting(trip) => :waiting(trip)
+      :riding(trip) => ride(trip, resident.home, cars)
+      else => follow_plan(resident, @places[who], minute, places, house)
+    }
+  }
+
+  for who in @oldest_first() {
+    if @places.get(who) is some(:waiting(trip)) and has_stopped(cars, trip.car, trip.from) {
+      if riders(places, trip.car) < @capacity { places[who] = :riding(trip) }
+    }
+  }
+
+  Scene { places, cars, capacity: @capacity }
+}
+
+// The order in which people get into a car.
+fn Scene.oldest_first(self) -> List<Size> {
+  everyone: List<Size> = List.filled_by(@places.size, who => who)
+  everyone.sorted_by(who => @places[who].trip()?.since else 0)
+}
+
+fn ride(trip: Trip, home: Apartment, cars: [Car]) -> Place {
+  if has_stopped(cars, trip.car, trip.to) { settle(trip.to, home) } else { :riding(trip) }
+}
+
+fn settle(floor: Apartment, home: Apartment) -> Place {
+  if floor == home { :home } else { :visiting(floor) }
+}
+
+// Someone who is on the wrong floor for their plan sends for a car.
+fn follow_plan(
+  resident: Resident,
+  place: Place,
+  minute: Minute,
+  others: [Place],
+  house: House,
+) -> Place {
+  proved require place is not :riding(_)
+  claim result is not :riding(_) and result.floor(resident.home) == place.floor(resident.home)
+
+  plan = resident.schedule.plan_at(minute)
+  to = match plan {
+    :out => return place
+    :visit(host) => host
+    :stay_in | :sleep => resident.home
+  }
+
+  from = place.floor(resident.home)
+  if from != to {
+    return :waiting(Trip { car: choose_car(from, others, house), from, to, since: minute })
+  }
+
+  if plan == :sleep { :asleep } else { settle(to, resident.home) }
+}
+
+// People join a queue on their floor until it would fill a car, since it takes a carful to play a
+// scale. Otherwise they send for the car that has the least to do.
+fn choose_car(floor: Floor, others: [Place], house: House) -> Size {
+  cars: List<Size> = List.filled_by(house.cars, car => car)
+  best = cars.min_by(car => {
+    queue =
+      others.count(place => place is :waiting(trip) and trip.car == car and trip.from == floor)
+    (not (0 < queue < house.capacity), others.count(place => place.trip()?.car == car))
+  })
+
+  best else panic("a house has at least one car")
+}
