@@ -1,0 +1,108 @@
+// What can be heard in each minute of an evening.
+import ./floors { Apartment, Floor, top_floor }
+import ./house { House }
+import ./pitch { Pitch }
+import ./scene { Scene }
+
+// A car sounds a floor's pitch, while it's answering the call of the resident `caller`.
+pub data Ring { car: Size, floor: Floor, pitch: Pitch, caller: Size }
+
+pub data WindowNote { floor: Apartment, pitch: Pitch }
+
+// `chimes` are the stops, and `passes` are the floors that cars go by.
+pub data Beat { chimes: List<Ring> = [], passes: List<Ring> = [], chord: List<WindowNote> = [] }
+
+pub fn beat_at(house: House, scenes: [Scene], minute: Size) -> Beat {
+  require minute < scenes.size
+
+  // A window's note sounds when somebody is home and awake there, and at no other time.
+  claim every note in result.chord { is_anyone_up(house, scenes[minute], note.floor) }
+  claim every floor in 1..=top_floor {
+    if is_anyone_up(house, scenes[minute], floor) {
+      result.chord.has(WindowNote { floor, pitch: house.pitches[floor] })
+    }
+  }
+
+  // Cars chime wherever they stop, and nowhere else.
+  claim every chime in result.chimes { is_a_stop(house, scenes[minute], chime) }
+  claim every at, car in scenes[minute].cars {
+    if car.activity is :stopped(_) {
+      any chime in result.chimes { chime.car == at }
+    }
+  }
+
+  scene = scenes[minute]
+  var beat = Beat { chimes: chimes(house, scene), chord: chord(house, scene) }
+  if house.rings_in_passing and minute > 0 {
+    beat.passes = passes(house, scenes[minute - 1], scene)
+  }
+
+  beat
+}
+
+spec fn is_anyone_up(house: House, scene: Scene, floor: Int) -> Bool {
+  any who, resident in house.residents { resident.home == floor and scene.places.get(who) == :home }
+}
+
+spec fn is_a_stop(house: House, scene: Scene, chime: Ring) -> Bool {
+  car = scene.cars.get(chime.car) else return false
+  car.activity is :stopped(call)
+    and chime.caller == call.caller
+    and chime.floor == car.floor
+    and chime.pitch == house.pitches[car.floor]
+}
+
+// A guest doesn't light a window, since they aren't at home.
+pub fn is_lit(house: House, scene: Scene, floor: Apartment) -> Bool {
+  claim result == is_anyone_up(house, scene, floor)
+
+  for who, resident in house.residents {
+    if resident.home == floor and scene.places.get(who) == :home { return true }
+  }
+
+  false
+}
+
+fn chord(house: House, scene: Scene) -> List<WindowNote> {
+  var notes = List<WindowNote>()
+  for floor in 1..=top_floor {
+    if is_lit(house, scene, floor) {
+      notes.push(WindowNote { floor, pitch: house.pitches[floor] })
+    }
+  }
+
+  notes
+}
+
+fn chimes(house: House, scene: Scene) -> List<Ring> {
+  var rings = List<Ring>()
+  for at, car in scene.cars {
+    if car.activity is :stopped(call) {
+      rings.push(Ring {
+        car: at,
+        floor: car.floor,
+        pitch: house.pitches[car.floor],
+        caller: call.caller,
+      })
+    }
+  }
+
+  rings
+}
+
+// A car passes a floor when it reaches it in one minute, and moves on in the next.
+fn passes(house: House, before: Scene, scene: Scene) -> List<Ring> {
+  var rings = List<Ring>()
+  for at, car in before.cars {
+    if car.activity is :moving(_) and scene.cars[at].activity is :moving(call) {
+      rings.push(Ring {
+        car: at,
+        floor: car.floor,
+        pitch: house.pitches[car.floor],
+        caller: call.caller,
+      })
+    }
+  }
+
+  rings
+}

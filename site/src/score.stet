@@ -1,0 +1,100 @@
+// Every note of an evening, with who caused it and why. It's read off the beats that are played.
+import ./floors { Floor, floor_phrase, lobby }
+import ./house { House }
+import ./music { Beat, Ring, WindowNote, beat_at, is_lit }
+import ./pitch { Pitch }
+import ./scene { Scene }
+
+pub type Voice = chime | passing | window
+
+// `cause` is a position among the house's residents, and `until` is the first minute after the
+// note.
+pub data Note {
+  voice: Voice,
+  from: Int,
+  until: Int,
+  floor: Floor,
+  pitch: Pitch,
+  cause: Size,
+  story: Text,
+}
+
+// The notes are in the order in which they begin.
+pub fn write_score(house: House, scenes: [Scene]) -> List<Note> {
+  beats = List.filled_by(scenes.size, minute => beat_at(house, scenes, minute))
+  var notes = List<Note>()
+
+  // Nothing sounds in the first minute, since nobody has sent for a car before it.
+  for minute in 1..beats.size {
+    (before, scene, beat) = (scenes[minute - 1], scenes[minute], beats[minute])
+    for ring in beat.passes {
+      notes.push(struck(:passing, ring, minute, passing_story(house, ring)))
+    }
+
+    for ring in beat.chimes {
+      notes.push(struck(:chime, ring, minute, stop_story(house, before, scene, ring)))
+    }
+
+    for window in beat.chord {
+      if not beats[minute - 1].chord.has(window) {
+        notes.push(held(house, scene, window, beats, minute))
+      }
+    }
+  }
+
+  notes
+}
+
+fn struck(voice: Voice, ring: Ring, minute: Int, take story: Text) -> Note {
+  Note {
+    voice,
+    from: minute,
+    until: minute + 1,
+    floor: ring.floor,
+    pitch: ring.pitch,
+    cause: ring.caller,
+    story,
+  }
+}
+
+fn held(house: House, scene: Scene, window: WindowNote, beats: [Beat], from: Size) -> Note {
+  length = beats[from..].find_where(beat => not beat.chord.has(window)) else (beats.size - from)
+  cause = first_one_up(house, scene, window.floor)
+  story = "{house.residents[cause].name} lights the window on floor {window.floor}"
+  Note {
+    voice: :window,
+    from,
+    until: from + length,
+    floor: window.floor,
+    pitch: window.pitch,
+    cause,
+    story,
+  }
+}
+
+fn first_one_up(house: House, scene: Scene, floor: Floor) -> Size {
+  for who, resident in house.residents {
+    if resident.home == floor and scene.places[who] == :home { return who }
+  }
+
+  panic("a window sounds only while somebody is up")
+}
+
+fn passing_story(house: House, ring: Ring) -> Text {
+  "{house.residents[ring.caller].name}’s call takes car {ring.car + 1} past {floor_phrase(ring.floor)}"
+}
+
+fn stop_story(house: House, before: Scene, scene: Scene, ring: Ring) -> Text {
+  resident = house.residents[ring.caller]
+  (name, car) = (resident.name, "car {ring.car + 1}")
+  if before.places[ring.caller] is :waiting(_) {
+    preposition = if ring.floor == lobby { "in" } else { "on" }
+    "{name} catches {car} {preposition} {floor_phrase(ring.floor)}"
+  } else if ring.floor == resident.home {
+    "{name} rides {car} home to floor {ring.floor}"
+  } else if is_lit(house, scene, ring.floor) {
+    "{name} rides {car} to visit floor {ring.floor}"
+  } else {
+    "{name} rides {car} to floor {ring.floor}, and finds it dark"
+  }
+}

@@ -1,0 +1,50 @@
+import ./evening { play_out }
+import ./resident { Resident }
+import ./samples { two_neighbors }
+import ./schedule { Schedule }
+
+fn notes_of(house: House, voice: Voice) -> List<Note> {
+  write_score(house, play_out(house)).filter(note => note.voice == voice)
+}
+
+test "each chime has its floor's pitch, and names who called" {
+  chimes = notes_of(two_neighbors(), :chime)
+  expect chimes.map(note => note.cause) == [0, 0, 1, 1, 0, 0, 0, 0]
+  expect chimes.map(note => "{note.from} {note.pitch} {note.story}") == [
+    "11 55 Ada catches car 1 in the lobby",
+    "15 64 Ada rides car 1 home to floor 3",
+    "24 55 Bruno catches car 1 in the lobby",
+    "30 67 Bruno rides car 1 home to floor 5",
+    "63 64 Ada catches car 1 on floor 3",
+    "66 67 Ada rides car 1 to visit floor 5",
+    "101 67 Ada catches car 1 on floor 5",
+    "104 64 Ada rides car 1 home to floor 3",
+  ]
+}
+
+test "a window stops when its resident goes out or to bed, even if a guest stays on" {
+  windows =
+    notes_of(two_neighbors(), :window).map(note => (note.floor, note.from, note.until, note.cause))
+  expect windows == [(3, 15, 60, 0), (5, 30, 90, 1), (3, 104, 300, 0)]
+}
+
+test "a housemate who stays up holds the note" {
+  var house = two_neighbors()
+  house.residents.push(Resident(2, 3, Schedule { times: [40, 320] }))
+  third_floor = notes_of(house, :window).filter(note => note.floor == 3)
+  expect third_floor.map(note => (note.from, note.until)) == [(15, 320)]
+}
+
+test "a visit to someone who's asleep lights nothing" {
+  var house = two_neighbors()
+  house.residents[1].schedule.move_time(1, 50)
+  expect notes_of(house, :chime)[5].story == "Ada rides car 1 to floor 5, and finds it dark"
+  expect notes_of(house, :window).count(note => note.floor == 5) == 1
+}
+
+test "passing floors ring only if the house asks for that" {
+  expect notes_of(two_neighbors(), :passing).is_empty()
+  passes = notes_of(House { ..two_neighbors(), rings_in_passing: true }, :passing)
+  expect passes.map(note => note.floor) == [1, 2, 2, 1, 1, 2, 3, 4, 4, 4, 4]
+  expect passes[2].from == 22 and passes[2].story == "Bruno’s call takes car 1 past floor 2"
+}
