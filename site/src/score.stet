@@ -7,8 +7,8 @@ import ./scene { Scene }
 
 pub type Voice = chime | passing | window
 
-// `cause` is a position among the house's residents, and `until` is the first minute after the
-// note.
+// `until` is the first minute after the note. `cause` is a position among the house's residents,
+// and `company` has those of the others who got on or off at the same stop.
 pub data Note {
   voice: Voice,
   from: Int,
@@ -16,8 +16,11 @@ pub data Note {
   floor: Floor,
   pitch: Pitch,
   cause: Size,
+  company: List<Size> = [],
   story: Text,
 }
+
+pub fn Note.involves(self, who: Size) -> Bool { @cause == who or @company.has(who) }
 
 // The notes are in the order in which they begin.
 pub fn write_score(house: House, scenes: [Scene]) -> List<Note> {
@@ -32,7 +35,8 @@ pub fn write_score(house: House, scenes: [Scene]) -> List<Note> {
     }
 
     for ring in beat.chimes {
-      notes.push(struck(:chime, ring, minute, stop_story(house, before, scene, ring)))
+      chime = struck(:chime, ring, minute, stop_story(house, before, scene, ring))
+      notes.push(Note { ..chime, company: company(before, scene, ring) })
     }
 
     for window in beat.chord {
@@ -55,6 +59,16 @@ fn struck(voice: Voice, ring: Ring, minute: Int, take story: Text) -> Note {
     cause: ring.caller,
     story,
   }
+}
+
+fn company(before: Scene, scene: Scene, ring: Ring) -> List<Size> {
+  var others = List<Size>()
+  for who, place in scene.places {
+    used_the_door = place.is_in_car(ring.car) != before.places[who].is_in_car(ring.car)
+    if used_the_door and who != ring.caller { others.push(who) }
+  }
+
+  others
 }
 
 fn held(house: House, scene: Scene, window: WindowNote, beats: [Beat], from: Size) -> Note {

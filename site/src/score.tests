@@ -48,3 +48,11 @@ test "passing floors ring only if the house asks for that" {
   expect passes.map(note => note.floor) == [1, 2, 2, 1, 1, 2, 3, 4, 4, 4, 4]
   expect passes[2].from == 22 and passes[2].story == "Bruno’s call takes car 1 past floor 2"
 }
+
+test "a stop that's shared names the others too" {
+  var house = two_neighbors()
+  house.residents[1].schedule.move_time(0, 10)
+  chimes = notes_of(house, :chime)
+  expect chimes[0].cause == 0 and chimes[0].company == [1]
+  expect chimes[1].cause == 0 and chimes[1].company.is_empty()
+}

@@ -1,0 +1,17 @@
+import ./evening { play_out }
+import ./music { beat_at }
+import ./pitch { pitch_name }
+
+test "the windows of the supper play its chords" {
+  house = Example.supper.house()
+  scenes = play_out(house)
+  chords = [20, 105, 150, 210, 270, 325].map(minute => beat_at(house, scenes, minute).chord)
+  expect chords.map(chord => chord.map(note => pitch_name(note.pitch)).join(" "))
+    == ["C4 E4 G4 C5", "C4 F4 A4 C5", "D4 F4 A4", "D4 G4 B4", "C4 E4 A4 C5", "C4 E4 G4 C5"]
+}
+
+test "everyone in an example is asleep by midnight, so that it loops from silence" (
+  example: Example,
+) {
+  expect play_out(example.house())[359].places.all(place => place == :asleep)
+}
