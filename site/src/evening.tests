@@ -1,4 +1,3 @@
-import ./clock { Minute }
 import ./dispatch { Policy }
 import ./floors { Apartment, Floor }
 import ./place { Trip }

@@ -41,3 +41,6 @@ pub fn Resident.visit_a_neighbor(edit self) {
   // allow(slow-guard): An evening has room for only a few dozen visits.
   @schedule.add_visit(if @home == top_floor { @home - 1 } else { @home + 1 })
 }
+
+// Steps of about the golden angle keep any number of residents' colors apart.
+pub fn Resident.hue(self) -> Int { (20 + 137 * @id) % 360 }

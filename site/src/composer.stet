@@ -1,0 +1,6 @@
+// The house that's being worked on, and all that follows from it.
+import ./evening { play_out }
+import ./examples { Example }
+
+pub var house = Example.supper.house()
+pub live scenes = play_out(@house)

@@ -1,0 +1,80 @@
+// Where things go in the drawings. The house and the score share their rows, so that each floor
+// runs on into its own line of the score.
+import ./floors { Floor, lobby, top_floor }
+import ./house { House }
+import ./music { is_lit }
+import ./scene { Scene }
+
+pub const house_width = 440
+pub const roof_y = 62
+pub const floor_height = 44
+pub const ground_y = roof_y + (top_floor + 1) * floor_height
+pub const stage_height = ground_y + 26
+
+pub const left_wall = 40
+pub const right_wall = 430
+pub const shaft_width = 42
+const landing_width = 58
+
+pub fn ceiling_y(floor: Floor) -> Int { roof_y + (top_floor - floor) * floor_height }
+
+pub fn middle_y(floor: Floor) -> Int { ceiling_y(floor) + floor_height / 2 }
+
+pub fn shaft_x(car: Int) -> Int { left_wall + 6 + car * shaft_width }
+
+pub fn door_x(cars: Int) -> Int { shaft_x(cars) + landing_width }
+
+pub type Pose = out | queuing | riding | knocking | guest | up | asleep
+
+// A resident as they're drawn. `x` is where their feet are.
+pub data Figure { pose: Pose, floor: Floor, x: Int }
+
+// A stretch of a floor that people line up along, from `from` toward `to`.
+data Line { floor: Floor, from: Int, to: Int, spacing: Int }
+
+// Returns a figure for each resident, in the house's order.
+pub fn figures(house: House, scene: Scene) -> List<Figure> {
+  spots = List.filled_by(scene.places.size, who => spot(house, scene, who))
+  List.filled_by(spots.size, who => {
+    (pose, line) = spots[who]
+    ahead = spots[..who].count(other => other.1 == line)
+    Figure { pose, floor: line.floor, x: line.x_of(ahead, spots.count(other => other.1 == line)) }
+  })
+}
+
+// People squeeze together when there are too many for the usual spacing.
+fn Line.x_of(self, position: Int, count: Int) -> Int {
+  offset = min(position * @spacing, position * (@to - @from).abs() / max(count - 1, 1))
+  if @to > @from { @from + offset } else { @from - offset }
+}
+
+fn spot(house: House, scene: Scene, who: Size) -> (Pose, Line) {
+  door = door_x(house.cars)
+  middle = (door + right_wall) / 2
+  household = Line {
+    floor: house.residents[who].home,
+    from: right_wall - 28,
+    to: middle + 20,
+    spacing: 38,
+  }
+
+  match scene.places[who] {
+    :away => (:out, Line { floor: lobby, from: right_wall - 20, to: right_wall - 20, spacing: 0 })
+    :waiting(trip) => {
+      to = if trip.from == lobby { middle } else { door - 12 }
+      (:queuing, Line { floor: trip.from, from: shaft_x(house.cars) + 9, to, spacing: 12 })
+    }
+    :riding(trip) => {
+      shaft = shaft_x(trip.car)
+      (
+        :riding,
+        Line { floor: scene.cars[trip.car].floor, from: shaft + 9, to: shaft + 30, spacing: 11 },
+      )
+    }
+    :visiting(floor) if is_lit(house, scene, floor) =>
+      (:guest, Line { floor, from: middle - 4, to: door + 12, spacing: 17 })
+    :visiting(floor) => (:knocking, Line { floor, from: door - 8, to: door - 30, spacing: 11 })
+    :home => (:up, household)
+    :asleep => (:asleep, household)
+  }
+}

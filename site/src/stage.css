@@ -1,0 +1,17 @@
+/* The columns are in proportion to their drawings' widths, so the floors line up at any size. */
+.stage {
+  --star: color-mix(in srgb, transparent, white var(--night));
+  display: grid;
+  grid-template-columns: minmax(0, 440fr) minmax(0, 60fr) minmax(0, 740fr);
+  border-radius: 14px;
+  overflow: hidden;
+  background:
+    linear-gradient(to top, #15142a 5.4%, transparent 0),
+    radial-gradient(circle at 20px 18px, var(--star) 0.6px, transparent 1.5px) 0 0 / 173px 131px,
+    radial-gradient(circle at 90px 37px, var(--star) 0.4px, transparent 1.2px) 0 0 / 113px 197px,
+    linear-gradient(
+      color-mix(in oklab, #3d4a94, #0a0c24 var(--night)),
+      color-mix(in oklab, #b4608f, #141838 var(--night)) 55%,
+      color-mix(in oklab, #ffb067, #2a2450 var(--night))
+    );
+}

@@ -1,0 +1,6 @@
+.transport { display: grid; grid-template-columns: minmax(0, 500fr) minmax(0, 740fr); align-items: center }
+.controls { display: flex; align-items: center; gap: 0.6rem }
+.clock { font: 1.45rem/1.1 var(--font-heading); font-variant-numeric: lining-nums tabular-nums }
+.census { font-size: 0.75rem; white-space: nowrap }
+.scrubber { width: auto; margin-inline: 1.1% }
+p { margin: 0 }

@@ -1,0 +1,41 @@
+// The clock, and the controls that move it.
+import ./clock { clock_time, last_minute }
+import ./place { Place }
+import ./player
+
+pub view Transport() {
+  live time = "{clock_time(player.minute)} pm"
+
+  <div class="transport">
+    <div class="controls">
+      <div>
+        <p class="clock" role="timer">{@time}</p>
+        <p class="census muted">{census(player.scene.places)}</p>
+      </div>
+    </div>
+    <input
+      class="scrubber"
+      type="range"
+      aria-label="Time"
+      aria-valuetext={@time}
+      min="0"
+      max={last_minute}
+      value={player.minute}
+      on.input={player.seek(value)}
+    />
+  </div>
+}
+
+fn census(places: [Place]) -> Text {
+  if places.is_empty() { return "Nobody lives here yet" }
+  groups = [
+    (places.count(place => place is :away), "out"),
+    (places.count(place => place is :waiting(_)), "waiting"),
+    (places.count(place => place is :riding(_)), "riding"),
+    (places.count(place => place is :visiting(_)), "visiting"),
+    (places.count(place => place is :home), "home"),
+    (places.count(place => place is :asleep), "asleep"),
+  ]
+
+  groups.filter(group => group.0 > 0).map(group => "{group.0} {group.1}").join(" · ")
+}
