@@ -1,6 +1,9 @@
 import widgets/tooltips
+import ./speaker { Speaker, WebAudio }
 import ./stage { Stage }
 import ./transport { Transport }
+
+with Speaker = WebAudio {}
 
 view Page() {
   <main class="dark">

@@ -1,14 +1,63 @@
-import test_tabs { css, open_tab }
+import test_tabs { css, open_tab, wait }
+import ./music { Beat }
+
+type Listener {}
+
+Listener is Speaker {
+  fn play(self, _beat: Beat) {}
+  fn hush(self) {}
+}
 
 with test_tabs
 
 test "the page opens on the supper, with its first chord lit" {
   tab = open_tab("/")
-  expect tab.texts(css(".clock")) == ["6:30 pm"]
+  expect tab.texts(css(".clock")) == ["6:36 pm"]
   for floor in [1, 3, 5, 8] {
     expect tab.count(css(".room.lit[data-floor='{floor}']")) == 1
   }
 
   tab.type("Time", "359")
   expect tab.texts(css(".census")) == ["12 asleep"] and tab.count(css(".room.lit")) == 0
+}
+
+test "an evening plays from six o'clock, and loops after a minute" with Speaker = Listener {} {
+  tab = open_tab("/")
+  tab.click("Play")
+  wait(10s)
+  expect tab.texts(css(".clock")) == ["7:00 pm"]
+  expect Speaker.play.calls.size == 61
+  wait(50s)
+  expect tab.texts(css(".clock")) == ["6:00 pm"]
+}
+
+test "the supper opens with an arpeggio, which the windows then hold" with Speaker = Listener {} {
+  tab = open_tab("/")
+  tab.click("Play")
+  wait(3s)
+  beats = Speaker.play.calls.map(call => call.args.beat)
+  expect beats.flat_map(beat => beat.chimes).map(chime => chime.pitch) == [55, 60, 64, 67, 72]
+  expect beats[18].chord.map(note => note.pitch) == [60, 64, 67, 72]
+}
+
+test "pausing hushes the windows, and playing goes on from there" with Speaker = Listener {} {
+  tab = open_tab("/")
+  tab.type("Time", "100")
+  tab.click("Play")
+  wait(1s)
+  tab.click("Pause")
+  wait(5s)
+  expect Speaker.hush.calls.size == 1 and Speaker.play.calls.size == 7
+  tab.click("Play")
+  wait(1s)
+  expect tab.texts(css(".clock")) == ["7:52 pm"]
+}
+
+test "pressing Play again and again doesn't speed the music up" {
+  tab = open_tab("/")
+  for label in ["Play", "Pause", "Play", "Pause", "Play"] { tab.click(label) }
+  wait(2s)
+  expect tab.texts(css(".clock")) == ["6:12 pm"]
+  tab.click("Back to six o’clock")
+  expect tab.texts(css(".clock")) == ["6:00 pm"]
 }

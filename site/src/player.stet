@@ -1,13 +1,41 @@
-// How far the evening has got.
-import ./clock { Minute }
+// How far the evening has got, and the loop that plays it.
+import ./clock { Minute, beats_per_second, evening_minutes }
 import ./composer
+import ./music { beat_at }
+import ./speaker { Speaker }
 
-// The page opens on a minute when there's something to see.
-const opening_minute = 30
+// The page opens on a minute when there's something to see, but first plays from the start.
+const opening_minute = 36
+
+const beat_length = 1s / beats_per_second
 
 var position: Minute? = none
+pub var is_playing = false
 
 pub live minute: Minute = @position else opening_minute
 pub live scene = composer.scenes[@minute]
 
 pub fn seek(minute: Minute) { @position = minute }
+
+pub fn toggle() {
+  @is_playing = not @is_playing
+  if @is_playing { sound(@position else 0) } else { Speaker.hush() }
+}
+
+fn sound(minute: Minute) {
+  @position = minute
+  Speaker.play(beat_at(composer.house, composer.scenes, minute))
+}
+
+task keep_time {
+  run while @is_playing
+
+  var due = Clock.monotonic()
+  loop {
+    // After a stall, the music goes on from where it was, and doesn't race to catch up.
+    now = Clock.monotonic()
+    due = if now - due < beat_length { due + beat_length } else { now + beat_length }
+    await sleep(due - now)
+    sound((@minute + 1) % evening_minutes)
+  }
+}

@@ -4,8 +4,13 @@ import ./player
 
 const minutes_of_dusk = 170
 
+// Things glide only while the evening plays, and not when it jumps back to its start.
 pub view Stage() {
-  <div class="stage" style.--night="{min(100, 100 * player.minute / minutes_of_dusk)}%">
+  <div
+    class="stage"
+    class.playing={player.is_playing and player.minute > 0}
+    style.--night="{min(100, 100 * player.minute / minutes_of_dusk)}%"
+  >
     <Building/>
   </div>
 }

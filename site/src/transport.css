@@ -4,3 +4,4 @@
 .census { font-size: 0.75rem; white-space: nowrap }
 .scrubber { width: auto; margin-inline: 1.1% }
 p { margin: 0 }
+.play { min-width: 6.5rem; min-height: 2.6rem; border-radius: 2rem; font-size: 1rem }

@@ -1,4 +1,5 @@
 // The clock, and the controls that move it.
+import icons { Icon }
 import ./clock { clock_time, last_minute }
 import ./place { Place }
 import ./player
@@ -8,6 +9,21 @@ pub view Transport() {
 
   <div class="transport">
     <div class="controls">
+      <button class="primary play" on.click={player.toggle()}>
+        if player.is_playing {
+          <Icon name={icons.pause}/> "Pause"
+        } else {
+          <Icon name={icons.play}/> "Play"
+        }
+      </button>
+      <button
+        class="ghost icon"
+        aria-label="Back to six o’clock"
+        data-tip="Back to six o’clock"
+        on.click={player.seek(0)}
+      >
+        <Icon name={icons.skip_back}/>
+      </button>
       <div>
         <p class="clock" role="timer">{@time}</p>
         <p class="census muted">{census(player.scene.places)}</p>
