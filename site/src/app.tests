@@ -61,3 +61,16 @@ test "pressing Play again and again doesn't speed the music up" {
   tab.click("Back to six o’clock")
   expect tab.texts(css(".clock")) == ["6:00 pm"]
 }
+
+test "dragging along the score moves the clock, until it's let go" {
+  tab = open_tab("/")
+  tab.point_at(css(".staff"), 130.0, 70.0)
+  tab.pointer_down()
+  expect tab.texts(css(".clock")) == ["7:00 pm"]
+  tab.point_at(css(".staff"), 12.0, 70.0)
+  tab.pointer_up()
+  tab.point_at(css(".staff"), 400.0, 70.0)
+  expect tab.texts(css(".clock")) == ["6:01 pm"]
+  expect tab.texts(css(".caption"))
+    == ["G3 Ada catches car 1 in the lobby Sharing the stop: Bruno, Cleo, Dev"]
+}

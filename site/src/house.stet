@@ -49,7 +49,11 @@ pub fn House.free_id(self) -> ResidentId? {
   none
 }
 
-fn House.household_size(self, floor: Apartment) -> Int {
+pub fn House.names_of(self, positions: [Size]) -> Text {
+  positions.map(who => @residents[who].name).join(", ")
+}
+
+pub fn House.household_size(self, floor: Apartment) -> Int {
   @residents.count(resident => resident.home == floor)
 }
 

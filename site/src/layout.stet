@@ -1,5 +1,6 @@
 // Where things go in the drawings. The house and the score share their rows, so that each floor
 // runs on into its own line of the score.
+import ./clock { Minute, evening_minutes, last_minute }
 import ./floors { Floor, lobby, top_floor }
 import ./house { House }
 import ./music { is_lit }
@@ -15,6 +16,18 @@ pub const left_wall = 40
 pub const right_wall = 430
 pub const shaft_width = 42
 const landing_width = 58
+
+const minute_width = 2
+const score_margin = 10
+pub const score_width = evening_minutes * minute_width + 2 * score_margin
+
+pub fn time_x(minute: Int) -> Int { score_margin + minute * minute_width }
+
+// `across` runs from 0 at the score's left edge to 1 at its right.
+pub fn minute_at(across: F64) -> Minute {
+  x = across * F64(score_width) - F64(score_margin)
+  (x / F64(minute_width)).round().to_int_clamped(0, last_minute)
+}
 
 pub fn ceiling_y(floor: Floor) -> Int { roof_y + (top_floor - floor) * floor_height }
 

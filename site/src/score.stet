@@ -17,6 +17,7 @@ pub data Note {
   pitch: Pitch,
   cause: Size,
   company: List<Size> = [],
+  car: Size? = none,
   story: Text,
 }
 
@@ -57,6 +58,7 @@ fn struck(voice: Voice, ring: Ring, minute: Int, take story: Text) -> Note {
     floor: ring.floor,
     pitch: ring.pitch,
     cause: ring.caller,
+    car: ring.car,
     story,
   }
 }
@@ -111,4 +113,21 @@ fn stop_story(house: House, before: Scene, scene: Scene, ring: Ring) -> Text {
   } else {
     "{name} rides {car} to floor {ring.floor}, and finds it dark"
   }
+}
+
+pub data Stay { from: Int, until: Int }
+
+// The stretches in which a resident keeps their window's note sounding.
+pub fn stays_at_home(scenes: [Scene], who: Size) -> List<Stay> {
+  var stays = List<Stay>()
+  for minute, scene in scenes {
+    if scene.places[who] != :home { continue }
+    if stays.last()?.until == minute {
+      stays[stays.size - 1].until += 1
+    } else {
+      stays.push(Stay { from: minute, until: minute + 1 })
+    }
+  }
+
+  stays
 }

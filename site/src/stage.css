@@ -15,3 +15,5 @@
       color-mix(in oklab, #ffb067, #2a2450 var(--night))
     );
 }
+
+.score { grid-column: 3; display: grid; grid-template: minmax(0, 1fr) auto / minmax(0, 1fr) }

@@ -1,6 +1,7 @@
-// The house, under a sky that darkens as the evening goes on.
+// The house and its score, under a sky that darkens as the evening goes on.
 import ./building { Building }
 import ./player
+import ./staff { Caption, Staff }
 
 const minutes_of_dusk = 170
 
@@ -12,5 +13,6 @@ pub view Stage() {
     style.--night="{min(100, 100 * player.minute / minutes_of_dusk)}%"
   >
     <Building/>
+    <div class="score"><Caption/><div class="sheet"><Staff/></div></div>
   </div>
 }
