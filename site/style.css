@@ -17,3 +17,13 @@ main > header { display: flex; flex-wrap: wrap; align-items: center; justify-con
 hgroup p { margin: 0; font-size: 0.85rem }
 h1 { margin: 0; color: var(--lamplight); font-size: 1.6rem; font-weight: 500 }
 h2 { margin: 0; font-size: 1.1rem; font-weight: 500 }
+
+.toolbar { --gap: 0.2rem }
+
+/* The right column is under the score, so that the timetable's hours line up with the score's. */
+.desk { display: grid; grid-template-columns: minmax(0, 420fr) minmax(0, 820fr); align-items: start }
+.settings { display: grid; gap: 0.75rem; margin-right: 0.75rem }
+.panel { display: grid; grid-template-columns: minmax(0, 1fr); gap: 0.7rem; padding: 0.9rem 1rem; border-radius: 14px; background: var(--panel) }
+.panel p { margin: 0; font-size: 0.85rem }
+.setting { display: flex; align-items: center; justify-content: space-between; gap: 0.5rem; width: 100%; font-weight: 400 }
+.setting select { width: auto }

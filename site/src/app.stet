@@ -1,20 +1,58 @@
+import widgets/shortcuts { Command }
+import widgets/toasts
 import widgets/tooltips
+import ./composer
+import ./dispatcher { Dispatcher }
+import ./player
 import ./speaker { Speaker, WebAudio }
 import ./stage { Stage }
+import ./toolbar { Toolbar }
 import ./transport { Transport }
 
 with Speaker = WebAudio {}
 
+type Shortcut = play | undo | redo
+
+const commands: List<Command<Shortcut>> = [
+  Command { id: :play, label: "Play or pause", keys: "space" },
+  Command { id: :undo, label: "Undo", keys: "mod+z" },
+  Command { id: :redo, label: "Redo", keys: "mod+shift+z" },
+]
+
 view Page() {
-  <main class="dark">
+  var listener = shortcuts.Listener()
+
+  fn press(key: KeyEvent) {
+    // Space belongs to whichever control has the focus.
+    if key.key == " " and not key.target_is_self { return }
+    shortcut = @listener.press(key, commands) else return
+    if not key.repeat { perform(shortcut) }
+  }
+
+  <main class="dark" on.keydown={press(event)}>
     <header>
       <hgroup>
         <h1>"Evening Elevator Arpeggios"</h1>
-        <p>"Elevators chime where they stop, and lit windows hold the chord."</p>
+        <p>
+          "Plan the residents’ evening. Elevators chime where they stop, and lit windows hold the chord."
+        </p>
       </hgroup>
+      <Toolbar/>
     </header>
     <Transport/>
     <Stage/>
+    <div class="desk">
+      <div class="settings"><Dispatcher/></div>
+    </div>
     <tooltips.Tooltips/>
+    <toasts.ToastList/>
   </main>
+}
+
+fn perform(shortcut: Shortcut) {
+  match shortcut {
+    :play => player.toggle()
+    :undo => composer.step_back()
+    :redo => composer.step_forward()
+  }
 }

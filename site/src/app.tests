@@ -74,3 +74,21 @@ test "dragging along the score moves the clock, until it's let go" {
   expect tab.texts(css(".caption"))
     == ["G3 Ada catches car 1 in the lobby Sharing the stop: Bruno, Cleo, Dev"]
 }
+
+test "Space plays and pauses, once for each press" with Speaker = Listener {} {
+  tab = open_tab("/")
+  tab.press("space")
+  expect tab.is_visible("Pause")
+  tab.press_in("Pause", "space")
+  expect tab.is_visible("Play")
+  tab.key_down("space")
+  tab.key_repeat("space")
+  tab.key_up("space")
+  expect tab.is_visible("Pause")
+}
+
+test "Space still presses whichever button has the focus" with Speaker = Listener {} {
+  tab = open_tab("/")
+  tab.press_in("Cars: 3", "space")
+  expect tab.count(css(".car")) == 3 and tab.is_visible("Play")
+}

@@ -1,0 +1,81 @@
+// The elevators' settings.
+import ./composer
+import ./dispatch { Policy }
+import ./evening { play_out }
+import ./floors { Floor, top_floor }
+import ./house { House, largest_car, most_cars }
+
+const sketched_stops = 24
+
+pub view Dispatcher() {
+  <section class="panel" aria-label="Elevators">
+    <h2>"Elevators"</h2>
+    <div class="policies" role="group" aria-label="Dispatching policy">
+      for policy in Policy.all {
+        <button
+          class="plain policy policy-{policy.name}"
+          aria-pressed={composer.house.policy == policy}
+          on.click={composer.change(house => house.policy = policy)}
+        >
+          <Sketch stops={first_stops(House { ..composer.house, policy })}/>
+          {policy.label}
+        </button>
+      }
+    </div>
+    <p class="muted">{composer.house.policy.effect}</p>
+    <Count
+      label="Cars"
+      most={most_cars}
+      count={composer.house.cars}
+      on.choose={composer.change(house => house.cars = value)}
+    />
+    <Count
+      label="People per car"
+      most={largest_car}
+      count={composer.house.capacity}
+      on.choose={composer.change(house => house.capacity = value)}
+    />
+    <label class="setting">
+      "Ring floors softly in passing"
+      <input
+        type="checkbox"
+        role="switch"
+        checked={composer.house.rings_in_passing}
+        on.change={composer.change(house => house.rings_in_passing = checked)}
+      />
+    </label>
+  </section>
+}
+
+fn first_stops(house: House) -> List<Floor> {
+  cars = play_out(house).map(scene => scene.cars[0])
+  var stops = cars.filter(car => car.activity is :stopped(_)).map(car => car.floor)
+  stops.truncate(sketched_stops)
+  stops
+}
+
+// The shape of the tune that the first car would begin with.
+view Sketch(stops: List<Floor>) {
+  live points = List.filled_by(stops.size, i => "{4 + 5 * i},{4 + 4 * (top_floor - stops[i])}")
+
+  <svg viewBox="0 0 {5 * sketched_stops + 3} 40" aria-hidden="true">
+    <polyline points={@points.join(" ")}/>
+  </svg>
+}
+
+view Count(label: Str, most: Int, count: Int, on.choose: Int) {
+  <div class="setting">
+    {label}
+    <div class="segmented" role="group" aria-label={label}>
+      for choice in 1..=most {
+        <button
+          aria-label="{label}: {choice}"
+          aria-pressed={choice == count}
+          on.click={on.choose(choice)}
+        >
+          "{choice}"
+        </button>
+      }
+    </div>
+  </div>
+}

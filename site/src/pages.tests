@@ -1,0 +1,22 @@
+// Helpers for page tests.
+import json
+import test_tabs { BrowserTab, css, open_blank_tab }
+import ./house { House }
+
+pub fn open_house(house: House) -> BrowserTab {
+  tab = open_blank_tab()
+  tab.store(:local, "house", json.encode(house))
+  tab.visit("/")
+  tab
+}
+
+pub fn saved_house(tab: BrowserTab) -> House {
+  json.decode<House>(tab.stored(:local, "house") else panic("no house has been saved"))
+}
+
+pub fn attribute(tab: BrowserTab, selector: Str, name: Str) -> Text {
+  tab.attribute(css(selector), name) else panic("the element lacks that attribute")
+}
+
+// The initials on the score's chimes, in order.
+pub fn initials(tab: BrowserTab) -> Text { tab.texts(css(".chime text")).join("") }

@@ -1,0 +1,49 @@
+// What can be done to the evening as a whole.
+import icons { Icon }
+import widgets/menus
+import widgets/toasts
+import ./composer
+import ./examples { Example }
+import ./house { House }
+import ./surprise { surprise_house }
+
+pub view Toolbar() {
+  <div class="row toolbar">
+    <menus.Menu>
+      view label() { "Evenings" <Icon name={icons.chevron_down}/> }
+      for example in Example.all {
+        <menus.MenuItem on.click={open(example.house(), example.label)}>
+          {example.label}
+        </menus.MenuItem>
+      }
+    </menus.Menu>
+    <button class="ghost" on.click={open(surprise_house(Random.below(1 << 32)), "a new evening")}>
+      <Icon name={icons.dices}/>
+      "Surprise me"
+    </button>
+    <button
+      class="ghost icon"
+      aria-label="Undo"
+      data-tip="Undo"
+      disabled={not composer.can_undo}
+      on.click={composer.step_back()}
+    >
+      <Icon name={icons.undo_2}/>
+    </button>
+    <button
+      class="ghost icon"
+      aria-label="Redo"
+      data-tip="Redo"
+      disabled={not composer.can_redo}
+      on.click={composer.step_forward()}
+    >
+      <Icon name={icons.redo_2}/>
+    </button>
+  </div>
+}
+
+fn open(house: House, name: Str) {
+  if house == composer.house { return }
+  composer.change(it => it = copy house)
+  toasts.show("Opened {name}. Undo brings back the last one.")
+}
