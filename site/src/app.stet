@@ -8,6 +8,7 @@ import ./speaker { Speaker, WebAudio }
 import ./stage { Stage }
 import ./toolbar { Toolbar }
 import ./transport { Transport }
+import ./tuner { Tunings }
 
 with Speaker = WebAudio {}
 
@@ -42,7 +43,7 @@ view Page() {
     <Transport/>
     <Stage/>
     <div class="desk">
-      <div class="settings"><Dispatcher/></div>
+      <div class="settings"><Dispatcher/><Tunings/></div>
     </div>
     <tooltips.Tooltips/>
     <toasts.ToastList/>

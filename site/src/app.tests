@@ -1,12 +1,5 @@
 import test_tabs { css, open_tab, wait }
-import ./music { Beat }
-
-type Listener {}
-
-Listener is Speaker {
-  fn play(self, _beat: Beat) {}
-  fn hush(self) {}
-}
+import ./pages { Listener }
 
 with test_tabs
 

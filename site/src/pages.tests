@@ -2,6 +2,16 @@
 import json
 import test_tabs { BrowserTab, css, open_blank_tab }
 import ./house { House }
+import ./music { Beat }
+import ./speaker { Speaker }
+
+// A speaker that makes no sound, and whose calls a test can read.
+pub data Listener {}
+
+pub Listener is Speaker {
+  fn play(self, _beat: Beat) {}
+  fn hush(self) {}
+}
 
 pub fn open_house(house: House) -> BrowserTab {
   tab = open_blank_tab()

@@ -1,7 +1,8 @@
 // How far the evening has got, and the loop that plays it.
 import ./clock { Minute, beats_per_second, evening_minutes }
 import ./composer
-import ./music { beat_at }
+import ./floors { Floor }
+import ./music { Beat, Ring, beat_at }
 import ./speaker { Speaker }
 
 // The page opens on a minute when there's something to see, but first plays from the start.
@@ -20,6 +21,13 @@ pub fn seek(minute: Minute) { @position = minute }
 pub fn toggle() {
   @is_playing = not @is_playing
   if @is_playing { sound(@position else 0) } else { Speaker.hush() }
+}
+
+// Rings one floor, unless that would put a stray note in the music.
+pub fn audition(floor: Floor) {
+  if @is_playing { return }
+  ring = Ring { car: 0, floor, pitch: composer.house.pitches[floor], caller: 0 }
+  Speaker.play(Beat { chimes: [ring] })
 }
 
 fn sound(minute: Minute) {

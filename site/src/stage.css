@@ -16,4 +16,4 @@
     );
 }
 
-.score { grid-column: 3; display: grid; grid-template: minmax(0, 1fr) auto / minmax(0, 1fr) }
+.score { display: grid; grid-template: minmax(0, 1fr) auto / minmax(0, 1fr) }

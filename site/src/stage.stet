@@ -2,6 +2,7 @@
 import ./building { Building }
 import ./player
 import ./staff { Caption, Staff }
+import ./tuner { Pitches }
 
 const minutes_of_dusk = 170
 
@@ -13,6 +14,7 @@ pub view Stage() {
     style.--night="{min(100, 100 * player.minute / minutes_of_dusk)}%"
   >
     <Building/>
+    <Pitches/>
     <div class="score"><Caption/><div class="sheet"><Staff/></div></div>
   </div>
 }
