@@ -6,6 +6,7 @@ import ./dispatcher { Dispatcher }
 import ./player
 import ./speaker { Speaker, WebAudio }
 import ./stage { Stage }
+import ./timetable { Timetable }
 import ./toolbar { Toolbar }
 import ./transport { Transport }
 import ./tuner { Tunings }
@@ -44,6 +45,7 @@ view Page() {
     <Stage/>
     <div class="desk">
       <div class="settings"><Dispatcher/><Tunings/></div>
+      <Timetable/>
     </div>
     <tooltips.Tooltips/>
     <toasts.ToastList/>

@@ -1,0 +1,31 @@
+// What a press on a timetable takes hold of, and what dragging that does.
+import ./clock { Minute }
+import ./resident { Resident }
+import ./schedule { Schedule, start_of_visit }
+
+type Part = time(Size) | visit(Size)
+
+// `resident` is as they were when the press began.
+pub type Grip { pub readonly resident: Resident, part: Part, pressed_at: Minute }
+
+// Takes the nearest time that's within `reach` minutes, or else the visit that was pressed.
+pub fn grip_at(resident: Resident, minute: Minute, reach: Int) -> Grip? {
+  Grip { resident, part: try part_at(resident.schedule, minute, reach), pressed_at: minute }
+}
+
+fn part_at(schedule: Schedule, minute: Minute, reach: Int) -> Part? {
+  nearest = try schedule.times.min_by(time => (time - minute).abs())
+  if (nearest - minute).abs() <= reach { return :time(try schedule.times.find(nearest)) }
+  :visit(try schedule.visits().find_where(visit => visit.from <= minute < visit.until))
+}
+
+pub fn Grip.dragged_to(self, minute: Minute) -> Resident {
+  var schedule = @resident.schedule
+  shift = minute - @pressed_at
+  match @part {
+    :time(at) => schedule.move_time(at, schedule.times[at] + shift)
+    :visit(visit) => schedule.move_visit(visit, schedule.times[start_of_visit(visit)] + shift)
+  }
+
+  Resident { ..@resident, schedule }
+}

@@ -1,0 +1,20 @@
+.timetable { padding-inline: 0 }
+header { display: flex; flex-wrap: wrap; align-items: center; gap: 0.3rem 0.9rem; padding-inline: 1rem }
+ul { margin: 0; padding: 0; list-style: none; outline: none }
+li { display: grid; grid-template-columns: minmax(4rem, 80fr) minmax(0, 740fr); margin: 0; --own: oklch(0.78 0.15 var(--hue)) }
+li:hover { background: #ffffff0a }
+.name { display: block; padding: 0 0 0 1rem; overflow: hidden; color: var(--own); font-size: 0.85rem; text-align: left; text-overflow: ellipsis; white-space: nowrap }
+
+.track { position: relative; height: 28px; touch-action: pan-y; user-select: none }
+.track > * { position: absolute; top: 5px; height: 18px; font-size: 11px; font-weight: 600; line-height: 18px; text-align: center }
+.stay { top: 12px; height: 4px; background: var(--own); opacity: 0.7 }
+.visit { overflow: hidden; border-radius: 4px; background: oklch(0.34 0.06 var(--hue)); color: oklch(0.92 0.06 var(--hue)); white-space: nowrap; cursor: grab }
+.visit::before, .visit::after { content: ""; position: absolute; inset-block: 0; width: 8px; cursor: ew-resize }
+.visit::before { left: 0; border-left: 3px solid var(--own) }
+.visit::after { right: 0; border-right: 3px solid var(--own) }
+.handle { display: grid; place-content: center; width: 18px; translate: -50%; border-radius: 50%; cursor: ew-resize }
+.arrival { background: var(--own); color: #14122a }
+.bedtime { border: 1px solid var(--own); background: var(--panel); color: var(--own) }
+.bedtime :global(svg) { width: 11px; height: 11px; fill: currentColor }
+.now { top: 0; width: 1px; height: 100%; background: #fff6dc70; pointer-events: none }
+.dragging, .dragging * { cursor: grabbing }

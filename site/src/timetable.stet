@@ -1,0 +1,122 @@
+// Everyone's plans, on the same hours as the score.
+import icons { Icon }
+import ./clock { Minute, clock_time }
+import ./composer
+import ./grip { Grip, grip_at }
+import ./layout { minute_at, score_width, time_x }
+import ./player
+import ./resident { Resident }
+
+// How far from a handle a press may be, in pixels.
+const reach = 9.0
+
+pub view Timetable() {
+  <section class="panel timetable" aria-label="Residents">
+    <header>
+      <h2>"Residents"</h2>
+      <p class="muted">"Drag an arrival, a visit or a bedtime. Pick a name for more."</p>
+    </header>
+    if composer.house.residents.is_empty() {
+      <p class="empty">"Move someone in, and their ride home will be the first notes."</p>
+    } else {
+      <div class="rows">
+        <ul>
+          for resident in composer.house.residents { <Row resident={resident}/> }
+        </ul>
+      </div>
+    }
+  </section>
+}
+
+view Row(resident: Resident) {
+  <li style.--hue="{resident.hue()}">
+    <span class="name">{resident.name}</span>
+    <Track resident={resident}/>
+  </li>
+}
+
+view Track(resident: Resident) {
+  var held: Grip? = none
+
+  fn press(event: PointerEvent) {
+    if event.button != 0 { return }
+    minutes_in_reach = minute_at(0.5 + reach / event.width) - minute_at(0.5)
+    @held = grip_at(resident, minute_under(event), minutes_in_reach)
+  }
+
+  fn drag(event: PointerEvent) {
+    if @held is some(grip) { put(grip.dragged_to(minute_under(event))) }
+  }
+
+  fn let_go() {
+    @held = none
+    composer.end_gesture()
+  }
+
+  fn cancel() {
+    if @held is some(grip) { put(grip.resident) }
+    let_go()
+  }
+
+  task cancel_on_escape {
+    run while @held is not none
+
+    await Window.wait_for_key("Escape")
+    cancel()
+  }
+
+  <div
+    class="track"
+    class.dragging={@held is not none}
+    data-resident={resident.name}
+    on.pointerdown={press(event)}
+    on.pointermove={drag(event)}
+    on.pointerup={let_go()}
+    on.pointercancel={cancel()}
+  >
+    <Plans resident={resident}/>
+    <span class="now" style.left="{percent(player.minute)}%"></span>
+  </div>
+}
+
+view Plans(resident: Resident) {
+  (arrival, bedtime) = (resident.schedule.arrival(), resident.schedule.bedtime())
+
+  <span
+    class="stay"
+    style.left="{percent(arrival)}%"
+    style.right="{100.0 - percent(bedtime)}%"
+  ></span>
+  for i, visit in resident.schedule.visits() key i {
+    <span
+      class="visit"
+      style.left="{percent(visit.from)}%"
+      style.right="{100.0 - percent(visit.until)}%"
+      data-tip="Visits floor {visit.host} from {clock_time(visit.from)} to {clock_time(visit.until)}"
+    >
+      "→{visit.host}"
+    </span>
+  }
+  <span
+    class="handle arrival"
+    style.left="{percent(arrival)}%"
+    data-tip="Comes home to floor {resident.home} at {clock_time(arrival)}"
+  >
+    "{resident.home}"
+  </span>
+  <span
+    class="handle bedtime"
+    style.left="{percent(bedtime)}%"
+    data-tip="Goes to bed at {clock_time(bedtime)}"
+  >
+    <Icon name={icons.moon}/>
+  </span>
+}
+
+fn percent(minute: Minute) -> F64 { 100.0 * F64(time_x(minute)) / F64(score_width) }
+
+fn minute_under(event: PointerEvent) -> Minute { minute_at(event.x / event.width) }
+
+fn put(resident: Resident) {
+  composer.adjust(house => house.change_resident(resident.id, it => it = copy resident))
+}

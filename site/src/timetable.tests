@@ -1,0 +1,67 @@
+import test_tabs { BrowserTab, css }
+import ./pages { attribute, open_house, saved_house }
+import ./samples { two_neighbors }
+
+with test_tabs
+
+fn ada() -> Text { css(".track[data-resident=Ada]") }
+
+fn x_of(tab: BrowserTab, minute: Int) -> F64 {
+  tab.bounding_box(ada()).width * F64(10 + 2 * minute) / 740.0
+}
+
+fn pull(tab: BrowserTab, from: Int, to: Int) {
+  tab.point_at(ada(), x_of(tab, from), 14.0)
+  tab.pointer_down()
+  for minute in [(from + to) / 2, to] { tab.point_at(ada(), x_of(tab, minute), 14.0) }
+}
+
+fn times(tab: BrowserTab) -> List<Minute> { saved_house(tab).residents[0].schedule.times }
+
+test "dragging moves a time or a whole visit, and each drag is one step of Undo" {
+  tab = open_house(two_neighbors())
+  pull(tab, 302, 252)
+  tab.pointer_up()
+  expect times(tab) == [10, 60, 100, 250]
+  pull(tab, 80, 130)
+  tab.pointer_up()
+  expect attribute(tab, ".visit", "data-tip") == "Visits floor 5 from 7:50 to 8:30"
+  tab.click("Undo")
+  expect times(tab) == [10, 60, 100, 250]
+}
+
+test "an arrival can't be dragged past a visit, and bare track can't be dragged at all" {
+  tab = open_house(two_neighbors())
+  pull(tab, 10, 200)
+  tab.pointer_up()
+  pull(tab, 200, 250)
+  tab.pointer_up()
+  expect times(tab) == [55, 60, 100, 300]
+}
+
+test "Escape puts back what was being dragged" {
+  tab = open_house(two_neighbors())
+  pull(tab, 300, 200)
+  expect times(tab) == [10, 60, 100, 200]
+  tab.press("escape")
+  tab.point_at(ada(), x_of(tab, 150), 14.0)
+  tab.pointer_up()
+  expect saved_house(tab) == two_neighbors() and tab.is_disabled("Undo")
+}
+
+test "an interrupted touch puts it back too" {
+  tab = open_house(two_neighbors())
+  tab.finger_down(ada(), x_of(tab, 300), 14.0)
+  tab.finger_move(ada(), x_of(tab, 200), 14.0)
+  expect times(tab) == [10, 60, 100, 200]
+  tab.cancel_touch()
+  expect saved_house(tab) == two_neighbors()
+}
+
+test "a plan is drawn directly below the note that it ends" {
+  tab = open_house(two_neighbors())
+  windows = tab.bounding_boxes(css(".held")).map(box => box.x + box.width)
+  bedtime = tab.bounding_box(css("[data-resident=Bruno] .bedtime"))
+  expect (tab.bounding_box(css(".visit")).x - windows[0]).abs() < 1.0
+  expect (bedtime.x + bedtime.width / 2.0 - windows[1]).abs() < 1.0
+}
