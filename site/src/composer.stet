@@ -4,6 +4,7 @@ import extra/undo { History }
 import ./evening { play_out }
 import ./examples { Example }
 import ./house { House }
+import ./resident { Resident, ResidentId }
 import ./score { write_score }
 
 live store = storage.slot("house", Example.supper.house(), on.outside_change: forget_history())
@@ -32,6 +33,14 @@ pub fn adjust(make_change: fn(edit House)) {
   var changed = copy @house
   make_change(edit changed)
   @store.set(changed)
+}
+
+pub fn change_resident(id: ResidentId, make_change: fn(edit Resident)) {
+  change(it => it.change_resident(id, make_change))
+}
+
+pub fn adjust_resident(id: ResidentId, make_change: fn(edit Resident)) {
+  adjust(it => it.change_resident(id, make_change))
 }
 
 pub fn end_gesture() {

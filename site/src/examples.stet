@@ -42,13 +42,13 @@ fn supper_guests() -> List<Resident> {
   residents([
     (8, [0, 122, 158, 176, 226, 340], [2, 7]),
     (1, [0, 126, 162, 182, 226, 355], [6, 7]),
-    (5, [0, 66, 168, 236, 284, 345], [8, 3]),
-    (3, [0, 70, 226, 350], [6]),
+    (5, [0, 66, 168, 236, 284, 345], [6, 3]),
+    (3, [0, 70, 164, 184, 226, 350], [6, 5]),
     (6, [22, 172, 222, 304], [2]),
     (2, [22, 72, 116, 232, 284, 298], [6, 8]),
-    (3, [22, 76, 222, 335], [8]),
+    (3, [22, 76, 164, 194, 222, 335], [4, 7]),
     (1, [22, 50, 96, 130, 160, 186, 222, 310, 330, 352], [8, 4, 5, 5]),
-    (5, [44, 80, 164, 240, 284, 330], [1, 8]),
+    (5, [44, 80, 164, 240, 284, 330], [4, 8]),
     (8, [44, 92, 108, 134, 160, 190, 226, 312, 326, 342], [4, 4, 7, 3]),
     (4, [68, 178, 226, 238, 284, 296], [7, 8]),
     (7, [160, 242, 284, 294], [1]),

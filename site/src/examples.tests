@@ -1,4 +1,5 @@
 import ./evening { play_out }
+import ./mishaps { mishaps }
 import ./music { beat_at }
 import ./pitch { pitch_name }
 
@@ -14,4 +15,10 @@ test "everyone in an example is asleep by midnight, so that it loops from silenc
   example: Example,
 ) {
   expect play_out(example.house())[359].places.all(place => place == :asleep)
+}
+
+test "nobody in an example is left standing at a door" (example: Example) {
+  house = example.house()
+  scenes = play_out(house)
+  for who in 0..house.residents.size { expect mishaps(house, scenes, who) == [] }
 }

@@ -1,5 +1,5 @@
 .staff { display: block; width: 100%; cursor: col-resize; user-select: none }
-.line { fill: #0f1026; opacity: 0.82 }
+.line { fill: #191a38; opacity: 0.88 }
 .bar-line { stroke: #ffffff1c }
 .hour { fill: #a5a1c4; font-size: 11px }
 .playhead { stroke: #fff6dc; stroke-width: 1.5; pointer-events: none }
@@ -15,6 +15,7 @@
 .note text { fill: #14122a; stroke: none; font-size: 9px; font-weight: 700; text-anchor: middle }
 .ripple { stroke: none; opacity: 0; scale: 3.6; pointer-events: none }
 .ringing .ripple { opacity: 0.6; scale: 1.7 }
+.dim { opacity: 0.18 }
 
 .caption { display: flex; align-items: center; gap: 0.7rem; min-width: 0; padding-inline: 0.6rem; color: #fff6e4 }
 .caption div { min-width: 0 }

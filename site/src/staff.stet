@@ -8,6 +8,7 @@ import ./layout {
 import ./pitch { pitch_name }
 import ./player
 import ./score { Note, stays_at_home }
+import ./selection
 
 const height = stage_height - roof_y
 const lane_height = 4
@@ -77,7 +78,7 @@ view Windows() {
     />
   }
   for who, resident in composer.house.residents {
-    <g class="threads" style.--hue="{resident.hue()}">
+    <g class="threads" class.dim={selection.leaves_out([who])} style.--hue="{resident.hue()}">
       for i, stay in stays_at_home(composer.scenes, who) key i {
         <path
           d="M {time_x(stay.from)} {thread_y(who)} H {time_x(stay.until)}"
@@ -117,6 +118,7 @@ view Chimes() {
     resident = composer.house.residents[note.cause]
     <g
       class="note {note.voice.name}"
+      class.dim={selection.leaves_out(note.company + [note.cause])}
       class.ringing={note.from == player.minute}
       transform="translate({time_x(note.from)} {route_y(car, note.floor)})"
       style.--hue="{resident.hue()}"

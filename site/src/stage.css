@@ -1,6 +1,6 @@
 /* The columns are in proportion to their drawings' widths, so the floors line up at any size. */
 .stage {
-  --star: color-mix(in srgb, transparent, white var(--night));
+  --star: color-mix(in srgb, transparent, #ffffff80 var(--night));
   display: grid;
   grid-template-columns: minmax(0, 440fr) minmax(0, 60fr) minmax(0, 740fr);
   border-radius: 14px;

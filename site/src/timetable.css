@@ -1,9 +1,11 @@
-.timetable { padding-inline: 0 }
+.timetable { padding-inline: 0; outline: none }
 header { display: flex; flex-wrap: wrap; align-items: center; gap: 0.3rem 0.9rem; padding-inline: 1rem }
-ul { margin: 0; padding: 0; list-style: none; outline: none }
+header button { margin-left: auto }
+ul { margin: 0; padding: 0; list-style: none }
 li { display: grid; grid-template-columns: minmax(4rem, 80fr) minmax(0, 740fr); margin: 0; --own: oklch(0.78 0.15 var(--hue)) }
-li:hover { background: #ffffff0a }
+li:hover, li.open { background: #ffffff0a }
 .name { display: block; padding: 0 0 0 1rem; overflow: hidden; color: var(--own); font-size: 0.85rem; text-align: left; text-overflow: ellipsis; white-space: nowrap }
+.name:hover { text-decoration: underline }
 
 .track { position: relative; height: 28px; touch-action: pan-y; user-select: none }
 .track > * { position: absolute; top: 5px; height: 18px; font-size: 11px; font-weight: 600; line-height: 18px; text-align: center }
@@ -18,3 +20,5 @@ li:hover { background: #ffffff0a }
 .bedtime :global(svg) { width: 11px; height: 11px; fill: currentColor }
 .now { top: 0; width: 1px; height: 100%; background: #fff6dc70; pointer-events: none }
 .dragging, .dragging * { cursor: grabbing }
+
+.mishap { display: flex; align-items: center; gap: 0.4rem; padding-inline: 1rem }

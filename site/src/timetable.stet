@@ -4,34 +4,63 @@ import ./clock { Minute, clock_time }
 import ./composer
 import ./grip { Grip, grip_at }
 import ./layout { minute_at, score_width, time_x }
+import ./mishaps { mishaps }
+import ./planner { Planner }
 import ./player
 import ./resident { Resident }
+import ./selection
 
 // How far from a handle a press may be, in pixels.
 const reach = 9.0
 
 pub view Timetable() {
-  <section class="panel timetable" aria-label="Residents">
+  <section class="panel timetable" aria-label="Residents" tabindex="-1">
     <header>
       <h2>"Residents"</h2>
       <p class="muted">"Drag an arrival, a visit or a bedtime. Pick a name for more."</p>
+      <MoveIn/>
     </header>
     if composer.house.residents.is_empty() {
       <p class="empty">"Move someone in, and their ride home will be the first notes."</p>
     } else {
-      <div class="rows">
-        <ul>
-          for resident in composer.house.residents { <Row resident={resident}/> }
-        </ul>
-      </div>
+      <ul>
+        for resident in composer.house.residents { <Row resident={resident}/> }
+      </ul>
     }
+    <Mishaps/>
   </section>
 }
 
+view MoveIn() {
+  live is_full = composer.house.free_id() is none
+
+  fn move_in() {
+    selection.choose(composer.house.free_id())
+    composer.change(house => house.move_in())
+  }
+
+  <button class="small" disabled={@is_full} on.click={move_in()}>
+    if @is_full { "The house is full" } else { <Icon name={icons.user_plus}/> "Move someone in" }
+  </button>
+}
+
+view Mishaps() {
+  for who in 0..composer.house.residents.size {
+    for mishap in mishaps(composer.house, composer.scenes, who) {
+      <p class="mishap warning"><Icon name={icons.info}/>{mishap}</p>
+    }
+  }
+}
+
 view Row(resident: Resident) {
-  <li style.--hue="{resident.hue()}">
-    <span class="name">{resident.name}</span>
+  live is_open = selection.chosen == resident.id
+
+  <li class.open={@is_open} style.--hue="{resident.hue()}">
+    <button class="plain name" aria-expanded={@is_open} on.click={selection.toggle(resident.id)}>
+      {resident.name}
+    </button>
     <Track resident={resident}/>
+    if @is_open { <Planner resident={resident}/> }
   </li>
 }
 
@@ -118,5 +147,5 @@ fn percent(minute: Minute) -> F64 { 100.0 * F64(time_x(minute)) / F64(score_widt
 fn minute_under(event: PointerEvent) -> Minute { minute_at(event.x / event.width) }
 
 fn put(resident: Resident) {
-  composer.adjust(house => house.change_resident(resident.id, it => it = copy resident))
+  composer.adjust_resident(resident.id, it => it = copy resident)
 }

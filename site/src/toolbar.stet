@@ -5,6 +5,7 @@ import widgets/toasts
 import ./composer
 import ./examples { Example }
 import ./house { House }
+import ./selection
 import ./surprise { surprise_house }
 
 pub view Toolbar() {
@@ -45,5 +46,6 @@ pub view Toolbar() {
 fn open(house: House, name: Str) {
   if house == composer.house { return }
   composer.change(it => it = copy house)
+  selection.choose(none)
   toasts.show("Opened {name}. Undo brings back the last one.")
 }

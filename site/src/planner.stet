@@ -1,0 +1,126 @@
+// The form for one resident. It can do all that dragging can, with a keyboard.
+import icons { Icon }
+import ./clock { Minute, clock_time, last_minute }
+import ./composer
+import ./floors { Apartment, top_floor }
+import ./resident { Resident }
+import ./schedule { Visit, start_of_visit }
+import ./selection
+
+pub view Planner(resident: Resident) {
+  live last = resident.schedule.times.size - 1
+
+  <div class="planner">
+    <div class="fields">
+      <Name resident={resident}/>
+      <FloorChoice
+        label="Lives on"
+        floor={resident.home}
+        on.choose={composer.change_resident(resident.id, it => it.move_to(value))}
+      />
+    </div>
+    <div class="fields">
+      <Time label="Comes home" resident={resident} at={0}/>
+      <Time label="Goes to bed" resident={resident} at={@last}/>
+    </div>
+    for number, visit in resident.schedule.visits() key number {
+      <VisitFields resident={resident} number={number} visit={visit}/>
+    }
+    <div class="row">
+      <button
+        class="small"
+        disabled={not resident.schedule.has_room_for_visit()}
+        on.click={composer.change_resident(resident.id, it => it.visit_a_neighbor())}
+      >
+        <Icon name={icons.plus}/>
+        "Add a visit"
+      </button>
+      <button
+        class="small ghost danger end"
+        on.click={
+          composer.change(house => house.move_out(resident.id))
+          selection.choose(none)
+        }
+      >
+        "Move out"
+      </button>
+    </div>
+  </div>
+}
+
+view VisitFields(resident: Resident, number: Size, visit: Visit) {
+  <div class="fields" role="group" aria-label="Visit {number + 1}">
+    <FloorChoice
+      label="Visit {number + 1} is to"
+      floor={visit.host}
+      except={resident.home}
+      on.choose={composer.change_resident(resident.id, it => it.schedule.hosts[number] = value)}
+    />
+    <Time label="Sets off" resident={resident} at={start_of_visit(number)}/>
+    <Time label="Heads home" resident={resident} at={start_of_visit(number) + 1}/>
+    <button
+      class="ghost icon"
+      aria-label="Cancel visit {number + 1}"
+      data-tip="Cancel this visit"
+      on.click={composer.change_resident(resident.id, it => it.schedule.remove_visit(number))}
+    >
+      <Icon name={icons.x}/>
+    </button>
+  </div>
+}
+
+view Name(resident: Resident) {
+  // The saved name is tidied at each key, so the field keeps the exact text until it's left.
+  var typed: Text? = none
+
+  fn rename(name: Str) {
+    @typed = name
+    composer.adjust_resident(resident.id, it => it.rename(name))
+  }
+
+  fn finish() {
+    @typed = none
+    composer.end_gesture()
+  }
+
+  <label>
+    "Name"
+    <input
+      maxlength="24"
+      value={@typed else resident.name}
+      on.input={rename(value)}
+      on.blur={finish()}
+    />
+  </label>
+}
+
+view FloorChoice(label: Str, floor: Apartment, except: Apartment? = none, on.choose: Apartment) {
+  <label>
+    {label}
+    <select value={floor} on.change={on.choose(value)}>
+      for choice in reverse 1..=top_floor {
+        if choice != except { <option value="{choice}">"Floor {choice}"</option> }
+      }
+    </select>
+  </label>
+}
+
+// `at` is a position in the schedule's times.
+view Time(label: Str, resident: Resident, at: Size) {
+  live minute = resident.schedule.times[at]
+
+  <label>
+    <span>"{label} " <b>{clock_time(@minute)}</b></span>
+    <input
+      type="range"
+      aria-label={label}
+      aria-valuetext={clock_time(@minute)}
+      min="0"
+      max={last_minute}
+      value={@minute}
+      on.input={composer.adjust_resident(resident.id, it => it.schedule.move_time(at, value))}
+      on.pointerup={composer.end_gesture()}
+      on.blur={composer.end_gesture()}
+    />
+  </label>
+}

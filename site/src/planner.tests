@@ -1,0 +1,86 @@
+import test_tabs { BrowserTab, css }
+import ./house { House }
+import ./pages { initials, open_house, saved_house }
+import ./samples { two_neighbors }
+import ./schedule { Schedule }
+
+with test_tabs
+
+fn plan_for(name: Str) -> BrowserTab {
+  tab = open_house(two_neighbors())
+  tab.click(name)
+  tab
+}
+
+test "the first resident of an empty house makes its first notes" {
+  tab = open_house(House([]))
+  tab.click("Move someone in")
+  expect tab.value("Name") == "Ada" and initials(tab) == "AA" and tab.count(css(".held")) == 1
+  tab.click("Move out")
+  expect tab.is_visible("Move someone in, and their ride home will be the first notes.")
+}
+
+test "a full house says so" {
+  var house = House([])
+  for _ in 0..23 { house.move_in() }
+  tab = open_house(house)
+  tab.click("Move someone in")
+  expect tab.is_disabled("The house is full")
+}
+
+test "picking a name dims everyone else's notes, until it's picked again" {
+  tab = plan_for("Bruno")
+  expect tab.texts(css(".chime:not(.dim) text")) == ["B", "B"]
+  tab.click("Bruno")
+  expect tab.count(css(".dim")) == 0 and tab.count(css(".planner")) == 0
+}
+
+test "a name is saved as it's typed, and is one step of Undo" {
+  tab = plan_for("Bruno")
+  tab.type("Name", "Mary Ann")
+  expect saved_house(tab).residents[1].name == "Mary Ann" and initials(tab) == "AAMMAAAA"
+  tab.click("Undo")
+  expect tab.value("Name") == "Bruno" and tab.is_disabled("Undo")
+}
+
+test "a name that's left blank comes back" {
+  tab = plan_for("Bruno")
+  tab.type("Name", " ")
+  tab.focus("Lives on")
+  expect tab.value("Name") == "Bruno"
+}
+
+test "a visit can be added, changed and canceled" {
+  tab = plan_for("Bruno")
+  tab.click("Add a visit")
+  tab.type("Visit 1 is to", "Floor 3")
+  tab.type("Sets off", "40")
+  tab.type("Heads home", "55")
+  expect saved_house(tab).residents[1].schedule == Schedule { times: [20, 40, 55, 90], hosts: [3] }
+  expect tab.texts(css(".planner b")) == ["6:20", "7:30", "6:40", "6:55"]
+  tab.click("Cancel visit 1")
+  expect saved_house(tab) == two_neighbors()
+}
+
+test "a bedtime can't come before the arrival" {
+  tab = plan_for("Bruno")
+  for wanted in ["3", "0"] {
+    tab.type("Goes to bed", wanted)
+    expect tab.value("Goes to bed") == "25"
+  }
+}
+
+test "moving in with one's host turns the visit round" {
+  tab = plan_for("Ada")
+  tab.type("Lives on", "Floor 5")
+  expect tab.value("Visit 1 is to") == "3" and tab.texts(css(".arrival")) == ["5", "5"]
+}
+
+test "a plan that goes wrong is explained until it's mended" {
+  tab = plan_for("Bruno")
+  expect tab.texts(css(".mishap")) == ["From 7:30, nobody on floor 5 is up to let Ada in."]
+  tab.type("Goes to bed", "359")
+  expect tab.count(css(".mishap")) == 0
+  tab.type("Comes home", "354")
+  expect tab.texts(css(".mishap"))[1] == "Bruno is still on the way at midnight."
+}
