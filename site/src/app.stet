@@ -3,6 +3,7 @@ import widgets/toasts
 import widgets/tooltips
 import ./composer
 import ./dispatcher { Dispatcher }
+import ./note_list { NoteList }
 import ./player
 import ./speaker { Speaker, WebAudio }
 import ./stage { Stage }
@@ -47,6 +48,7 @@ view Page() {
       <div class="settings"><Dispatcher/><Tunings/></div>
       <Timetable/>
     </div>
+    <NoteList/>
     <tooltips.Tooltips/>
     <toasts.ToastList/>
   </main>
