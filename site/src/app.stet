@@ -5,6 +5,7 @@ import ./composer
 import ./dispatcher { Dispatcher }
 import ./note_list { NoteList }
 import ./player
+import ./sharing
 import ./speaker { Speaker, WebAudio }
 import ./stage { Stage }
 import ./timetable { Timetable }
@@ -49,6 +50,7 @@ view Page() {
       <Timetable/>
     </div>
     <NoteList/>
+    <sharing.Offer/>
     <tooltips.Tooltips/>
     <toasts.ToastList/>
   </main>

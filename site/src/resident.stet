@@ -12,7 +12,11 @@ const usual_names: List<Text> = [
 
 pub type ResidentId = Int where 0 <= it < most_residents
 
-pub data Resident { key id: ResidentId, name: Text, home: Apartment, schedule: Schedule }
+const most_name_bytes = 96
+
+pub type Name = Text where 1 <= it.size <= most_name_bytes
+
+pub data Resident { key id: ResidentId, name: Name, home: Apartment, schedule: Schedule }
   where not schedule.hosts.has(home)
 
 pub Resident is Json
@@ -28,7 +32,7 @@ pub fn Resident.initial(self) -> Text {
 
 // A blank name brings back the one that they moved in with.
 pub fn Resident.rename(edit self, name: Str) {
-  @name = if name.is_blank() { usual_names[@id] } else { name.trim() }
+  @name = if name.is_blank() { usual_names[@id] } else { name.trim().first_bytes(most_name_bytes) }
 }
 
 // Nobody visits their own apartment, so a visit to the new floor becomes one to the old.

@@ -6,6 +6,7 @@ import ./composer
 import ./examples { Example }
 import ./house { House }
 import ./selection
+import ./sharing { Share }
 import ./surprise { surprise_house }
 
 pub view Toolbar() {
@@ -22,6 +23,7 @@ pub view Toolbar() {
       <Icon name={icons.dices}/>
       "Surprise me"
     </button>
+    <Share/>
     <button
       class="ghost icon"
       aria-label="Undo"
