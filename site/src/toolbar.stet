@@ -5,6 +5,7 @@ import widgets/toasts
 import ./composer
 import ./examples { Example }
 import ./house { House }
+import ./recording { Record }
 import ./selection
 import ./sharing { Share }
 import ./surprise { surprise_house }
@@ -24,6 +25,7 @@ pub view Toolbar() {
       "Surprise me"
     </button>
     <Share/>
+    <Record/>
     <button
       class="ghost icon"
       aria-label="Undo"
