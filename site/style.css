@@ -10,6 +10,16 @@
   --beat: 167ms;
 }
 
+main.dark {
+  --background: #111226;
+  --card: #111226;
+  --popover: #1f2040;
+  --secondary: #282949;
+  --muted: #282949;
+  --accent: #31325a;
+  --border: #2e2f52;
+}
+
 html, body { background: #0d0e1e }
 
 main { display: grid; grid-template-columns: minmax(0, 1fr); gap: 0.75rem; max-width: 1400px; margin: 0 auto; padding: 0.9rem 20px 3rem; background: none }
@@ -27,3 +37,11 @@ h2 { margin: 0; font-size: 1.1rem; font-weight: 500 }
 .panel p { margin: 0; font-size: 0.85rem }
 .setting { display: flex; align-items: center; justify-content: space-between; gap: 0.5rem; width: 100%; font-weight: 400 }
 .setting select { width: auto }
+
+@media (max-width: 900px) {
+  main { padding-inline: 10px }
+  .toolbar { --gap: 0rem; font-size: 0.85rem }
+  .toolbar > button { padding-inline: 0.5rem }
+  .desk { grid-template-columns: minmax(0, 1fr); gap: 0.75rem }
+  .settings { margin-right: 0 }
+}

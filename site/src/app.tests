@@ -85,3 +85,16 @@ test "Space still presses whichever button has the focus" with Speaker = Listene
   tab.press_in("Cars: 3", "space")
   expect tab.count(css(".car")) == 3 and tab.is_visible("Play")
 }
+
+test "the page fits a phone, with everything open" {
+  tab = open_tab("/")
+  tab.resize(360, 740)
+  tab.click("Hugo")
+  tab.click("Show the list")
+  expect not tab.overflows_horizontally(css("html"))
+}
+
+test "random use breaks nothing" {
+  set_time_limit(120s)
+  open_tab("/").run_random_steps(80)
+}

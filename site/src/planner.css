@@ -3,3 +3,8 @@
 label { flex: 1 1 7.5rem; min-width: 0; font-size: 0.8rem; font-weight: 400 }
 label b { color: var(--own); font-variant-numeric: tabular-nums }
 input, select { width: 100%; min-width: 0 }
+
+@media (max-width: 600px) {
+  .fields { display: grid; grid-template-columns: repeat(2, minmax(0, 1fr)) }
+  .fields button { grid-area: 1 / 2; justify-self: end }
+}

@@ -1,5 +1,7 @@
 .staff { display: block; width: 100%; cursor: col-resize; user-select: none }
-.line { fill: #191a38; opacity: 0.88 }
+.line { fill: #1d1e40; opacity: 0.88 }
+.shaded { fill: #101128 }
+.line-name { display: none; fill: #a5a1c4; font-size: 10px }
 .bar-line { stroke: #ffffff1c }
 .hour { fill: #a5a1c4; font-size: 11px }
 .playhead { stroke: #fff6dc; stroke-width: 1.5; pointer-events: none }
@@ -26,4 +28,12 @@
 @media (prefers-reduced-motion: no-preference) {
   :global(.playing) .playhead { transition: translate var(--beat) linear }
   :global(.playing) .note:not(.ringing) .ripple { transition: opacity 1s ease-out, scale 1s ease-out }
+}
+
+@media (max-width: 900px) {
+  .caption p { font-size: 0.95rem }
+}
+
+@media (max-width: 700px) {
+  .line-name { display: block }
 }

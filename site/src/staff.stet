@@ -52,7 +52,18 @@ pub view Staff() {
 
 view Paper() {
   for floor in lobby..=top_floor {
-    <rect class="line" y={ceiling_y(floor)} width={score_width} height={floor_height - 1}/>
+    <rect
+      class="line"
+      class.shaded={floor % 2 == 1}
+      y={ceiling_y(floor)}
+      width={score_width}
+      height={floor_height - 1}
+    />
+    for minute in 0..evening_minutes by 120 {
+      <text class="line-name" x={time_x(minute) + 12} y={ceiling_y(floor) + 40}>
+        {pitch_name(composer.house.pitches[floor])}
+      </text>
+    }
   }
   for hour in 0..evening_minutes / 60 {
     <path class="bar-line" d="M {time_x(60 * hour)} {roof_y} V {ground_y + 18}"/>

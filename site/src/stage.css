@@ -17,3 +17,10 @@
 }
 
 .score { display: grid; grid-template: minmax(0, 1fr) auto / minmax(0, 1fr) }
+
+/* On a narrow screen the score goes below the house, and scrolls so that its initials stay legible. */
+@media (max-width: 700px) {
+  .stage { grid-template-columns: minmax(0, 440fr) minmax(0, 60fr) }
+  .score { grid-column: 1 / -1; grid-template-rows: 3.4rem auto; margin-top: -5.2%; background: #15142a }
+  .sheet { display: grid; grid-template-columns: 740px; overflow-x: auto }
+}

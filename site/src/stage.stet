@@ -1,10 +1,18 @@
 // The house and its score, under a sky that darkens as the evening goes on.
 import ./building { Building }
+import ./layout { time_x }
 import ./player
 import ./staff { Caption, Staff }
 import ./tuner { Pitches }
 
 const minutes_of_dusk = 170
+
+// Where the score has to scroll, it turns to the music twice an hour, and can be read in between.
+task turn_page {
+  restart on player.minute / 30
+
+  Window.scroll("sheet", max(time_x(player.minute - 60), 0), 0)
+}
 
 // Things glide only while the evening plays, and not when it jumps back to its start.
 pub view Stage() {
@@ -15,6 +23,6 @@ pub view Stage() {
   >
     <Building/>
     <Pitches/>
-    <div class="score"><Caption/><div class="sheet"><Staff/></div></div>
+    <div class="score"><Caption/><div class="sheet" id="sheet"><Staff/></div></div>
   </div>
 }

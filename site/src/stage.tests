@@ -46,3 +46,12 @@ test "a floor's room, car, pitch and line of the score are level at any width" {
     expect middles.all(middle => (middle - middles[0]).abs() < 2.0)
   }
 }
+
+test "on a phone, the score scrolls to keep the music in view" {
+  tab = open_house(two_neighbors())
+  tab.resize(390, 800)
+  for minute in ["300", "5"] {
+    tab.type("Time", minute)
+    expect 10.0 < tab.bounding_box(css(".playhead")).x < 380.0
+  }
+}
