@@ -1,7 +1,17 @@
 import math { tau }
-import test_tabs { becomes_true }
+import test_tabs { wait }
+import ./house { House }
 import ./pages { open_house }
-import ./samples { two_neighbors }
+import ./samples { full_house, two_neighbors }
+
+fn recorded(house: House) -> List<u8> {
+  tab = open_house(house)
+  tab.click("Save audio")
+
+  // Rendering takes real time, which the page's clock doesn't measure. The time limit bounds it.
+  while tab.attribute("Save audio", "aria-busy") == "true" { wait(1s) }
+  tab.downloads()[0].body
+}
 
 // How strong a frequency is in the left channel during one minute of the evening, from 0 to 1.
 fn strength(wav: [u8], minute: Int, hertz: F64) -> F64 {
@@ -21,10 +31,7 @@ fn strength(wav: [u8], minute: Int, hertz: F64) -> F64 {
 
 test "the sound itself has each note, and a window is silent once it's dark" with test_tabs {
   set_time_limit(120s)
-  tab = open_house(two_neighbors())
-  tab.click("Save audio")
-  expect becomes_true(60s, () => tab.attribute("Save audio", "aria-busy") != "true")
-  wav = tab.downloads()[0].body
+  wav = recorded(two_neighbors())
   (g3, e4, g4) = (196.0, 329.6, 392.0)
   (heard, silent) = (0.015, 0.0002)
 
@@ -36,4 +43,12 @@ test "the sound itself has each note, and a window is silent once it's dark" wit
   expect strength(wav, 89, g4) > heard and strength(wav, 91, g4) < silent
   expect strength(wav, 91, e4) < silent
   expect strength(wav, 299, e4) > heard and strength(wav, 301, e4) < silent
+}
+
+test "a full house is loud enough, and doesn't clip" with test_tabs {
+  set_time_limit(300s)
+  wav = recorded(full_house())
+  var peak = 0
+  for at in 44..wav.size by 2 { peak = max(peak, Int(i16.wrap(wav.load_le16(at))).abs()) }
+  expect 8_000 < peak < 32_000
 }

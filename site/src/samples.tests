@@ -14,3 +14,14 @@ pub fn two_neighbors() -> House {
   bruno = Resident(1, 5, Schedule { times: [20, 90] })
   House { ..House([ada, bruno], tuning: :major), cars: 1 }
 }
+
+// As many residents and cars as a house can have, all of them busy.
+pub fn full_house() -> House {
+  var house = House { ..House([]), cars: 3, rings_in_passing: true }
+  for id in 0..24 {
+    house.move_in()
+    for _ in 0..4 { house.change_resident(id, it => it.visit_a_neighbor()) }
+  }
+
+  house
+}

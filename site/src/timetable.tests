@@ -1,6 +1,6 @@
-import test_tabs { BrowserTab, css }
+import test_tabs { BrowserTab, css, wait }
 import ./pages { attribute, open_house, saved_house }
-import ./samples { two_neighbors }
+import ./samples { full_house, two_neighbors }
 
 with test_tabs
 
@@ -64,4 +64,17 @@ test "a plan is drawn directly below the note that it ends" {
   bedtime = tab.bounding_box(css("[data-resident=Bruno] .bedtime"))
   expect (tab.bounding_box(css(".visit")).x - windows[0]).abs() < 1.0
   expect (bedtime.x + bedtime.width / 2.0 - windows[1]).abs() < 1.0
+}
+
+test "a full house can be rearranged while it plays" {
+  tab = open_house(full_house())
+  tab.click("Play")
+  pull(tab, 350, 358)
+  for minute in 345..=355 {
+    tab.point_at(ada(), x_of(tab, minute), 14.0)
+    wait(200ms)
+  }
+
+  tab.pointer_up()
+  expect times(tab).last() == 355 and tab.is_visible("Pause")
 }
