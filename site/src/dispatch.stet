@@ -4,7 +4,7 @@ import ./clock { Minute }
 import ./floors { Floor, lobby }
 
 pub table Policy | label: Str     | effect: Str {
-  sweep          | "Sweep"        | "Up, then down, stopping for every call. Makes scales."
+  sweep          | "Sweep"        | "Up, then down, taking calls on the way. Makes scales."
   oldest         | "Oldest call"  | "Whoever called first is served first. Makes leaps."
   nearest        | "Nearest call" | "Always the closest floor. Makes turns and small steps."
 }

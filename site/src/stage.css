@@ -1,10 +1,19 @@
 /* The columns are in proportion to their drawings' widths, so the floors line up at any size. */
 .stage {
-  --star: color-mix(in srgb, transparent, #ffffff80 var(--night));
+  position: relative;
+  isolation: isolate;
   display: grid;
   grid-template-columns: minmax(0, 440fr) minmax(0, 60fr) minmax(0, 740fr);
   border-radius: 14px;
   overflow: hidden;
+}
+
+/* The sky has no children, since each change to --night would make the browser restyle them all. */
+.sky {
+  --star: color-mix(in srgb, transparent, #ffffff80 var(--night));
+  position: absolute;
+  inset: 0;
+  z-index: -1;
   background:
     linear-gradient(to top, #15142a 5.4%, transparent 0),
     radial-gradient(circle at 20px 18px, var(--star) 0.6px, transparent 1.5px) 0 0 / 173px 131px,
