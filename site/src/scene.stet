@@ -33,6 +33,14 @@ pub spec fn Scene.follows(self, before: Scene, house: House) -> Bool {
     }
 }
 
+spec fn Scene.needs_stop(self, who: Size, car: Int, floor: Floor) -> Bool {
+  match @places.get(who) {
+    some(:waiting(trip)) => trip.car == car and trip.from == floor
+    some(:riding(trip)) => trip.car == car and trip.to == floor
+    else => false
+  }
+}
+
 // Before the evening begins, everyone is out and the cars are in the lobby.
 pub fn Scene.new(house: House) -> Scene {
   claim result.is_of(house)
@@ -77,6 +85,25 @@ pub fn Scene.calls_for(self, car: Size) -> List<Call> {
 pub fn Scene.next(self, house: House, minute: Minute) -> Scene {
   proved require @is_of(house)
   claim result.follows(self, house)
+
+  // No car sits idle with someone shut inside it.
+  claim every place in @places {
+    if place is :riding(trip) and trip.car < house.cars {
+      result.cars[trip.car].activity != :resting
+    }
+  }
+
+  // No car stops for someone who has no use for it there.
+  claim every at, car in result.cars {
+    if car.activity is :stopped(call) { @needs_stop(call.caller, at, car.floor) }
+  }
+
+  // Nobody who's at home keeps their window sounding past their bedtime.
+  claim every who, resident in house.residents {
+    if @places[who] == :home and minute >= resident.schedule.bedtime() {
+      result.places[who] == :asleep
+    }
+  }
 
   cars = List.filled_by(@cars.size, car => drive(house.policy, @calls_for(car), @cars[car]))
   var places = @places

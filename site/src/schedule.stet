@@ -35,8 +35,8 @@ pub fn Schedule.visits(self) -> List<Visit> {
 }
 
 pub fn Schedule.plan_at(self, minute: Minute) -> Plan {
-  if minute < @arrival() { return :out }
   if minute >= @bedtime() { return :sleep }
+  if minute < @arrival() { return :out }
   current = @visits().first_where(visit => visit.from <= minute < visit.until) else return :stay_in
   :visit(current.host)
 }
