@@ -2,7 +2,9 @@ import math { tau }
 import test_tabs { wait }
 import ./house { House }
 import ./pages { open_house }
+import ./resident { Resident }
 import ./samples { full_house, two_neighbors }
+import ./schedule { Schedule }
 
 fn recorded(house: House) -> List<u8> {
   tab = open_house(house)
@@ -31,8 +33,10 @@ fn strength(wav: [u8], minute: Int, hertz: F64) -> F64 {
 
 test "the sound itself has each note, and a window is silent once it's dark" with test_tabs {
   set_time_limit(120s)
-  wav = recorded(two_neighbors())
-  (g3, e4, g4) = (196.0, 329.6, 392.0)
+  var house = two_neighbors()
+  house.residents.push(Resident(2, 8, Schedule { times: [150, 250] }))
+  wav = recorded(house)
+  (g3, e4, g4, c5) = (196.0, 329.6, 392.0, 523.3)
   (heard, silent) = (0.015, 0.0002)
 
   // The first chime is in the lobby, and then both windows are lit.
@@ -43,6 +47,9 @@ test "the sound itself has each note, and a window is silent once it's dark" wit
   expect strength(wav, 89, g4) > heard and strength(wav, 91, g4) < silent
   expect strength(wav, 91, e4) < silent
   expect strength(wav, 299, e4) > heard and strength(wav, 301, e4) < silent
+
+  // Cleo is on the top floor in between.
+  expect strength(wav, 240, c5) > heard
 }
 
 test "a full house is loud enough, and doesn't clip" with test_tabs {

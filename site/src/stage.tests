@@ -1,4 +1,5 @@
 import test_tabs { css }
+import ./house { House }
 import ./pages { attribute, initials, open_house }
 import ./samples { two_neighbors }
 
@@ -54,4 +55,27 @@ test "on a phone, the score scrolls to keep the music in view" {
     tab.type("Time", minute)
     expect 10.0 < tab.bounding_box(css(".playhead")).x < 380.0
   }
+}
+
+test "Ada is drawn inside the car or the room that she's in, and counted there" {
+  tab = open_house(two_neighbors())
+  moments = [
+    ("13", ".cab", "1 out · 1 riding"),
+    ("70", ".room[data-floor='5']", "1 visiting · 1 home"),
+    ("200", ".room[data-floor='3']", "1 home · 1 asleep"),
+  ]
+
+  for (minute, place, census) in moments {
+    tab.type("Time", minute)
+    expect tab.bounding_box(css("[data-tip=Ada]")).overlaps(tab.bounding_box(css(place)))
+    expect tab.texts(css(".census")) == [census]
+  }
+}
+
+test "each car has its own route, on its own track of each line" {
+  tab = open_house(House { ..two_neighbors(), cars: 2, capacity: 1 })
+  tab.click("Bruno")
+  tab.type("Comes home", "10")
+  expect attribute(tab, ".route-0", "points").contains(" 50,297 ")
+  expect attribute(tab, ".route-1", "points").contains(" 50,223 ")
 }

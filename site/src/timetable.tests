@@ -78,3 +78,9 @@ test "a full house can be rearranged while it plays" {
   tab.pointer_up()
   expect times(tab).last() == 355 and tab.is_visible("Pause")
 }
+
+test "an arrival is drawn at its minute" {
+  tab = open_house(two_neighbors())
+  arrival = tab.bounding_box(css("[data-resident=Bruno] .arrival"))
+  expect (arrival.x + arrival.width / 2.0 - tab.bounding_box(ada()).x - x_of(tab, 20)).abs() < 1.0
+}
