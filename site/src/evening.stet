@@ -13,9 +13,42 @@ pub fn play_out(house: House) -> List<Scene> {
     every car: Int { riders(scene.places, car) <= house.capacity }
   }
 
-  // Each car obeys the house's policy, and nobody changes floors except in a car.
-  claim result[0].follows(Scene(house), house)
-  claim every minute in 1..result.size { result[minute].follows(result[minute - 1], house) }
+  // Each car obeys the house's policy, nobody changes floors except in a car, and everyone acts on
+  // their plan for that very minute.
+  claim result[0].follows(Scene(house), house, 0)
+  claim every minute in 1..result.size { result[minute].follows(result[minute - 1], house, minute) }
+
+  // Everyone is out until their arrival, and never again.
+  claim every minute, scene in result {
+    every who, resident in house.residents {
+      (scene.places[who] == :away) == (minute < resident.schedule.arrival())
+    }
+  }
+
+  // Nobody falls asleep early.
+  claim every minute, scene in result {
+    every who, resident in house.residents {
+      if scene.places[who] == :asleep { minute >= resident.schedule.bedtime() }
+    }
+  }
+
+  // Nobody wakes.
+  claim every minute in 1..result.size {
+    every who in 0..house.residents.size {
+      if result[minute - 1].places[who] == :asleep { result[minute].places[who] == :asleep }
+    }
+  }
+
+  // From their bedtime on, someone who's at home goes to sleep. So they light their window only in
+  // the minute that they step out of a car.
+  claim every minute in 1..result.size {
+    every who, resident in house.residents {
+      (before, after) = (result[minute - 1].places[who], result[minute].places[who])
+      if minute >= resident.schedule.bedtime() {
+        (before != :home or after == :asleep) and (after != :home or before is :riding(_))
+      }
+    }
+  }
 
   var scenes: List<Scene> = [Scene(house).next(house, 0)]
   for minute in 1..evening_minutes { scenes.push(scenes[minute - 1].next(house, minute)) }

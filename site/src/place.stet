@@ -3,6 +3,7 @@
 import ./clock { Minute }
 import ./dispatch { Car }
 import ./floors { Apartment, Floor, lobby }
+import ./schedule { Plan }
 
 // `since` is when the resident sent for the car.
 pub data Trip { car: Size, from: Floor, to: Apartment, since: Minute }
@@ -45,4 +46,30 @@ pub spec fn is_one_step(before: Place, after: Place, home: Apartment, cars: [Car
   }
 
   after.floor(home) == before.floor(home)
+}
+
+// Everyone finishes a trip before they act on their plan for this minute. If they're on the wrong
+// floor for that plan, they send for a car at once.
+pub spec fn keeps_to(
+  plan: Plan,
+  minute: Int,
+  before: Place,
+  after: Place,
+  home: Apartment,
+) -> Bool {
+  if before is :waiting(trip) { return after == before or after == :riding(trip) }
+  if before is :riding(trip) {
+    return after == before or after == if trip.to == home { :home } else { :visiting(trip.to) }
+  }
+
+  goal: Place = match plan {
+    :out => before
+    :stay_in => :home
+    :visit(host) => :visiting(host)
+    :sleep => :asleep
+  }
+
+  (from, to) = (before.floor(home), goal.floor(home))
+  if from == to { return after == goal }
+  after is :waiting(trip) and trip.from == from and trip.to == to and trip.since == minute
 }

@@ -1,9 +1,9 @@
 // One minute of the evening, and how it leads to the next.
 import ./clock { Minute }
 import ./dispatch { Call, Car, drive, obeys }
-import ./floors { Apartment, Floor }
+import ./floors { Apartment, Floor, lobby }
 import ./house { Capacity, House }
-import ./place { Place, Trip, has_stopped, is_one_step }
+import ./place { Place, Trip, has_stopped, is_one_step, keeps_to }
 import ./resident { Resident }
 
 // `places` has one place for each of the house's residents, in the same order.
@@ -22,7 +22,7 @@ pub spec fn Scene.is_of(self, house: House) -> Bool {
   @places.size == house.residents.size and @cars.size == house.cars and @capacity == house.capacity
 }
 
-pub spec fn Scene.follows(self, before: Scene, house: House) -> Bool {
+pub spec fn Scene.follows(self, before: Scene, house: House, minute: Minute) -> Bool {
   @is_of(house)
     and before.is_of(house)
     and every car in 0..house.cars {
@@ -30,6 +30,15 @@ pub spec fn Scene.follows(self, before: Scene, house: House) -> Bool {
     }
     and every who in 0..house.residents.size {
       is_one_step(before.places[who], @places[who], house.residents[who].home, @cars)
+    }
+    and every who, resident in house.residents {
+      keeps_to(
+        resident.schedule.plan_at(minute),
+        minute,
+        before.places[who],
+        @places[who],
+        resident.home,
+      )
     }
 }
 
@@ -44,6 +53,8 @@ spec fn Scene.needs_stop(self, who: Size, car: Int, floor: Floor) -> Bool {
 // Before the evening begins, everyone is out and the cars are in the lobby.
 pub fn Scene.new(house: House) -> Scene {
   claim result.is_of(house)
+  claim every place in result.places { place == :away }
+  claim every car in result.cars { car.floor == lobby and car.activity == :resting }
 
   Scene {
     places: List.filled(house.residents.size, Place.away),
@@ -84,7 +95,7 @@ pub fn Scene.calls_for(self, car: Size) -> List<Call> {
 
 pub fn Scene.next(self, house: House, minute: Minute) -> Scene {
   proved require @is_of(house)
-  claim result.follows(self, house)
+  claim result.follows(self, house, minute)
 
   // No car sits idle with someone shut inside it.
   claim every place in @places {
@@ -148,6 +159,9 @@ fn follow_plan(
 ) -> Place {
   proved require place is not :riding(_)
   claim result is not :riding(_) and result.floor(resident.home) == place.floor(resident.home)
+  claim if place is not :waiting(_) {
+    keeps_to(resident.schedule.plan_at(minute), minute, place, result, resident.home)
+  }
 
   plan = resident.schedule.plan_at(minute)
   to = match plan {

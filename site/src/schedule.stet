@@ -35,6 +35,19 @@ pub fn Schedule.visits(self) -> List<Visit> {
 }
 
 pub fn Schedule.plan_at(self, minute: Minute) -> Plan {
+  // Each plan lasts from its own time until the next.
+  claim (result == :out) == (minute < @times[0])
+  claim (result == :sleep) == (minute >= @times[@times.size - 1])
+  claim every visit, host in @hosts {
+    if @times[2 * visit + 1] <= minute < @times[2 * visit + 2] { result == :visit(host) }
+  }
+
+  claim every stay in 0..=@hosts.size {
+    if @times[2 * stay] <= minute < @times[2 * stay + 1] { result == :stay_in }
+  }
+
+  claim if result is :visit(host) { @hosts.has(host) }
+
   if minute >= @bedtime() { return :sleep }
   if minute < @arrival() { return :out }
   current = @visits().first_where(visit => visit.from <= minute < visit.until) else return :stay_in
