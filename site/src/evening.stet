@@ -13,6 +13,13 @@ pub fn play_out(house: House) -> List<Scene> {
     every car: Int { riders(scene.places, car) <= house.capacity }
   }
 
+  // Nobody waits for a car that the house doesn't have, or rides in one.
+  claim every scene in result {
+    every place in scene.places {
+      if place.trip() is some(trip) { trip.car < house.cars }
+    }
+  }
+
   // Each car obeys the house's policy, nobody changes floors except in a car, and everyone acts on
   // their plan for that very minute.
   claim result[0].follows(Scene(house), house, 0)

@@ -30,6 +30,8 @@ pub fn Place.floor(self, home: Apartment) -> Floor {
 }
 
 pub fn has_stopped(cars: [Car], car: Size, floor: Floor) -> Bool {
+  claim result == (cars.get(car) is some(it) and it.floor == floor and it.activity is :stopped(_))
+
   car < cars.size and cars[car].is_open_at(floor)
 }
 

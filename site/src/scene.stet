@@ -13,6 +13,9 @@ pub type Scene {
   pub readonly capacity: Capacity,
 }
   claim is_within_capacity(@places, @capacity)
+  claim every place in @places {
+    if place.trip() is some(trip) { trip.car < @cars.size }
+  }
 
 spec fn is_within_capacity(places: [Place], capacity: Capacity) -> Bool {
   every car: Int { riders(places, car) <= capacity }
@@ -50,6 +53,20 @@ spec fn Scene.needs_stop(self, who: Size, car: Int, floor: Floor) -> Bool {
   }
 }
 
+spec fn nobody_jumps_the_queue(before: [Place], after: [Place]) -> Bool {
+  after.size == before.size and every who, place in before {
+    every other, ahead in before {
+      if place is :waiting(trip) and ahead is :waiting(older) and is_ahead_in_queue(older, trip) {
+        after[who] == place or after[other] == :riding(older)
+      }
+    }
+  }
+}
+
+spec fn is_ahead_in_queue(trip: Trip, other: Trip) -> Bool {
+  trip.car == other.car and trip.from == other.from and trip.since < other.since
+}
+
 // Before the evening begins, everyone is out and the cars are in the lobby.
 pub fn Scene.new(house: House) -> Scene {
   claim result.is_of(house)
@@ -63,10 +80,23 @@ pub fn Scene.new(house: House) -> Scene {
   }
 }
 
-pub fn riders(places: [Place], car: Int) -> Int { places.count(place => place.is_in_car(car)) }
+pub fn riders(places: [Place], car: Int) -> Int {
+  claim result == places.count(place => place is :riding(trip) and trip.car == car)
+
+  places.count(place => place.is_in_car(car))
+}
 
 // A full car doesn't hear the people who are waiting for it.
 fn Scene.call_from(self, caller: Size, car: Size) -> Call? {
+  spec place = @places.get(caller) else Place.away
+  claim (result is not none)
+    == (place.trip()?.car == car and (place is :riding(_) or riders(@places, car) < @capacity))
+  claim if result is some(call) {
+    call.caller == caller
+      and @needs_stop(caller, car, call.floor)
+      and place.trip()?.since == call.since
+  }
+
   match try @places.get(caller) {
     :riding(trip) if trip.car == car => Call { caller, floor: trip.to, since: trip.since }
     :waiting(trip) if trip.car == car and riders(@places, car) < @capacity => Call {
@@ -109,6 +139,23 @@ pub fn Scene.next(self, house: House, minute: Minute) -> Scene {
     if car.activity is :stopped(call) { @needs_stop(call.caller, at, car.floor) }
   }
 
+  // When a car stops, everyone who's bound for that floor gets off, and nobody is left waiting for
+  // it there unless it's full.
+  claim every who, place in @places {
+    if place is :riding(trip) and has_stopped(result.cars, trip.car, trip.to) {
+      result.places[who] is not :riding(_)
+    }
+  }
+
+  claim every who, place in @places {
+    if place is :waiting(trip) and has_stopped(result.cars, trip.car, trip.from) {
+      result.places[who] == :riding(trip) or riders(result.places, trip.car) == house.capacity
+    }
+  }
+
+  // Nobody gets on ahead of someone who has waited longer in the same queue.
+  claim nobody_jumps_the_queue(@places, result.places)
+
   // Nobody who's at home keeps their window sounding past their bedtime.
   claim every who, resident in house.residents {
     if @places[who] == :home and minute >= resident.schedule.bedtime() {
@@ -126,17 +173,64 @@ pub fn Scene.next(self, house: House, minute: Minute) -> Scene {
     }
   }
 
-  for who in @oldest_first() {
+  @board(edit places, cars)
+  Scene { places, cars, capacity: @capacity }
+}
+
+// Those who were waiting get into the cars that have stopped for them, for as long as there's room.
+fn Scene.board(self, edit places: List<Place>, cars: [Car]) {
+  proved require places.size == @places.size and is_within_capacity(places, @capacity)
+  proved require every who, place in @places {
+    if place is :waiting(_) { places[who] == place }
+  }
+
+  claim places.size == @places.size and is_within_capacity(places, @capacity)
+  claim every who, place in @places {
+    if place is :waiting(trip) and has_stopped(cars, trip.car, trip.from) {
+      places[who] == :riding(trip)
+        or (places[who] == place and riders(places, trip.car) == @capacity)
+    } else {
+      places[who] == (old places)[who]
+    }
+  }
+
+  claim nobody_jumps_the_queue(@places, places)
+
+  queue = @oldest_first()
+  for turn, who in queue {
+    invariant places.size == @places.size and is_within_capacity(places, @capacity)
+    invariant every other, place in @places {
+      places[other] == (old places)[other]
+        or (place is :waiting(trip)
+          and has_stopped(cars, trip.car, trip.from)
+          and places[other] == :riding(trip))
+    }
+
+    invariant every other in queue[..turn] {
+      if @places.get(other) is some(:waiting(trip)) and has_stopped(cars, trip.car, trip.from) {
+        places[other] == :riding(trip) or riders(places, trip.car) == @capacity
+      }
+    }
+
+    invariant nobody_jumps_the_queue(@places, places)
+
     if @places.get(who) is some(:waiting(trip)) and has_stopped(cars, trip.car, trip.from) {
       if riders(places, trip.car) < @capacity { places[who] = :riding(trip) }
     }
   }
-
-  Scene { places, cars, capacity: @capacity }
 }
 
 // The order in which people get into a car.
 fn Scene.oldest_first(self) -> List<Size> {
+  claim every who in result { who < @places.size }
+  claim every who in 0..@places.size { result.has(who) }
+  claim every later in 0..result.size {
+    every earlier in 0..later {
+      (@places[result[earlier]].trip()?.since else 0)
+        <= (@places[result[later]].trip()?.since else 0)
+    }
+  }
+
   everyone: List<Size> = List.filled_by(@places.size, who => who)
   everyone.sorted_by(who => @places[who].trip()?.since else 0)
 }
