@@ -16,7 +16,10 @@ pub fn beat_at(house: House, scenes: [Scene], minute: Size) -> Beat {
   require minute < scenes.size
 
   // A window's note sounds when somebody is home and awake there, and at no other time.
-  claim every note in result.chord { is_anyone_up(house, scenes[minute], note.floor) }
+  claim every note in result.chord {
+    is_anyone_up(house, scenes[minute], note.floor) and note.pitch == house.pitches[note.floor]
+  }
+
   claim every floor in 1..=top_floor {
     if is_anyone_up(house, scenes[minute], floor) {
       result.chord.has(WindowNote { floor, pitch: house.pitches[floor] })
@@ -31,6 +34,25 @@ pub fn beat_at(house: House, scenes: [Scene], minute: Size) -> Beat {
     }
   }
 
+  // If the house asks for it, cars ring the floors that they go by, and no others.
+  claim every pass in result.passes {
+    house.rings_in_passing
+      and minute > 0
+      and is_a_pass(house, scenes[minute - 1], scenes[minute], pass)
+  }
+
+  claim every at, car in scenes[minute].cars {
+    if house.rings_in_passing
+        and minute > 0
+        and car.activity is :moving(_)
+        and scenes[minute - 1].cars.get(at)?.activity is some(:moving(_)) {
+      any pass in result.passes { pass.car == at }
+    }
+  }
+
+  // Nothing sounds twice.
+  claim result.has_no_repeats()
+
   scene = scenes[minute]
   var beat = Beat { chimes: chimes(house, scene), chord: chord(house, scene) }
   if house.rings_in_passing and minute > 0 {
@@ -38,6 +60,18 @@ pub fn beat_at(house: House, scenes: [Scene], minute: Size) -> Beat {
   }
 
   beat
+}
+
+pub spec fn Beat.has_no_repeats(self) -> Bool {
+  is_in_order_of_car(@chimes) and is_in_order_of_car(@passes) and every later in 0..@chord.size {
+    every earlier in 0..later { @chord[earlier].floor < @chord[later].floor }
+  }
+}
+
+spec fn is_in_order_of_car(rings: [Ring]) -> Bool {
+  every later in 0..rings.size {
+    every earlier in 0..later { rings[earlier].car < rings[later].car }
+  }
 }
 
 spec fn is_anyone_up(house: House, scene: Scene, floor: Int) -> Bool {
@@ -50,6 +84,16 @@ spec fn is_a_stop(house: House, scene: Scene, chime: Ring) -> Bool {
     and chime.caller == call.caller
     and chime.floor == car.floor
     and chime.pitch == house.pitches[car.floor]
+}
+
+spec fn is_a_pass(house: House, before: Scene, scene: Scene, pass: Ring) -> Bool {
+  arriving = before.cars.get(pass.car) else return false
+  leaving = scene.cars.get(pass.car) else return false
+  arriving.activity is :moving(_)
+    and leaving.activity is :moving(call)
+    and pass.caller == call.caller
+    and pass.floor == arriving.floor
+    and pass.pitch == house.pitches[arriving.floor]
 }
 
 // A guest doesn't light a window, since they aren't at home.
