@@ -25,6 +25,9 @@ pub fn play_out(house: House) -> List<Scene> {
   claim result[0].follows(Scene(house), house, 0)
   claim every minute in 1..result.size { result[minute].follows(result[minute - 1], house, minute) }
 
+  // In the first minute nobody is home yet, and no car has been sent for.
+  claim result[0].is_still()
+
   // Everyone is out until their arrival, and never again.
   claim every minute, scene in result {
     every who, resident in house.residents {

@@ -12,19 +12,25 @@ pub data WindowNote { floor: Apartment, pitch: Pitch }
 // `chimes` are the stops, and `passes` are the floors that cars go by.
 pub data Beat { chimes: List<Ring> = [], passes: List<Ring> = [], chord: List<WindowNote> = [] }
 
+pub fn beats_of(house: House, scenes: [Scene]) -> List<Beat> {
+  claim result.size == scenes.size
+  claim every minute, beat in result { beat == beat_at(house, scenes, minute) }
+  claim every minute, beat in result {
+    beat.has_chord_of(house, scenes[minute]) and beat.has_no_repeats()
+  }
+
+  claim every minute, beat in result {
+    if scenes[minute].is_still() { beat == Beat {} }
+  }
+
+  List.filled_by(scenes.size, minute => beat_at(house, scenes, minute))
+}
+
 pub fn beat_at(house: House, scenes: [Scene], minute: Size) -> Beat {
   require minute < scenes.size
 
   // A window's note sounds when somebody is home and awake there, and at no other time.
-  claim every note in result.chord {
-    is_anyone_up(house, scenes[minute], note.floor) and note.pitch == house.pitches[note.floor]
-  }
-
-  claim every floor in 1..=top_floor {
-    if is_anyone_up(house, scenes[minute], floor) {
-      result.chord.has(WindowNote { floor, pitch: house.pitches[floor] })
-    }
-  }
+  claim result.has_chord_of(house, scenes[minute])
 
   // Cars chime wherever they stop, and nowhere else.
   claim every chime in result.chimes { is_a_stop(house, scenes[minute], chime) }
@@ -50,8 +56,9 @@ pub fn beat_at(house: House, scenes: [Scene], minute: Size) -> Beat {
     }
   }
 
-  // Nothing sounds twice.
+  // Nothing sounds twice, and a still house makes no sound at all.
   claim result.has_no_repeats()
+  claim if scenes[minute].is_still() { result == Beat {} }
 
   scene = scenes[minute]
   var beat = Beat { chimes: chimes(house, scene), chord: chord(house, scene) }
@@ -60,6 +67,18 @@ pub fn beat_at(house: House, scenes: [Scene], minute: Size) -> Beat {
   }
 
   beat
+}
+
+pub spec fn Beat.has_chord_of(self, house: House, scene: Scene) -> Bool {
+  has_only_lit_windows = every note in @chord {
+    is_anyone_up(house, scene, note.floor) and note.pitch == house.pitches[note.floor]
+  }
+
+  has_only_lit_windows and every floor in 1..=top_floor {
+    if is_anyone_up(house, scene, floor) {
+      @chord.has(WindowNote { floor, pitch: house.pitches[floor] })
+    }
+  }
 }
 
 pub spec fn Beat.has_no_repeats(self) -> Bool {
@@ -119,6 +138,8 @@ fn chord(house: House, scene: Scene) -> List<WindowNote> {
 }
 
 fn chimes(house: House, scene: Scene) -> List<Ring> {
+  claim every chime in result { is_a_stop(house, scene, chime) }
+
   var rings = List<Ring>()
   for at, car in scene.cars {
     if car.activity is :stopped(call) {

@@ -25,6 +25,10 @@ pub spec fn Scene.is_of(self, house: House) -> Bool {
   @places.size == house.residents.size and @cars.size == house.cars and @capacity == house.capacity
 }
 
+pub spec fn Scene.is_still(self) -> Bool {
+  not @places.has(:home) and every car in @cars { car.activity == :resting }
+}
+
 pub spec fn Scene.follows(self, before: Scene, house: House, minute: Minute) -> Bool {
   @is_of(house)
     and before.is_of(house)

@@ -1,7 +1,7 @@
 // Every note of an evening, with who caused it and why. It's read off the beats that are played.
 import ./floors { Floor, floor_phrase, lobby }
 import ./house { House }
-import ./music { Beat, Ring, WindowNote, beat_at, is_lit }
+import ./music { Beat, Ring, WindowNote, beat_at, beats_of, is_lit }
 import ./pitch { Pitch }
 import ./scene { Scene }
 
@@ -23,27 +23,94 @@ pub data Note {
 
 pub fn Note.involves(self, who: Size) -> Bool { @cause == who or @company.has(who) }
 
-// The notes are in the order in which they begin.
 pub fn write_score(house: House, scenes: [Scene]) -> List<Note> {
-  beats = List.filled_by(scenes.size, minute => beat_at(house, scenes, minute))
+  // The score has every note that's played and no other, with the right cause for each. That
+  // takes an evening whose first minute is still, as `play_out` claims of them all.
+  claim every note in result { is_played(note, beats_of(house, scenes)) }
+  claim if scenes.first() is some(first) and first.is_still() {
+    every minute, beat in beats_of(house, scenes) { is_written(beat, minute, result) }
+  }
+
+  claim every note in result {
+    if note.voice == :window { is_lit_by_its_cause(note, house, scenes) }
+  }
+
+  // The notes are in the order in which they begin, and none is there twice.
+  claim is_in_order(result)
+
+  beats = beats_of(house, scenes)
   var notes = List<Note>()
 
   // Nothing sounds in the first minute, since nobody has sent for a car before it.
   for minute in 1..beats.size {
-    (before, scene, beat) = (scenes[minute - 1], scenes[minute], beats[minute])
-    for ring in beat.passes {
-      notes.push(struck(:passing, ring, minute, passing_story(house, ring)))
+    invariant every note in notes { note.from < minute }
+    invariant every note in notes { is_played(note, beats) }
+    invariant every note in notes {
+      if note.voice == :window { is_lit_by_its_cause(note, house, scenes) }
     }
 
-    for ring in beat.chimes {
-      chime = struck(:chime, ring, minute, stop_story(house, before, scene, ring))
-      notes.push(Note { ..chime, company: company(before, scene, ring) })
+    invariant is_in_order(notes)
+    invariant if scenes.first() is some(first) and first.is_still() {
+      every earlier in 0..minute { is_written(beats[earlier], earlier, notes) }
     }
 
-    for window in beat.chord {
-      if not beats[minute - 1].chord.has(window) {
-        notes.push(held(house, scene, window, beats, minute))
-      }
+    notes.append(notes_from(minute, house, scenes, beats))
+  }
+
+  notes
+}
+
+// The notes that begin in this minute.
+fn notes_from(minute: Size, house: House, scenes: [Scene], beats: [Beat]) -> List<Note> {
+  proved require 0 < minute < beats.size and beats.size == scenes.size
+  proved require beats[minute].has_chord_of(house, scenes[minute])
+    and beats[minute].has_no_repeats()
+  proved require beats[minute - 1].has_chord_of(house, scenes[minute - 1])
+  claim every note in result { note.from == minute and is_played(note, beats) }
+  claim every note in result {
+    if note.voice == :window { is_lit_by_its_cause(note, house, scenes) }
+  }
+
+  claim are_written(beats[minute].passes, :passing, minute, result)
+  claim are_written(beats[minute].chimes, :chime, minute, result)
+  claim every window in beats[minute].chord {
+    beats[minute - 1].chord.has(window) or any note in result { note.covers(window, minute) }
+  }
+
+  claim is_in_order(result)
+
+  (before, scene, beat) = (scenes[minute - 1], scenes[minute], beats[minute])
+  var notes = List<Note>()
+  for at, ring in beat.passes {
+    invariant is_in_order(notes)
+    invariant every note in notes { note.from == minute and note.voice == :passing }
+    invariant every note in notes {
+      every next in beat.passes[at..] { note.car != next.car }
+    }
+
+    notes.push(struck(:passing, ring, minute, passing_story(house, ring)))
+  }
+
+  for at, ring in beat.chimes {
+    invariant is_in_order(notes)
+    invariant every note in notes { note.from == minute and note.voice != :window }
+    invariant every note in notes {
+      every next in beat.chimes[at..] { note.voice != :chime or note.car != next.car }
+    }
+
+    chime = struck(:chime, ring, minute, stop_story(house, before, scene, ring))
+    notes.push(Note { ..chime, company: company(before, scene, ring) })
+  }
+
+  for at, window in beat.chord {
+    invariant is_in_order(notes)
+    invariant every note in notes { note.from == minute }
+    invariant every note in notes {
+      every next in beat.chord[at..] { note.voice != :window or note.floor != next.floor }
+    }
+
+    if not beats[minute - 1].chord.has(window) {
+      notes.push(held(house, scene, window, beats, minute))
     }
   }
 
@@ -64,6 +131,13 @@ fn struck(voice: Voice, ring: Ring, minute: Int, take story: Text) -> Note {
 }
 
 fn company(before: Scene, scene: Scene, ring: Ring) -> List<Size> {
+  claim every who in result { who < scene.places.size }
+  claim every who, place in scene.places {
+    was_inside = before.places.get(who) is some(:riding(trip)) and trip.car == ring.car
+    is_inside = place is :riding(trip) and trip.car == ring.car
+    result.has(who) == (who != ring.caller and was_inside != is_inside)
+  }
+
   var others = List<Size>()
   for who, place in scene.places {
     used_the_door = place.is_in_car(ring.car) != before.places[who].is_in_car(ring.car)
@@ -89,6 +163,8 @@ fn held(house: House, scene: Scene, window: WindowNote, beats: [Beat], from: Siz
 }
 
 fn first_one_up(house: House, scene: Scene, floor: Floor) -> Size {
+  claim house.residents.get(result)?.home == floor and scene.places.get(result) == :home
+
   for who, resident in house.residents {
     if resident.home == floor and scene.places[who] == :home { return who }
   }
@@ -119,8 +195,32 @@ pub data Stay { from: Int, until: Int }
 
 // The stretches in which a resident keeps their window's note sounding.
 pub fn stays_at_home(scenes: [Scene], who: Size) -> List<Stay> {
+  claim every stay in result {
+    0 <= stay.from < stay.until <= scenes.size
+      and every minute in stay.from..stay.until { scenes[minute].places.get(who) == :home }
+  }
+
+  claim every minute, scene in scenes {
+    if scene.places.get(who) == :home {
+      any stay in result { stay.from <= minute < stay.until }
+    }
+  }
+
+  claim every i in 1..result.size { result[i - 1].until < result[i].from }
+
   var stays = List<Stay>()
   for minute, scene in scenes {
+    invariant every stay in stays {
+      0 <= stay.from < stay.until <= minute
+        and every earlier in stay.from..stay.until { scenes[earlier].places.get(who) == :home }
+    }
+
+    invariant every earlier in 0..minute {
+      if scenes[earlier].places.get(who) == :home {
+        any stay in stays { stay.from <= earlier < stay.until }
+      }
+    }
+
     if scene.places[who] != :home { continue }
     if stays.last()?.until == minute {
       stays[stays.size - 1].until += 1
@@ -130,4 +230,72 @@ pub fn stays_at_home(scenes: [Scene], who: Size) -> List<Stay> {
   }
 
   stays
+}
+
+// The rest of this file says what the claims about the score mean.
+
+// A struck note is one of its minute's rings, whose caller is its cause. A held note lasts from
+// when its window is lit until that goes dark, or until midnight.
+spec fn is_played(note: Note, beats: [Beat]) -> Bool {
+  if not (0 < note.from < note.until <= beats.size) { return false }
+  match note.voice {
+    :chime => any ring in beats[note.from].chimes { note.is_for(ring, note.from) }
+    :passing => any ring in beats[note.from].passes { note.is_for(ring, note.from) }
+    :window => note.car is none
+      and not holds(beats[note.from - 1], note)
+      and (note.until == beats.size or not holds(beats[note.until], note))
+      and every minute in note.from..note.until { holds(beats[minute], note) }
+  }
+}
+
+spec fn holds(beat: Beat, note: Note) -> Bool {
+  note.floor != lobby and beat.chord.has(WindowNote { floor: note.floor, pitch: note.pitch })
+}
+
+spec fn is_written(beat: Beat, minute: Int, notes: [Note]) -> Bool {
+  are_written(beat.chimes, :chime, minute, notes)
+    and are_written(beat.passes, :passing, minute, notes)
+    and every window in beat.chord {
+      any note in notes { note.covers(window, minute) }
+    }
+}
+
+spec fn are_written(rings: [Ring], voice: Voice, minute: Int, notes: [Note]) -> Bool {
+  every ring in rings {
+    any note in notes { note.voice == voice and note.is_for(ring, minute) }
+  }
+}
+
+spec fn Note.is_for(self, ring: Ring, minute: Int) -> Bool {
+  @from == minute
+    and @until == minute + 1
+    and @car == ring.car
+    and @floor == ring.floor
+    and @pitch == ring.pitch
+    and @cause == ring.caller
+}
+
+spec fn Note.covers(self, window: WindowNote, minute: Int) -> Bool {
+  @voice == :window
+    and @floor == window.floor
+    and @pitch == window.pitch
+    and @from <= minute < @until
+}
+
+// A held note's cause lives on its floor, and has come home in the minute when it begins.
+spec fn is_lit_by_its_cause(note: Note, house: House, scenes: [Scene]) -> Bool {
+  0 < note.from < scenes.size
+    and house.residents.get(note.cause)?.home == note.floor
+    and scenes[note.from - 1].places.get(note.cause) != :home
+    and scenes[note.from].places.get(note.cause) == :home
+}
+
+spec fn is_in_order(notes: [Note]) -> Bool {
+  every later in 0..notes.size {
+    every earlier in 0..later {
+      (a, b) = (notes[earlier], notes[later])
+      a.from < b.from
+        or (a.from == b.from and (a.voice != b.voice or a.car != b.car or a.floor != b.floor))
+    }
+  }
 }
