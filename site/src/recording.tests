@@ -15,13 +15,17 @@ fn recorded(house: House) -> List<u8> {
   tab.downloads()[0].body
 }
 
-// How strong a frequency is in the left channel during one minute of the evening, from 0 to 1.
-fn strength(wav: [u8], minute: Int, hertz: F64) -> F64 {
+// Where each channel's sample is in a frame's four bytes.
+const left = 0
+const right = 2
+
+// How strong a frequency is in one channel during one minute of the evening, from 0 to 1.
+fn strength(wav: [u8], minute: Int, hertz: F64, channel: Int = left) -> F64 {
   count = sample_rate / 6
   var across = 0.0, up = 0.0
   for i in 0..count {
-    bits =
-      wav.le16(44 + 4 * (minute * sample_rate / 6 + i)) else panic("the recording is too short")
+    bits = wav.le16(44 + channel + 4 * (minute * sample_rate / 6 + i))
+      else panic("the recording is too short")
     sample = F64(i16.wrap(bits)) / 32767.0
     angle = tau * hertz * F64(i) / F64(sample_rate)
     across += sample * angle.cos()
@@ -50,6 +54,53 @@ test "the sound itself has each note, and a window is silent once it's dark" wit
 
   // Cleo is on the top floor in between.
   expect strength(wav, 240, c5) > heard
+}
+
+// The frequencies of floors 1 to 8 in the next house.
+const whole_tones = [261.6, 293.7, 329.6, 370.0, 415.3, 466.2, 523.3, 587.3]
+
+fn floors_over(wav: [u8], minute: Int, level: F64, channel: Int = left) -> List<Int> {
+  List
+    .filled_by(8, i => i + 1)
+    .filter(floor => strength(wav, minute, whole_tones[floor - 1], channel: channel) > level)
+}
+
+// Someone lives on each floor. Three cars stop together at minute 10, on floors 8, 5 and 2, and the
+// first has just passed floor 7. From minute 210 a window goes dark every ten minutes, from the top
+// down. A last resident gets out on floor 6 in the very last minute.
+fn every_floor() -> House {
+  arrivals = [(8, 0), (5, 3), (2, 6), (1, 50), (3, 65), (4, 80), (6, 95), (7, 110)]
+  var residents = List<Resident>()
+  for id, (home, arrival) in arrivals {
+    residents.push(Resident(id, home, Schedule { times: [arrival, 290 - 10 * home] }))
+  }
+
+  residents.push(Resident(8, 6, Schedule { times: [344, 359] }))
+  House { ..House(residents, tuning: :whole_tone), cars: 3, rings_in_passing: true }
+}
+
+test "every car and every window is heard, and no window outlasts the evening" with test_tabs {
+  set_time_limit(120s)
+  wav = recorded(every_floor())
+  expect wav.size == 44 + 4 * 62 * 32_000 and wav.le32(24) == 32_000
+
+  // A chime is louder than any window or passing note.
+  (heard, chiming) = (0.015, 0.07)
+  expect floors_over(wav, 9, chiming) == [] and floors_over(wav, 10, chiming) == [2, 5, 8]
+  expect not floors_over(wav, 8, heard).has(7) and floors_over(wav, 9, heard).has(7)
+
+  for top in 1..=8 {
+    (bedtime, lit) = (290 - 10 * top, List.filled_by(top, i => i + 1))
+    for channel in [left, right] {
+      expect floors_over(wav, bedtime - 1, heard, channel: channel) == lit
+      expect floors_over(wav, bedtime + 1, heard, channel: channel) == lit[..top - 1]
+    }
+  }
+
+  // The last chime rings on at its window's pitch, but only the window has this overtone.
+  overtone = 3.0 * whole_tones[5]
+  expect strength(wav, 359, overtone) > 0.001
+  for minute in 361..372 { expect strength(wav, minute, overtone) < 0.0004 }
 }
 
 test "a full house is loud enough, and doesn't clip" with test_tabs {
