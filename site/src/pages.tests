@@ -5,12 +5,14 @@ import ./house { House }
 import ./music { Beat }
 import ./speaker { Speaker }
 
-// A speaker that makes no sound, and whose calls a test can read.
-pub data Listener {}
+// A speaker that makes no sound, and whose calls a test can read. `pace` is how many seconds its
+// clock counts in one of the page's.
+pub data Listener { pace: F64 = 1.0 }
 
 pub Listener is Speaker {
-  fn play(self, _beat: Beat) {}
-  fn hush(self) {}
+  fn now(self) -> F64 { @pace * F64(Clock.now().ms() % 3_600_000) / 1000.0 }
+  fn play(self, _beat: Beat, _time: F64) {}
+  fn hush(self, _time: F64) {}
 }
 
 pub fn open_house(house: House) -> BrowserTab {

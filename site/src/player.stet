@@ -3,7 +3,7 @@ import ./clock { Minute, beats_per_second, evening_minutes }
 import ./composer
 import ./floors { Floor }
 import ./music { Beat, Ring, beat_at }
-import ./speaker { Speaker }
+import ./speaker { darken_windows, play_in_time }
 
 // The page opens on a minute when there's something to see, but first plays from the start.
 const opening_minute = 36
@@ -20,19 +20,19 @@ pub fn seek(minute: Minute) { @position = minute }
 
 pub fn toggle() {
   @is_playing = not @is_playing
-  if @is_playing { sound(@position else 0) } else { Speaker.hush() }
+  if @is_playing { sound(@position else 0) } else { darken_windows() }
 }
 
 // Rings one floor, unless that would put a stray note in the music.
 pub fn audition(floor: Floor) {
   if @is_playing { return }
   ring = Ring { car: 0, floor, pitch: composer.house.pitches[floor], caller: 0 }
-  Speaker.play(Beat { chimes: [ring] })
+  play_in_time(Beat { chimes: [ring] })
 }
 
 fn sound(minute: Minute) {
   @position = minute
-  Speaker.play(beat_at(composer.house, composer.scenes, minute))
+  play_in_time(beat_at(composer.house, composer.scenes, minute))
 }
 
 task keep_time {

@@ -4,9 +4,11 @@ import ./clock { beats_per_second }
 import ./music { Beat, Ring }
 import ./synth { Synth }
 
+// Its times are in seconds, on a clock of its own.
 pub port Speaker {
-  play(beat: Beat)
-  hush()
+  now() -> F64
+  play(beat: Beat, time: F64)
+  hush(time: F64)
 }
 
 // Timers fire a little late, so a beat is sounded this many seconds after it's asked for. That
@@ -16,11 +18,40 @@ const lead = 0.07
 var output: (AudioContext, Synth)? = none
 var last_beat = 0.0
 
+pub fn play_in_time(beat: Beat) {
+  @last_beat = next_beat_time(@last_beat, Speaker.now())
+  Speaker.play(beat, @last_beat)
+}
+
+pub fn darken_windows() { Speaker.hush(Speaker.now()) }
+
+// Keeps strict time, unless there has been a pause or the two clocks have drifted apart.
+fn next_beat_time(previous: F64, now: F64) -> F64 {
+  due = previous + 1.0 / F64(beats_per_second)
+  if now < due < now + 2.0 * lead { due } else { now + lead }
+}
+
+expect next_beat_time(10.0, 10.08) == next_beat_time(10.0, 10.13)
+expect next_beat_time(10.0, 30.0) == 30.0 + lead
+
 pub data WebAudio {}
 
 pub WebAudio is Speaker {
-  fn play(self, beat: Beat) { play_in_time(beat) }
-  fn hush(self) { darken_windows() }
+  fn now(self) -> F64 {
+    (context, _) = open_output() else return 0.0
+    context.current_time
+  }
+
+  fn play(self, beat: Beat, time: F64) {
+    (context, synth) = open_output() else return
+    if context.state != :running { wake(context) }
+    synth.play(beat, time)
+  }
+
+  fn hush(self, time: F64) {
+    (_, synth) = open_output() else return
+    synth.hold([], time)
+  }
 }
 
 // A browser allows sound only after a click or a key press, so this waits for the first note.
@@ -33,30 +64,9 @@ fn open_output() -> (AudioContext, Synth)? {
   @output
 }
 
-fn play_in_time(beat: Beat) {
-  (context, synth) = open_output() else return
-  if context.state != :running { wake(context) }
-  @last_beat = next_beat_time(@last_beat, context.current_time)
-  synth.play(beat, @last_beat)
-}
-
 // A phone suspends a page's sound for a call, and doesn't always bring it back.
 action wake(context: AudioContext) {
   restart if running
 
   await context.resume() catch _ { return }
 }
-
-fn darken_windows() {
-  (context, synth) = @output else return
-  synth.hold([], context.current_time)
-}
-
-// Keeps strict time, unless there has been a pause or the two clocks have drifted apart.
-fn next_beat_time(previous: F64, now: F64) -> F64 {
-  due = previous + 1.0 / F64(beats_per_second)
-  if now < due < now + 2.0 * lead { due } else { now + lead }
-}
-
-expect next_beat_time(10.0, 10.08) == next_beat_time(10.0, 10.13)
-expect next_beat_time(10.0, 30.0) == 30.0 + lead
