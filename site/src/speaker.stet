@@ -17,6 +17,7 @@ const lead = 0.07
 
 var output: (AudioContext, Synth)? = none
 var last_beat = 0.0
+var stalled_at: F64? = none
 
 pub fn play_in_time(beat: Beat) {
   @last_beat = next_beat_time(@last_beat, Speaker.now())
@@ -44,7 +45,15 @@ pub WebAudio is Speaker {
 
   fn play(self, beat: Beat, time: F64) {
     (context, synth) = open_output() else return
-    if context.state != :running { wake(context) }
+    if context.state != :running {
+      wake(context)
+
+      // While the clock stands still, chimes would pile up and then all ring together. One beat may
+      // wait, since a new context takes a moment to start.
+      if speaker.stalled_at == context.current_time { return synth.hold(beat.chord, time) }
+      speaker.stalled_at = context.current_time
+    }
+
     synth.play(beat, time)
   }
 
