@@ -56,3 +56,15 @@ test "someone whose bedtime passes in the car gets home before they sleep" {
 }
 
 test "nothing moves in an empty house" { expect stops(House([])).is_empty() }
+
+test "someone with no queue to join sends for the least busy car" {
+  var house = House { ..crowd([8, 8, 7, 6, 5]), cars: 3 }
+  for who, arrival in [0, 0, 2, 4, 6] { house.residents[who].schedule.move_time(0, arrival) }
+  expect play_out(house)[6].places.filter_map(place => place.trip()?.car) == [0, 0, 1, 2, 1]
+}
+
+test "a full house gets home and to bed, even in one small car" {
+  house = crowd(List.filled_by(24, i => 1 + i % 8))
+  scenes = play_out(House { ..house, capacity: 1, policy: each(:sweep, :oldest, :nearest) })
+  expect scenes[300].places.all(place => place == :asleep)
+}

@@ -1,4 +1,6 @@
-// A house that's small enough to work out by hand.
+// Houses for tests to use.
+import random
+import ./dispatch { Policy }
 import ./house { House }
 import ./resident { Resident }
 import ./schedule { Schedule }
@@ -21,6 +23,30 @@ pub fn full_house() -> House {
   for id in 0..24 {
     house.move_in()
     for _ in 0..4 { house.change_resident(id, it => it.visit_a_neighbor()) }
+  }
+
+  house
+}
+
+// Unlike a surprise, this may be overloaded, have floors that share a pitch, and have plans that
+// end before they can begin. Times often tie, and an id is seldom its resident's position.
+pub fn unruly_house(seed: Int) -> House {
+  var rng = random.new(seed)
+  var house = House {
+    pitches: List.filled_by(9, _ => 60 + rng.below(5)),
+    residents: [],
+    policy: Policy.all[rng.below(3)],
+    cars: 1 + rng.below(3),
+    capacity: 1 + rng.below(6),
+    rings_in_passing: rng.chance(0.5),
+  }
+
+  for id in reverse 0..=rng.below(24) {
+    home = 1 + rng.below(8)
+    var schedule = Schedule { times: [[0, 0, 5, 280, 320][rng.below(5)], 359] }
+    schedule.move_time(1, schedule.arrival() + 5 * rng.below(30))
+    for _ in 0..rng.below(4) { schedule.add_visit(1 + (home + rng.below(7)) % 8) }
+    house.residents.push(Resident(id, home, schedule))
   }
 
   house

@@ -1,6 +1,6 @@
 import ./evening { play_out }
 import ./resident { Resident }
-import ./samples { two_neighbors }
+import ./samples { two_neighbors, unruly_house }
 import ./schedule { Schedule }
 
 fn notes_of(house: House, voice: Voice) -> List<Note> {
@@ -60,4 +60,51 @@ test "a stop that's shared names the others too" {
 test "a resident's stays at home end when they call a car or go to bed" {
   stays = stays_at_home(play_out(two_neighbors()), 0)
   expect stays == [Stay { from: 15, until: 60 }, Stay { from: 104, until: 300 }]
+}
+
+test "a held note names whoever lit it, and not a housemate who's out or asleep" {
+  var house = two_neighbors()
+  house.residents.push(Resident(2, 3, Schedule { times: [0, 8] }))
+  house.residents.push(Resident(3, 3, Schedule { times: [320, 340] }))
+  expect notes_of(house, :window).filter(note => note.floor == 3).map(note => note.story)
+    == ["Cleo", "Ada", "Ada", "Dev"].map(name => "{name} lights the window on floor 3")
+}
+
+test "someone who gets home at their bedtime lights the window for a minute, even the last" {
+  notes = notes_of(House([Resident(0, 3, Schedule { times: [354, 359] })]), :window)
+  expect notes.map(note => (note.from, note.until)) == [(359, 360)]
+}
+
+test "each note's story is what its cause really did" (seed: Int) {
+  house = unruly_house(seed)
+  scenes = play_out(house)
+  for note in write_score(house, scenes) {
+    (name, floor) = (house.residents[note.cause].name, note.floor)
+    before = scenes[note.from - 1].places[note.cause]
+    after = scenes[note.from].places[note.cause]
+    car = note.car else {
+      expect note.story == "{name} lights the window on floor {floor}"
+      continue
+    }
+
+    if note.voice == :passing {
+      expect after == before and before.trip()?.car == car
+      expect note.story == "{name}’s call takes car {car + 1} past floor {floor}"
+    } else if after.is_in_car(car) {
+      expect before is :waiting(trip) and trip.from == floor
+      spot = if floor == 0 { "in the lobby" } else { "on floor {floor}" }
+      expect note.story == "{name} catches car {car + 1} {spot}"
+    } else {
+      expect before.is_in_car(car) and (after == :home or after == :visiting(floor))
+      ending = if after == :home {
+        "home to floor {floor}"
+      } else if is_lit(house, scenes[note.from], floor) {
+        "to visit floor {floor}"
+      } else {
+        "to floor {floor}, and finds it dark"
+      }
+
+      expect note.story == "{name} rides car {car + 1} {ending}"
+    }
+  }
 }
