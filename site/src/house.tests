@@ -46,6 +46,7 @@ test "a saved house reads back, unless it has been made impossible" {
     (`"home":1`, `"home":0`),
     (`"capacity":4`, `"capacity":0`),
     ("[53,", "["),
+    (`[5,350],"hosts":[]`, `[5,20,40,350],"hosts":[1]`),
   )
   expect json.try_decode<House>(saved.replace(good, bad)) is none
 }

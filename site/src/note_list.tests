@@ -1,7 +1,7 @@
 import test_tabs { css }
 import ./house { House }
 import ./pages { open_house }
-import ./samples { two_neighbors }
+import ./samples { two_cars, two_neighbors }
 
 with test_tabs
 
@@ -16,6 +16,25 @@ test "the list has every note, and can find one resident's" {
     "6:24 G3 chime Bruno Bruno catches car 1 in the lobby",
     "6:30 G4 chime Bruno Bruno rides car 1 home to floor 5",
     "6:30 to 7:30 G4 window Bruno Bruno lights the window on floor 5",
+  ]
+}
+
+test "the list names the cause and the company of each kind of note, in each car" {
+  tab = open_house(two_cars())
+  tab.click("Show the list")
+  expect tab.texts(css("tbody tr")) == [
+    "6:01 G3 chime Cleo Cleo catches car 1 in the lobby Dev",
+    "6:01 G3 chime Ada Ada catches car 2 in the lobby",
+    "6:03 C4 passing Dev Dev’s call takes car 1 past floor 1",
+    "6:03 C4 passing Ada Ada’s call takes car 2 past floor 1",
+    "6:04 D4 passing Ada Ada’s call takes car 2 past floor 2",
+    "6:04 D4 chime Dev Dev rides car 1 home to floor 2",
+    "6:04 to 6:20 D4 window Dev Dev lights the window on floor 2",
+    "6:05 E4 passing Ada Ada’s call takes car 2 past floor 3",
+    "6:06 E4 passing Cleo Cleo’s call takes car 1 past floor 3",
+    "6:06 F4 chime Ada Ada rides car 2 home to floor 4",
+    "6:06 to 6:50 F4 window Ada Ada lights the window on floor 4",
+    "6:07 F4 chime Cleo Cleo rides car 1 home to floor 4",
   ]
 }
 

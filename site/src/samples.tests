@@ -17,6 +17,16 @@ pub fn two_neighbors() -> House {
   House { ..House([ada, bruno], tuning: :major), cars: 1 }
 }
 
+// Nobody's id is their position. Cleo and Dev fill car 1 at minute 1, so Ada takes car 2. She
+// lights floor 4 at minute 6, a minute before her housemate Cleo, whose car has stopped for Dev on
+// floor 2.
+pub fn two_cars() -> House {
+  cleo = Resident(2, 4, Schedule { times: [0, 50] })
+  dev = Resident(3, 2, Schedule { times: [0, 20] })
+  ada = Resident(0, 4, Schedule { times: [0, 30] })
+  House { ..House([cleo, dev, ada], tuning: :major), capacity: 2, rings_in_passing: true }
+}
+
 // As many residents and cars as a house can have, all of them busy.
 pub fn full_house() -> House {
   var house = House { ..House([]), cars: 3, rings_in_passing: true }

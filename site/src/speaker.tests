@@ -1,6 +1,6 @@
 import test_tabs { wait }
 import ./pages { Listener, open_house }
-import ./samples { two_neighbors }
+import ./samples { two_cars, two_neighbors }
 
 with test_tabs
 
@@ -55,6 +55,16 @@ test "Pause darkens the windows at once, and Play sounds them at once" with Spea
   tab.click("Play")
   expect beat_times().size == 8 and Speaker.now() < beat_times()[7] < Speaker.now() + 0.1
   expect lit_floors()[7] == [3, 5]
+}
+
+test "the speaker is sent every car's chimes and passing notes, on each loop"
+    with Speaker = Listener {} {
+  open_house(two_cars()).click("Play")
+  wait(62s)
+  beats = Speaker.play.calls.map(call => call.args.beat)
+  expect beats[..8].map(beat => beat.chimes.size) == [0, 2, 0, 0, 1, 0, 1, 1]
+  expect beats[..8].map(beat => beat.passes.size) == [0, 0, 0, 2, 1, 1, 1, 0]
+  expect beats[360..368] == beats[..8]
 }
 
 test "the next beat follows a jump, an edit or an Undo" with Speaker = Listener {} {

@@ -1,7 +1,7 @@
 import test_tabs { css }
 import ./house { House }
 import ./pages { attribute, initials, open_house }
-import ./samples { two_neighbors }
+import ./samples { two_cars, two_neighbors }
 
 with test_tabs
 
@@ -35,6 +35,19 @@ test "the score puts each note at its time and on its floor's line" {
   expect ["x", "y", "width"].map(name => attribute(tab, his_window, name)) == ["70", "201", "120"]
   expect attribute(tab, "[data-tip='6:30 to 7:30 · Bruno is home']", "d") == "M 70 216 H 190"
   expect attribute(tab, ".route", "points").contains(" 32,436 34,392 36,348 38,304 40,304 ")
+}
+
+test "the score marks each car's notes with their cause's initial and color" {
+  tab = open_house(two_cars())
+  expect initials(tab) == "CADAC"
+  expect tab.count(css(".passing")) == 5 and tab.count(css(".held")) == 2
+  ada_gets_home = ".chime[data-tip='6:06 · F4 · Ada rides car 2 home to floor 4']"
+  expect attribute(tab, ada_gets_home, "transform") == "translate(22 267)"
+  expect attribute(tab, ".passing[data-tip*=Cleo]", "style").contains("--hue: 294")
+
+  // Housemates each have a thread in their window's band.
+  expect attribute(tab, "[data-tip='6:07 to 6:50 · Cleo is home']", "d") == "M 24 256 H 110"
+  expect attribute(tab, "[data-tip='6:06 to 6:30 · Ada is home']", "d") == "M 22 264 H 70"
 }
 
 test "a floor's room, car, pitch and line of the score are level at any width" {
