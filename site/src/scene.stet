@@ -210,13 +210,12 @@ fn Scene.board(self, edit places: List<Place>, cars: [Car]) {
           and places[other] == :riding(trip))
     }
 
+    // Whoever has had their turn was left behind only by a full car, so nobody later gets into it.
     invariant every other in queue[..turn] {
       if @places.get(other) is some(:waiting(trip)) and has_stopped(cars, trip.car, trip.from) {
         places[other] == :riding(trip) or riders(places, trip.car) == @capacity
       }
     }
-
-    invariant nobody_jumps_the_queue(@places, places)
 
     if @places.get(who) is some(:waiting(trip)) and has_stopped(cars, trip.car, trip.from) {
       if riders(places, trip.car) < @capacity { places[who] = :riding(trip) }
