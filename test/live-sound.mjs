@@ -19,6 +19,14 @@ after(() => site.close())
 const assertHeard = level => assert(level > 0.015, `${level} is too faint`)
 const assertSilent = level => assert(level < 0.0002, `${level} isn't silent`)
 
+test("the very first note is heard, though the sound has yet to start", async () => {
+  assertHeard(await site.run(async () => {
+    const tuned = await studio.set("Floor 3 pitch", 72)
+    await studio.wait(0.5)
+    return (await studio.finish())(C5, tuned)
+  }))
+})
+
 test("a car chimes as its doors open", async () => {
   const [before, during] = await site.run(async () => {
     await studio.click(".play")

@@ -30,8 +30,9 @@ globalThis.studio = (() => {
   window.requestAnimationFrame = run => setTimeout(() => run(now))
   window.clearTimeout = window.cancelAnimationFrame = id => timers.delete(id)
 
+  // Like a real one, this context isn't running yet when it's made.
   let context, rendering
-  let state = "running"
+  let state = "suspended"
   let isOnCall = false
   window.AudioContext = class extends OfflineAudioContext {
     constructor() {
