@@ -10,6 +10,7 @@ It's written in Stet, whose pages are experimental, and has only been tried in C
     stet run --watch    # serves the page
     stet prove          # proves the claims
     stet test           # runs the tests, which need Node 22.15 and Chromium
+    stet test --scripts # also listens to the built page as it plays
     stet release        # writes site/dist, to be served at the top of a site
 
 ## Using it
@@ -37,32 +38,52 @@ copy a link to any that you want to keep.
   for the least busy car. Each car applies the policy to its own calls.
 - A call's age counts from when the car was sent for, even once the caller is aboard. A full car
   hears only its riders. People get on oldest first, whichever way the car is going.
-- Everyone finishes a trip before they act on their next plan.
+- Everyone finishes a trip before they act on their next plan. So someone who gets home after their
+  bedtime lights the window for one minute, and then sleeps.
 - Only an apartment's own residents light its window. A guest waits at a dark door.
 - At midnight the evening starts over, wherever people have got to.
+- If the browser suspends the sound, as for a phone call, the evening goes on. Of the beats that are
+  missed, only the first still rings when the sound comes back.
 
 ## What's proved
 
-These hold for every house, in every minute that the code works out.
+These hold for every house, in every minute that the code works out. The proofs stop at the lists of
+scenes, beats and notes. They don't cover playing or drawing those, or say that the code never
+panics.
 
 | Rule | What's proved | Where |
 |-|-|-|
-| Every resident is in exactly one place | Each has one place, and changes floors only by getting into a car that has stopped at their floor, and out where it stops. | evening.stet, place.stet |
+| Every resident is in exactly one place | Each has one place, and changes floors only by getting into one of the house's cars that has stopped at their floor, and out where it stops. | evening.stet, place.stet |
 | No car exceeds its capacity | A car never has more riders than the house allows. | evening.stet, scene.stet |
-| Each stop follows the policy | A car stops only for a call that the policy puts first, and otherwise moves toward one. It never stops for someone who doesn't need it there, or rests with a rider inside. | evening.stet, dispatch.stet, scene.stet |
-| A window sounds only while somebody is home and awake | A beat's chord has a floor's note exactly when one of that floor's residents is home and awake. Anyone who's at home goes to sleep once it's their bedtime. | music.stet, scene.stet |
-| Elevators chime wherever they stop | A beat has a chime for each stop, with that floor's pitch and its caller, and none anywhere else. | music.stet |
+| Each stop follows the policy | A car hears its riders and, unless it's full, everyone who's waiting for it. It stops only for a call that the policy puts first, and otherwise moves toward one. It never stops for someone who doesn't need it there, or rests with a rider inside. | evening.stet, dispatch.stet, scene.stet |
+| A stop serves its floor | In the step from one minute to the next, every rider who's bound for the stop's floor gets off. Those who were waiting there for that car get on until it's full, and never ahead of someone who has waited longer. | scene.stet |
+| People keep to their plans | Everyone is out until their arrival. Anyone who isn't on a trip is where their plan for that minute says, or sends for a car to go there. | evening.stet, place.stet, schedule.stet |
+| People keep their bedtime | Nobody falls asleep early, and nobody wakes. From their bedtime on, someone is up at home only in the minute that they step out of a car, and is asleep in the next. | evening.stet |
+| A window sounds only while somebody is home and awake | A beat's chord has one note for a floor, at its pitch, exactly when one of that floor's residents is home and awake. | music.stet |
+| Elevators chime wherever they stop | A beat has one chime for each stop, with that floor's pitch and its caller, and none anywhere else. If the house rings in passing, the same goes for each floor that a car reaches and leaves without stopping. Otherwise there are no passing notes. | music.stet |
+| The score has just the notes that are played | It has every chime, passing note and held note of the beats, once each, in order of time, and no others. A held note lasts for just as long as its window is lit. | score.stet, evening.stet |
+| The score names who caused each note | The cause of a chime or a passing note is whoever's call the car was answering. A held note's cause lives on its floor, and came home in the minute that it began. | score.stet, music.stet |
+
+The functions that find who else got on or off at a stop, and each resident's stays at home, are
+proved too. That their answers reach the right note or thread is only tested.
 
 That a schedule's times are in order, and that nobody visits their own floor, is checked at each
 change, and when a save or a link is read.
 
 ## What's only tested
 
-- Turning beats into sound. The tests measure a recording for its pitches, for clipping, and for a
-  window's silence one beat after it goes dark, since it takes a tenth of a second to fade. Live
-  playback uses the same synthesizer, but there the tests read only the beats that it's sent.
-- That people set off on time, which car they choose, who gets on first, and that they arrive. In an
-  overloaded house they may not, and the timetable then says so.
+- **The saved sound.** The tests measure recordings for each car's chime, a passing note, each
+  floor's window in both channels, and clipping. A window takes a tenth of a second to fade, so they
+  expect its silence one beat after it goes dark, or after midnight.
+- **Keeping time.** The tests read which beats the speaker is sent, and for when, through Pause,
+  jumps, edits, the loop and a clock that drifts.
+- **The live sound.** test/live-sound.mjs records the built page as it plays. A chime has to come as
+  the doors open, and a window has to be silent a quarter of a second after it goes dark, and a beat
+  after Pause. It also tries a new pitch and a phone call. The clock and the call are simulated, and
+  no test uses a real sound card.
+- Which car people choose, how a policy breaks a tie, and that people arrive. In an overloaded house
+  they may not, and the timetable then says so.
+- Each note's story in words, and that whoever a car stops for is among those who get on.
 - What the house, the score, the timetable and the list of notes show.
 - Editing, dragging, Undo, saving, links, and that the page doesn't panic.
 
