@@ -1,6 +1,8 @@
-import test_tabs { BrowserTab, role }
+import codec
+import json
+import test_tabs { BrowserTab, open_tab, role }
 import ./pages { open_house, saved_house }
-import ./samples { two_neighbors }
+import ./samples { two_cars, two_neighbors }
 
 with test_tabs
 
@@ -24,4 +26,45 @@ test "someone's own evening outlasts a surprise and a reload" {
   tab.click("Surprise me")
   tab.reload()
   expect evenings_on_offer(tab).has(two_neighbors())
+}
+
+type Opening = example | surprise | link | link_in_new_tab
+
+// Returns the tab that it was opened in.
+fn open_another(tab: BrowserTab, opening: Opening) -> BrowserTab {
+  link = "/#{codec.base64_url(json.encode(two_cars()))}"
+  match opening {
+    :example => {
+      tab.click("Evenings")
+      tab.click("Night owls")
+    }
+    :surprise => tab.click("Surprise me")
+    :link => {
+      tab.visit(link)
+      tab.click("Open it")
+    }
+    :link_in_new_tab => {
+      other = open_tab(link)
+      other.click("Open it")
+      return other
+    }
+  }
+
+  tab
+}
+
+test "every evening that someone worked on can be opened again, however it was replaced" {
+  set_time_limit(120s)
+  (opening, reloads_first) = (Opening.all[each(0..Opening.all.size)], each(false, true))
+  var tab = open_house(two_neighbors()), made = List<House>()
+  for capacity in [1, 3] {
+    tab.click("People per car: {capacity}")
+    made.push(saved_house(tab))
+    if reloads_first { tab.reload() }
+    tab = open_another(tab, opening)
+  }
+
+  tab.reload()
+  on_offer = evenings_on_offer(tab)
+  for house in made { expect on_offer.has(house) }
 }
