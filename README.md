@@ -26,8 +26,8 @@ It's written in Stet, whose pages are experimental, and has only been tried in C
   Rest the pointer on a note for its story, or open the list of every note.
 - **Copy link** shares the evening, and **Save audio** makes a WAV file, which takes several seconds.
 
-The browser keeps one evening. Opening another replaces it, and Undo lasts only until a reload, so
-copy a link to any that you want to keep.
+The browser saves each change. When you open another evening, the one that you were working on is
+kept in the **Evenings** menu. Undo lasts until a reload, or a change in another tab.
 
 ## How the house works
 

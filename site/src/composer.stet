@@ -9,6 +9,12 @@ import ./score { write_score }
 
 live store = storage.slot("house", Example.supper.house(), on.outside_change: forget_history())
 
+// The person's earlier evenings, oldest first.
+live shelf = storage.slot("shelf", List<House>())
+
+// The house that was last opened, which isn't worth keeping unless it has been changed since.
+var as_opened: House? = none
+
 var history = History<House>.new(max_steps: 200)
 
 // The house as it was when a drag or a burst of typing began, for as long as that goes on.
@@ -16,10 +22,23 @@ var before_gesture: House? = none
 
 pub live house = @store.value
 pub live has_saved = @store.found is not none
+pub live earlier_evenings = @shelf.value
 pub live scenes = play_out(@house)
 pub live notes = write_score(@house, @scenes)
 pub live can_undo = @history.can_undo() or (@before_gesture is some(before) and before != @house)
 pub live can_redo = @history.can_redo()
+
+// Undo lasts only until a reload, so this puts the person's own evening on the shelf first.
+pub fn open(other: House) {
+  current = copy @house
+  if other == current { return }
+  if current != @as_opened and not Example.all.any(example => example.house() == current) {
+    @shelf.change(kept => if not kept.has(current) { kept.push(copy current) })
+  }
+
+  @as_opened = other
+  change(it => it = copy other)
+}
 
 // Makes a change as one step of Undo.
 pub fn change(make_change: fn(edit House)) {

@@ -6,13 +6,13 @@ import ./samples { two_cars, two_neighbors }
 
 with test_tabs
 
-// Opens each evening in the menu, and returns their houses.
+// Opens each evening in the menu after the examples, and returns their houses.
 fn evenings_on_offer(tab: BrowserTab) -> List<House> {
   tab.click("Evenings")
   labels = tab.texts(role(:menuitem))
   tab.press("escape")
   var houses = List<House>()
-  for label in labels {
+  for label in labels[Example.all.size..] {
     tab.click("Evenings")
     tab.click(label)
     houses.push(saved_house(tab))
@@ -67,4 +67,17 @@ test "every evening that someone worked on can be opened again, however it was r
   tab.reload()
   on_offer = evenings_on_offer(tab)
   for house in made { expect on_offer.has(house) }
+}
+
+test "an evening is kept once, and browsing keeps nothing more" {
+  tab = open_house(two_neighbors())
+  for opening in [Opening.surprise, :surprise, :link, :example] { _ = open_another(tab, opening) }
+  for label in ["Your evening 1, with 2 residents", "Empty house"] {
+    tab.reload()
+    tab.click("Evenings")
+    tab.click(label)
+  }
+
+  tab.click("Evenings")
+  expect tab.texts(role(:menuitem))[Example.all.size..] == ["Your evening 1, with 2 residents"]
 }

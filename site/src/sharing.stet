@@ -10,7 +10,7 @@ import ./composer
 import ./house { House }
 import ./selection
 
-// A link's house, while the person decides whether to give up their own for it.
+// A link's house, while the person decides whether to put their own aside for it.
 var offered: House? = none
 
 fn to_fragment(house: House) -> Text { codec.base64_url(json.encode(house)) }
@@ -48,7 +48,7 @@ task follow_link {
 
 fn open(shared: House) {
   @offered = none
-  composer.change(house => house = copy shared)
+  composer.open(shared)
   selection.choose(none)
 }
 
@@ -62,7 +62,7 @@ pub view Offer() {
   >
     <h2>"Open the shared evening?"</h2>
     <p>
-      "It takes the place of yours. Undo brings yours back, until you leave or reload the page."
+      "It takes the place of this one. If you’ve worked on this one, you’ll find it under Evenings."
     </p>
     <div class="confirm-buttons">
       <button type="button" on.click={@offered = none}>"Keep mine"</button>

@@ -19,6 +19,11 @@ pub view Toolbar() {
           {example.label}
         </menus.MenuItem>
       }
+      for at, house in composer.earlier_evenings key at {
+        <menus.MenuItem on.click={open(house, "your evening {at + 1}")}>
+          "Your evening {at + 1}, with {house.residents.size.with_noun("resident", "residents")}"
+        </menus.MenuItem>
+      }
     </menus.Menu>
     <button class="ghost" on.click={open(surprise_house(Random.below(1 << 32)), "a new evening")}>
       <Icon name={icons.dices}/>
@@ -49,7 +54,7 @@ pub view Toolbar() {
 
 fn open(house: House, name: Str) {
   if house == composer.house { return }
-  composer.change(it => it = copy house)
+  composer.open(house)
   selection.choose(none)
   toasts.show("Opened {name}. Undo brings back the last one.")
 }
