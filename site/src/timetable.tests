@@ -84,3 +84,14 @@ test "an arrival is drawn at its minute" {
   arrival = tab.bounding_box(css("[data-resident=Bruno] .arrival"))
   expect (arrival.x + arrival.width / 2.0 - tab.bounding_box(ada()).x - x_of(tab, 20)).abs() < 1.0
 }
+
+test "a drag doesn't carry its resident into the evening that Undo brings back" {
+  tab = open_house(two_neighbors())
+  tab.click("Evenings")
+  tab.click("Night owls")
+  pull(tab, 350, 350)
+  tab.press("ctrl+z")
+  tab.point_at(ada(), x_of(tab, 345), 14.0)
+  tab.pointer_up()
+  expect saved_house(tab) == two_neighbors()
+}
