@@ -1,3 +1,4 @@
+import json
 import test_tabs { BrowserTab, css, wait }
 import ./pages { attribute, open_house, saved_house }
 import ./samples { full_house, two_neighbors }
@@ -94,4 +95,26 @@ test "a drag doesn't carry its resident into the evening that Undo brings back" 
   tab.point_at(ada(), x_of(tab, 345), 14.0)
   tab.pointer_up()
   expect saved_house(tab) == two_neighbors()
+}
+
+type Interruption = undo | redo | other_tab
+
+test "whatever else changes a resident during a drag is kept, however the drag ends" {
+  set_time_limit(120s)
+  tab = open_house(two_neighbors())
+  tab.click("Ada")
+  for floor in [2, 1] { tab.type("Lives on", "Floor {floor}") }
+  tab.click("Undo")
+  pull(tab, 300, 300)
+  before = saved_house(tab)
+  match each(Interruption.undo, :redo, :other_tab) {
+    :undo => tab.press("ctrl+z")
+    :redo => tab.press("ctrl+shift+z")
+    :other_tab => tab.store(:local, "house", json.encode(two_neighbors()))
+  }
+
+  changed = saved_house(tab)
+  if each(false, true) { tab.press("escape") } else { tab.point_at(ada(), x_of(tab, 250), 14.0) }
+  tab.pointer_up()
+  expect changed != before and saved_house(tab) == changed
 }
