@@ -66,11 +66,20 @@ view Row(resident: Resident) {
 
 view Track(resident: Resident) {
   var held: Grip? = none
+  var as_dragged = resident
 
   fn press(event: PointerEvent) {
     if event.button != 0 { return }
     minutes_in_reach = minute_at(0.5 + reach / event.width) - minute_at(0.5)
     @held = grip_at(resident, minute_under(event), minutes_in_reach)
+    @as_dragged = resident
+  }
+
+  // If something else has changed the resident, such as Undo, that stands and the drag is over.
+  fn put(moved: Resident) {
+    if not composer.house.residents.has(@as_dragged) { return let_go() }
+    composer.adjust_resident(moved.id, it => it = copy moved)
+    @as_dragged = moved
   }
 
   fn drag(event: PointerEvent) {
@@ -145,7 +154,3 @@ view Plans(resident: Resident) {
 fn percent(minute: Minute) -> F64 { 100.0 * F64(time_x(minute)) / F64(score_width) }
 
 fn minute_under(event: PointerEvent) -> Minute { minute_at(event.x / event.width) }
-
-fn put(resident: Resident) {
-  composer.adjust_resident(resident.id, it => it = copy resident)
-}
