@@ -84,3 +84,9 @@ test "a plan that goes wrong is explained until it's mended" {
   tab.type("Comes home", "354")
   expect tab.texts(css(".mishap"))[1] == "Bruno is still on the way at midnight."
 }
+
+test "moving past a host's floor with the arrow keys leaves the visit there" {
+  tab = plan_for("Ada")
+  for _ in 0..3 { tab.press_in("Lives on", "up") }
+  expect tab.value("Lives on") == "6" and tab.value("Visit 1 is to") == "5"
+}
