@@ -1,3 +1,4 @@
+import random
 import test_tabs { BrowserTab, css }
 import ./house { House }
 import ./pages { initials, open_house, saved_house }
@@ -89,4 +90,19 @@ test "moving past a host's floor with the arrow keys leaves the visit there" {
   tab = plan_for("Ada")
   for _ in 0..3 { tab.press_in("Lives on", "up") }
   expect tab.value("Lives on") == "6" and tab.value("Visit 1 is to") == "5"
+}
+
+test "a move changes only the visits to the new floor, whichever floors came between" {
+  hosts: List<Apartment> = [1, 2, 4, 5, 6, 7, 8]
+  schedule = Schedule { times: List.filled_by(16, i => 20 * i), hosts }
+  tab = open_house(House([Resident(0, 3, schedule)]))
+  tab.click("Ada")
+  var rng = random.new(each(0..3))
+  for _ in 0..12 {
+    home = 1 + rng.below(8)
+    tab.type("Lives on", "Floor {home}")
+    ada = saved_house(tab).residents[0]
+    expect ada.home == home
+    expect ada.schedule.hosts == hosts.map(host => if host == home { 3 } else { host })
+  }
 }
