@@ -13,11 +13,7 @@ pub view Planner(resident: Resident) {
   <div class="planner">
     <div class="fields">
       <Name resident={resident}/>
-      <FloorChoice
-        label="Lives on"
-        floor={resident.home}
-        on.choose={composer.change_resident(resident.id, it => it.move_to(value))}
-      />
+      <Home resident={resident}/>
     </div>
     <div class="fields">
       <Time label="Comes home" resident={resident} at={0}/>
@@ -92,6 +88,23 @@ view Name(resident: Resident) {
       on.blur={finish()}
     />
   </label>
+}
+
+// The arrow keys choose each floor on the way. So that those leave no mark on the visits, each of a
+// run of moves starts from where the first did.
+view Home(resident: Resident) {
+  var before_moves = resident
+  var after_moves = resident
+
+  fn move(home: Apartment) {
+    if resident != @after_moves { @before_moves = resident }
+    var moved = copy @before_moves
+    moved.move_to(home)
+    composer.change_resident(resident.id, it => it = copy moved)
+    @after_moves = moved
+  }
+
+  <FloorChoice label="Lives on" floor={resident.home} on.choose={move(value)}/>
 }
 
 view FloorChoice(label: Str, floor: Apartment, except: Apartment? = none, on.choose: Apartment) {

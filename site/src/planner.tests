@@ -106,3 +106,11 @@ test "a move changes only the visits to the new floor, whichever floors came bet
     expect ada.schedule.hosts == hosts.map(host => if host == home { 3 } else { host })
   }
 }
+
+test "a move keeps what was changed since the last one" {
+  tab = plan_for("Ada")
+  tab.type("Lives on", "Floor 5")
+  tab.type("Visit 1 is to", "Floor 8")
+  tab.type("Lives on", "Floor 6")
+  expect tab.value("Lives on") == "6" and tab.value("Visit 1 is to") == "8"
+}
