@@ -98,3 +98,10 @@ test "random use breaks nothing" {
   set_time_limit(120s)
   open_tab("/").run_random_steps(80)
 }
+
+test "Space plays after a press in the timetable" with Speaker = Listener {} {
+  tab = open_tab("/")
+  tab.click(css(".track[data-resident=Ada]"))
+  tab.press("space")
+  expect tab.is_visible("Pause")
+}
