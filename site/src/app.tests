@@ -105,3 +105,34 @@ test "Space plays after a press in the timetable" with Speaker = Listener {} {
   tab.press("space")
   expect tab.is_visible("Pause")
 }
+
+test "Space plays from everything that takes the focus and isn't a control"
+    with Speaker = Listener {} {
+  tab = open_tab("/")
+  tab.click("Hugo")
+  tab.click("Show the list")
+  panels = [".timetable", "[role=region][aria-label=Notes]"]
+  expect tab.count(css("main [tabindex]:not(button, input, select)")) == panels.size
+  for panel in panels {
+    for label in ["Pause", "Play"] {
+      tab.press_in(css(panel), "space")
+      expect tab.is_visible(label)
+    }
+  }
+}
+
+test "Space doesn't play from any kind of control" with Speaker = Listener {} {
+  tab = open_tab("/")
+  tab.click("Hugo")
+  for control in [
+    "Name",
+    "Time",
+    "Ring floors softly in passing",
+    "Evenings",
+    "Night owls",
+    "Lobby pitch",
+  ] {
+    tab.press_in(control, "space")
+    expect tab.is_visible("Play")
+  }
+}
