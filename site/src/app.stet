@@ -28,7 +28,7 @@ view Page() {
 
   fn press(key: KeyEvent) {
     // Space belongs to whichever control has the focus.
-    if key.key == " " and not key.target_is_self { return }
+    if key.key == " " and is_in_control() { return }
     shortcut = @listener.press(key, commands) else return
     if not key.repeat { perform(shortcut) }
   }
@@ -54,6 +54,11 @@ view Page() {
     <tooltips.Tooltips/>
     <toasts.ToastList/>
   </main>
+}
+
+// A panel can have the focus too, as the timetable does after a drag.
+fn is_in_control() -> Bool {
+  not Window.find(":is(button, input, select, [role=menu]):focus", "id").is_empty()
 }
 
 fn perform(shortcut: Shortcut) {
