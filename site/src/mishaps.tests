@@ -1,5 +1,6 @@
 import ./evening { play_out }
 import ./resident { Resident }
+import ./samples { unruly_house }
 import ./schedule { Schedule }
 
 fn mishaps_of(home: Int, take schedule: Schedule) -> List<Text> {
@@ -10,4 +11,25 @@ fn mishaps_of(home: Int, take schedule: Schedule) -> List<Text> {
 test "a visit that's over before its guest gets there is mentioned" {
   expect mishaps_of(8, Schedule { times: [0, 5, 10, 300], hosts: [2] })
     == ["The elevators are too slow for Ada’s visit at 6:05."]
+}
+
+test "someone gets to each visit and then home, or else the timetable says so" (seed: Int) {
+  house = unruly_house(seed)
+  scenes = play_out(house)
+  for who, resident in house.residents {
+    warnings = mishaps(house, scenes, who)
+    for visit in resident.schedule.visits() {
+      gets_there = scenes[visit.from..visit.until].any(scene => {
+        place = scene.places[who]
+        place.trip() is none and place.floor(resident.home) == visit.host
+      })
+
+      is_mentioned =
+        warnings.any(it => it.contains("too slow") and it.contains(" {clock_time(visit.from)}"))
+      expect gets_there != is_mentioned
+    }
+
+    gets_home = scenes[359].places[who] is :home | :asleep
+    expect gets_home != warnings.any(it => it.contains("midnight"))
+  }
 }
