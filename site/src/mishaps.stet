@@ -3,6 +3,7 @@ import ./clock { clock_time }
 import ./house { House }
 import ./music { is_lit }
 import ./scene { Scene }
+import ./schedule { Visit }
 
 // A shorter wait at a door isn't worth mentioning.
 const long_wait = 10
@@ -23,9 +24,20 @@ pub fn mishaps(house: House, scenes: [Scene], who: Size) -> List<Text> {
     }
   }
 
-  if scenes.last() is some(last) and last.places[who].trip() is not none {
+  missed = house.residents[who].schedule.visits().filter(visit => not is_made(visit, scenes, who))
+  if not missed.is_empty() {
+    noun = if missed.size == 1 { "visit" } else { "visits" }
+    times = missed.map(visit => clock_time(visit.from)).join(", ")
+    found.push("The elevators are too slow for {name}’s {noun} at {times}.")
+  }
+
+  if scenes.last() is some(last) and last.places[who] is not :home | :asleep {
     found.push("{name} is still on the way at midnight.")
   }
 
   found
+}
+
+fn is_made(visit: Visit, scenes: [Scene], who: Size) -> Bool {
+  scenes[visit.from..visit.until].any(scene => scene.places[who] == :visiting(visit.host))
 }

@@ -33,3 +33,16 @@ test "someone gets to each visit and then home, or else the timetable says so" (
     expect gets_home != warnings.any(it => it.contains("midnight"))
   }
 }
+
+test "someone who steps out at a neighbor's in the last minute hasn't got home" {
+  expect mishaps_of(6, Schedule { times: [344, 349, 354, 359], hosts: [2] }) == [
+    "The elevators are too slow for Ada’s visit at 11:49.",
+    "Ada is still on the way at midnight.",
+  ]
+}
+
+// From floor 1, it takes nine minutes to reach floor 8.
+test "missed visits share a sentence, and one that's made in its last minute isn't among them" {
+  expect mishaps_of(1, Schedule { times: [0, 60, 69, 120, 130, 180, 185, 300], hosts: [8, 8, 8] })
+    == ["The elevators are too slow for Ada’s visits at 7:00, 9:00."]
+}
