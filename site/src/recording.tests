@@ -110,3 +110,11 @@ test "a full house is loud enough, and doesn't clip" with test_tabs {
   for at in 44..wav.size by 2 { peak = max(peak, Int(i16.wrap(wav.load_le16(at))).abs()) }
   expect 8_000 < peak < 32_000
 }
+
+test "two windows with the same pitch are heard" with test_tabs {
+  set_time_limit(120s)
+  schedule = Schedule { times: [0, 300] }
+  var house = House([Resident(0, 1, schedule), Resident(1, 2, schedule)])
+  house.pitches[2] = 60
+  expect strength(recorded(house), 100, 261.6) > 0.015
+}
