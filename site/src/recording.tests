@@ -2,6 +2,7 @@ import math { tau }
 import test_tabs { wait }
 import ./house { House }
 import ./pages { open_house }
+import ./pitch
 import ./resident { Resident }
 import ./samples { full_house, two_neighbors }
 import ./schedule { Schedule }
@@ -117,4 +118,20 @@ test "two windows with the same pitch are heard" with test_tabs {
   var house = House([Resident(0, 1, schedule), Resident(1, 2, schedule)])
   house.pitches[2] = 60
   expect strength(recorded(house), 100, 261.6) > 0.015
+}
+
+test "each window adds to a shared pitch, whenever it's lit, until the last goes dark"
+    with test_tabs {
+  set_time_limit(300s)
+  shared = each(48, 60, 88)
+  residents =
+    List.filled_by(8, id => Resident(id, id + 1, Schedule { times: [7 * id, 100 + 30 * id] }))
+  wav = recorded(House { pitches: List.filled(9, shared), residents })
+  for resident in residents {
+    bedtime = resident.schedule.bedtime()
+    expect strength(wav, bedtime - 1, pitch.hertz(shared))
+      > strength(wav, bedtime + 20, pitch.hertz(shared)) + 0.005
+  }
+
+  expect strength(wav, 311, pitch.hertz(shared)) < 0.0002
 }
