@@ -25,7 +25,7 @@ action record() {
   skip if running
 
   context = OfflineAudioContext(2, (evening_seconds + tail_seconds) * sample_rate, sample_rate)
-  synth = Synth(context)
+  var synth = Synth(context)
   for minute in 0..evening_minutes {
     synth.play(
       beat_at(composer.house, composer.scenes, minute),

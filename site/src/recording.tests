@@ -106,7 +106,8 @@ test "every car and every window is heard, and no window outlasts the evening" w
 
 test "a full house is loud enough, and doesn't clip" with test_tabs {
   set_time_limit(300s)
-  wav = recorded(full_house())
+  house = full_house()
+  wav = recorded(each(house, House { ..house, pitches: List.filled(9, 57) }))
   var peak = 0
   for at in 44..wav.size by 2 { peak = max(peak, Int(i16.wrap(wav.load_le16(at))).abs()) }
   expect 8_000 < peak < 32_000
@@ -120,18 +121,25 @@ test "two windows with the same pitch are heard" with test_tabs {
   expect strength(recorded(house), 100, 261.6) > 0.015
 }
 
+// A held note's strength at the top of its shimmer, which comes round within 20 minutes.
+fn crest(wav: [u8], from: Int, hertz: F64) -> F64 {
+  var highest = 0.0
+  for minute in from..from + 20 { highest = max(highest, strength(wav, minute, hertz)) }
+  highest
+}
+
 test "each window adds to a shared pitch, whenever it's lit, until the last goes dark"
     with test_tabs {
   set_time_limit(300s)
   shared = each(48, 60, 88)
+  hertz = pitch.hertz(shared)
   residents =
     List.filled_by(8, id => Resident(id, id + 1, Schedule { times: [7 * id, 100 + 30 * id] }))
   wav = recorded(House { pitches: List.filled(9, shared), residents })
   for resident in residents {
     bedtime = resident.schedule.bedtime()
-    expect strength(wav, bedtime - 1, pitch.hertz(shared))
-      > strength(wav, bedtime + 20, pitch.hertz(shared)) + 0.005
+    expect crest(wav, bedtime - 20, hertz) > crest(wav, bedtime + 10, hertz) + 0.005
   }
 
-  expect strength(wav, 311, pitch.hertz(shared)) < 0.0002
+  expect strength(wav, 311, hertz) < 0.0002
 }

@@ -15,7 +15,8 @@ pub port Speaker {
 // leaves room to put it exactly one beat after the last.
 const lead = 0.07
 
-var output: (AudioContext, Synth)? = none
+var output: AudioContext? = none
+var instrument: Synth? = none
 var last_beat = 0.0
 var stalled_at: F64? = none
 
@@ -39,12 +40,13 @@ pub data WebAudio {}
 
 pub WebAudio is Speaker {
   fn now(self) -> F64 {
-    (context, _) = open_output() else return 0.0
+    context = open_output() else return 0.0
     context.current_time
   }
 
   fn play(self, beat: Beat, time: F64) {
-    (context, synth) = open_output() else return
+    context = open_output() else return
+    edit synth = speaker.instrument else return
     if context.state != :running {
       wake(context)
 
@@ -58,16 +60,17 @@ pub WebAudio is Speaker {
   }
 
   fn hush(self, time: F64) {
-    (_, synth) = open_output() else return
+    edit synth = speaker.instrument else return
     synth.hold([], time)
   }
 }
 
 // A browser allows sound only after a click or a key press, so this waits for the first note.
-fn open_output() -> (AudioContext, Synth)? {
+fn open_output() -> AudioContext? {
   if @output is none and window.supports("AudioContext") {
     context = AudioContext()
-    @output = (context, Synth(context))
+    @output = context
+    @instrument = Synth(context)
   }
 
   @output

@@ -1,9 +1,8 @@
 // Makes the sound of each beat out of oscillators.
 import browser
 import random
-import ./floors { top_floor }
 import ./music { Beat, Ring, WindowNote }
-import ./pitch { hertz }
+import ./pitch { Pitch, hertz }
 
 const chime_level = 0.2
 const passing_level = 0.05
@@ -38,18 +37,22 @@ const bells: List<Bell> = [
 
 fn partial(ratio: F64, level: F64, seconds: F64) -> Partial { Partial { ratio, level, seconds } }
 
-// A window's oscillators always run, and only its volume says whether it's heard.
-type Drone { tones: List<OscillatorNode>, volume: GainNode }
-
-// There's a panner for each bell, and a drone for each apartment.
-pub type Synth { context: BaseAudioContext, panners: List<StereoPannerNode>, drones: List<Drone> }
+// There's a panner for each bell, and a drone for each pitch that has been held. Windows with the
+// same pitch share a drone, since two could be out of step and cancel each other.
+pub type Synth {
+  context: BaseAudioContext,
+  limiter: DynamicsCompressorNode,
+  panners: List<StereoPannerNode> = [],
+  drones: Map<Pitch, GainNode> = Map(),
+  last_chord: List<WindowNote> = [],
+}
 
 pub fn Synth.new(context: BaseAudioContext) -> Synth {
   limiter = DynamicsCompressorNode(context, threshold: -10, knee: 8, ratio: 8)
   limiter.connect(context.destination)
   echo = stairwell(context, limiter)
 
-  var synth = Synth { context, panners: [], drones: [] }
+  var synth = Synth { context, limiter }
   for bell in bells {
     panner = StereoPannerNode(context, pan: bell.pan)
     panner.connect(limiter)
@@ -57,13 +60,11 @@ pub fn Synth.new(context: BaseAudioContext) -> Synth {
     synth.panners.push(panner)
   }
 
-  // The windows get no echo, which would let one be heard after it had gone dark.
-  for _ in 1..=top_floor { synth.drones.push(Drone(context, limiter)) }
   synth
 }
 
 // `time` is on the context's clock.
-pub fn Synth.play(self, beat: Beat, time: F64) {
+pub fn Synth.play(edit self, beat: Beat, time: F64) {
   for chime in beat.chimes { @chime(chime, time) }
   for pass in beat.passes { @strike(pass, partial(1.0, 1.0, 0.4), passing_level, time) }
   @hold(beat.chord, time)
@@ -85,29 +86,42 @@ fn Synth.strike(self, ring: Ring, part: Partial, level: F64, time: F64) {
 }
 
 // Sounds just these windows from `time` on, whatever was planned before.
-pub fn Synth.hold(self, chord: [WindowNote], time: F64) {
-  for at, drone in @drones {
-    drone.volume.gain.cancel_scheduled_values(time)
-    if chord.first_where(note => note.floor == at + 1) is some(note) {
-      for tone in drone.tones { tone.frequency.set_value_at_time(hertz(note.pitch), time) }
-      drone.volume.gain.set_target_at_time(window_level, time, window_swell)
-    } else {
-      drone.volume.gain.set_target_at_time(0, time, window_fade)
-    }
+pub fn Synth.hold(edit self, chord: [WindowNote], time: F64) {
+  // The windows get no echo, which would let one be heard after it had gone dark.
+  for note in chord {
+    if not @drones.has(note.pitch) { @drones[note.pitch] = drone(@context, note.pitch, @limiter) }
   }
+
+  for pitch, volume in @drones {
+    windows = chord.filter(note => note.pitch == pitch)
+    swells = not windows.is_empty() and not windows.any(note => @is_retuned(note))
+
+    // Each window adds as much power as it would at a pitch of its own.
+    level = window_level * F64(windows.size).sqrt()
+    volume.gain.cancel_scheduled_values(time)
+    volume.gain.set_target_at_time(level, time, if swells { window_swell } else { window_fade })
+  }
+
+  @last_chord = copy chord
 }
 
+// A window that was already lit takes up its new pitch as quickly as the old one fades.
+fn Synth.is_retuned(self, note: WindowNote) -> Bool {
+  @last_chord.any(last => last.floor == note.floor and last.pitch != note.pitch)
+}
+
+// A drone's oscillators always run, and only the volume that's returned says whether it's heard.
 // The second tone is quieter and a little sharp, so that the note shimmers without dying away.
-fn Drone.new(context: BaseAudioContext, output: AudioNode) -> Drone {
+fn drone(context: BaseAudioContext, pitch: Pitch, output: AudioNode) -> GainNode {
   volume = GainNode(context, gain: 0)
   volume.connect(BiquadFilterNode(context, frequency: 1800)).connect(output)
-  main = OscillatorNode(context, type: :triangle)
-  shimmer = OscillatorNode(context, type: :sawtooth, detune: 5)
+  main = OscillatorNode(context, type: :triangle, frequency: hertz(pitch))
+  shimmer = OscillatorNode(context, type: :sawtooth, frequency: hertz(pitch), detune: 5)
   main.connect(volume)
   shimmer.connect(GainNode(context, gain: 0.25)).connect(volume)
   main.start()
   shimmer.start()
-  Drone { tones: [main, shimmer], volume }
+  volume
 }
 
 // An echo that's made from fading noise.
