@@ -50,3 +50,11 @@ test "a saved house reads back, unless it has been made impossible" {
   )
   expect json.try_decode<House>(saved.replace(good, bad)) is none
 }
+
+test "a name's initial is its whole first letter, in any script" {
+  var resident = Resident(1, 2, Schedule { times: [0, 50] })
+  (typed, initial) =
+    each(("\u{3000}芽衣", "芽"), ("\u{a0}", "B"), ("E\u{301}mile", "E\u{301}"), ("🇧🇷 Bia", "🇧🇷"))
+  resident.rename(typed)
+  expect resident.initial() == initial
+}
