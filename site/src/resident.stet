@@ -1,4 +1,5 @@
 import json { Json }
+import unicode
 import ./floors { Apartment, top_floor }
 import ./schedule { Schedule }
 
@@ -25,14 +26,16 @@ pub fn Resident.new(id: ResidentId, home: Apartment, take schedule: Schedule) ->
   Resident { id, name: usual_names[id], home, schedule }
 }
 
+// A name from a link or an old save may not have been trimmed.
 pub fn Resident.initial(self) -> Text {
-  for letter in @name.chars { return "{letter}" }
+  for letter in unicode.graphemes(unicode.trim(@name)) { return letter }
   "?"
 }
 
 // A blank name brings back the one that they moved in with.
 pub fn Resident.rename(edit self, name: Str) {
-  @name = if name.is_blank() { usual_names[@id] } else { name.trim().first_bytes(most_name_bytes) }
+  trimmed = unicode.trim(name)
+  @name = if trimmed.is_empty() { usual_names[@id] } else { trimmed.first_bytes(most_name_bytes) }
 }
 
 // Nobody visits their own apartment, so a visit to the new floor becomes one to the old.
