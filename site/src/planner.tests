@@ -114,3 +114,23 @@ test "a move keeps what was changed since the last one" {
   tab.type("Lives on", "Floor 6")
   expect tab.value("Lives on") == "6" and tab.value("Visit 1 is to") == "8"
 }
+
+test "a keyboard can find out where someone is, and when they keep their window lit" {
+  tab = open_house(two_neighbors())
+  tab.press_in("Ada", "enter")
+  expect tab.texts(css(".stays")) == ["Keeps the window lit: 6:15 to 7:00, 7:44 to 11:00"]
+  moments = [
+    (9, "At 6:09: still out"),
+    (10, "At 6:10: waiting for car 1 in the lobby"),
+    (13, "At 6:13: riding car 1 to floor 3"),
+    (40, "At 6:40: home and awake"),
+    (61, "At 7:01: waiting for car 1 on floor 3"),
+    (70, "At 7:10: visiting floor 5"),
+    (300, "At 11:00: asleep"),
+  ]
+
+  for (minute, words) in moments {
+    tab.type("Time", "{minute}")
+    expect tab.texts(css(".whereabouts")) == [words]
+  }
+}
