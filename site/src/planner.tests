@@ -1,8 +1,9 @@
 import random
 import test_tabs { BrowserTab, css }
+import ./examples { Example }
 import ./house { House }
 import ./pages { initials, open_house, saved_house }
-import ./samples { two_neighbors }
+import ./samples { two_cars, two_neighbors }
 import ./schedule { Schedule }
 
 with test_tabs
@@ -132,5 +133,20 @@ test "a keyboard can find out where someone is, and when they keep their window 
   for (minute, words) in moments {
     tab.type("Time", "{minute}")
     expect tab.texts(css(".whereabouts")) == [words]
+  }
+}
+
+test "each resident's form says all that the tips on their threads do" {
+  house = each(two_neighbors(), two_cars(), Example.owls.house())
+  tab = open_house(house)
+  for resident in house.residents {
+    tab.press_in(resident.name, "enter")
+    listed = tab.texts(css(".stays")).join("").replace("Keeps the window lit: ", "")
+    stays = listed.split_text(", ").list()
+    tip = " · {resident.name} is home"
+    expect stays.size == tab.count(css(".threads [data-tip$='{tip}']"))
+    for stay in stays {
+      expect tab.count(css(".threads [data-tip='{stay}{tip}']")) == 1
+    }
   }
 }
