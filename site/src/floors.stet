@@ -14,3 +14,7 @@ pub fn floor_title(floor: Floor) -> Text {
 pub fn floor_phrase(floor: Floor) -> Text {
   if floor == lobby { "the lobby" } else { "floor {floor}" }
 }
+
+pub fn on_floor(floor: Floor) -> Text {
+  if floor == lobby { "in the lobby" } else { "on floor {floor}" }
+}

@@ -6,6 +6,7 @@ import ./floors { Apartment, top_floor }
 import ./resident { Resident }
 import ./schedule { Visit, start_of_visit }
 import ./selection
+import ./whereabouts { Whereabouts }
 
 pub view Planner(resident: Resident) {
   live last = resident.schedule.times.size - 1
@@ -22,6 +23,7 @@ pub view Planner(resident: Resident) {
     for number, visit in resident.schedule.visits() key number {
       <VisitFields resident={resident} number={number} visit={visit}/>
     }
+    if composer.house.position_of(resident.id) is some(who) { <Whereabouts who={who}/> }
     <div class="row">
       <button
         class="small"

@@ -150,3 +150,17 @@ test "each resident's form says all that the tips on their threads do" {
     }
   }
 }
+
+test "the form follows its resident when a neighbor moves out, and closes when they do" {
+  tab = plan_for("Ada")
+  tab.click("Move out")
+  tab.click("Undo")
+  tab.click("Bruno")
+  tab.click("Redo")
+  expect tab.texts(css(".stays")) == ["Keeps the window lit: 6:27 to 7:30"]
+  for label in ["Goes to bed", "Comes home"] { tab.type(label, "359") }
+  expect tab.texts(css(".stays")) == ["Never lights the window"]
+  tab.click("Move someone in")
+  tab.click("Undo")
+  expect tab.count(css(".stays")) == 0
+}

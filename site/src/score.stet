@@ -1,5 +1,5 @@
 // Every note of an evening, with who caused it and why. It's read off the beats that are played.
-import ./floors { Floor, floor_phrase, lobby }
+import ./floors { Floor, floor_phrase, lobby, on_floor }
 import ./house { House }
 import ./music { Beat, Ring, WindowNote, beat_at, beats_of, is_lit }
 import ./pitch { Pitch }
@@ -171,8 +171,7 @@ fn stop_story(house: House, before: Scene, scene: Scene, ring: Ring) -> Text {
   resident = house.residents[ring.caller]
   (name, car) = (resident.name, "car {ring.car + 1}")
   if before.places[ring.caller] is :waiting(_) {
-    preposition = if ring.floor == lobby { "in" } else { "on" }
-    "{name} catches {car} {preposition} {floor_phrase(ring.floor)}"
+    "{name} catches {car} {on_floor(ring.floor)}"
   } else if ring.floor == resident.home {
     "{name} rides {car} home to floor {ring.floor}"
   } else if is_lit(house, scene, ring.floor) {
