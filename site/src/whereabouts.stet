@@ -8,12 +8,19 @@ import ./score { stays_at_home }
 
 // `who` is a position among the house's residents.
 pub view Whereabouts(who: Size) {
-  live stays = stays_at_home(composer.scenes, who).map(stay => "{clock_time(stay.from)} to {clock_time(stay.until)}")
+  live stays = stays_at_home(composer.scenes, who)
+    .map(stay => "{clock_time(stay.from)} to {clock_time(stay.until)}")
 
   <div class="muted">
-    <p class="whereabouts">"At {clock_time(player.minute)}: {describe(player.scene.places[who])}"</p>
+    <p class="whereabouts">
+      "At {clock_time(player.minute)}: {describe(player.scene.places[who])}"
+    </p>
     <p class="stays">
-      if @stays.is_empty() { "Never lights the window" } else { "Keeps the window lit: {@stays.join(", ")}" }
+      if @stays.is_empty() {
+        "Never lights the window"
+      } else {
+        "Keeps the window lit: {@stays.join(", ")}"
+      }
     </p>
   </div>
 }
