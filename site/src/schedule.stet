@@ -67,6 +67,15 @@ pub fn Schedule.move_time(edit self, at: Size, wanted: Int) {
   require at < @times.size
   claim every i in 0..@times.size { i == at or @times[i] == (old @times)[i] }
 
+  // It stops short only at another plan, or at an end of the evening.
+  claim if @times[at] > wanted {
+    @times[at] == 0 or (at > 0 and @times[at] - @times[at - 1] == least_gap)
+  }
+
+  claim if @times[at] < wanted {
+    @times[at] == last_minute or (at + 1 < @times.size and @times[at + 1] - @times[at] == least_gap)
+  }
+
   @times[at] = wanted.clamp(@earliest(at), @latest(at))
 }
 
