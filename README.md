@@ -13,13 +13,35 @@ It's written in Stet, whose pages are experimental, and has only been tried in C
     stet test --scripts # also listens to the built page as it plays
     stet release        # writes site/dist, to be served at the top of a site
 
+## Questions for the owner
+
+The spec leaves these open, and the claims permit each of them. Please settle the first two before
+a release.
+
+1. **Should Oldest call keep a seat for whoever has waited longest?** Later callers can fill a car
+   at each stop, and a full car doesn't hear an older call. In Rooftop party with one car for one
+   person, Noor waits from 8:20 to 10:27 while seven later callers ride, though the page says
+   "Whoever called first is served first". The other policies leave Kofi there for over three hours.
+   Keeping a seat would change the tunes that people have saved.
+2. **Should the policy choose among all of the house's calls?** Each car has its own, so one may
+   rest while people wait for another. In Supper in C, one rests for nine minutes of Esme's wait
+   from 6:22. Handing calls over would change saved tunes too.
+3. **Should a plan that has run out be dropped?** People finish each trip, even to a visit that's
+   over, and someone who gets home after their bedtime lights the window for a minute. They could
+   leave the queue, and go to bed in the dark.
+4. **Is it all right that the sound trails the picture?** A window can be heard for up to a quarter
+   of a second after it's drawn dark. The picture could be delayed to match.
+5. **Does saving need more?** Earlier evenings can't be named or deleted. A browser that's killed
+   can lose its last minute of changes. A save that can't be read opens the first example without a
+   word. If storage is full the page says so, but still opens another evening.
+
 ## Using it
 
 - Press **Play**, or Space while no control has the focus. Drag along the score to move the clock.
 - Choose a **policy**. Sweep makes scales, Oldest call makes leaps, and Nearest call makes small
   steps. They differ only when a car has several calls, so crowds and fewer cars bring them out.
-- Drag arrivals, visits and bedtimes in the **timetable**. Pick a name to edit that resident, and
-  to see their notes stand out.
+- Drag arrivals, visits and bedtimes in the **timetable**. Pick a name to edit that resident, to
+  read where they are and when they're home, and to see their notes stand out.
 - Set a floor's **pitch** beside its window, or pick a tuning for the whole house.
 - In the **score**, a dot is a chime, with the initial of whoever called the car. A band is a lit
   window, with a thread for each person who's keeping it lit. The thin lines are the cars' routes.
@@ -41,6 +63,8 @@ kept in the **Evenings** menu. Undo lasts until a reload, or a change in another
 - Everyone finishes a trip before they act on their next plan. So someone who gets home after their
   bedtime lights the window for one minute, and then sleeps.
 - Only an apartment's own residents light its window. A guest waits at a dark door.
+- Lit windows with the same pitch make one louder note.
+- If someone moves to a floor that they visit, they visit their old floor instead.
 - At midnight the evening starts over, wherever people have got to.
 - If the browser suspends the sound, as for a phone call, the evening goes on. Of the beats that are
   missed, only the first still rings when the sound comes back.
@@ -68,13 +92,14 @@ The functions that find who else got on or off at a stop, and each resident's st
 proved too. That their answers reach the right note or thread is only tested.
 
 That a schedule's times are in order, and that nobody visits their own floor, is checked at each
-change, and when a save or a link is read.
+change, and when a save or a link is read. It's proved that moving one time leaves the others alone,
+and stops short only at another plan or at an end of the evening.
 
 ## What's only tested
 
 - **The saved sound.** The tests measure recordings for each car's chime, a passing note, each
-  floor's window in both channels, and clipping. A window takes a tenth of a second to fade, so they
-  expect its silence one beat after it goes dark, or after midnight.
+  floor's window in both channels, windows that share a pitch, and clipping. A window takes a tenth
+  of a second to fade, so they expect its silence one beat after it goes dark, or after midnight.
 - **Keeping time.** The tests read which beats the speaker is sent, and for when, through Pause,
   jumps, edits, the loop and a clock that drifts.
 - **The live sound.** test/live-sound.mjs records the built page as it plays. A chime has to come as
@@ -82,10 +107,10 @@ change, and when a save or a link is read.
   after Pause. It also tries a new pitch and a phone call. The clock and the call are simulated, and
   no test uses a real sound card.
 - Which car people choose, how a policy breaks a tie, and that people arrive. In an overloaded house
-  they may not, and the timetable then says so.
+  they may not, and the timetable then names each missed visit, and whoever isn't home at midnight.
 - Each note's story in words, and that whoever a car stops for is among those who get on.
 - What the house, the score, the timetable and the list of notes show.
-- Editing, dragging, Undo, saving, links, and that the page doesn't panic.
+- Editing, dragging, Undo, keys, saving, earlier evenings, links, and that the page doesn't panic.
 
 ## The code
 
@@ -98,7 +123,7 @@ It's all in site/src.
 | Sound | synth, speaker, recording, wav |
 | State | composer, player, selection |
 | Geometry | layout, grip |
-| Views | app, toolbar, sharing, transport, stage, building, staff, tuner, dispatcher, timetable, planner, note_list |
+| Views | app, toolbar, sharing, transport, stage, building, staff, tuner, dispatcher, timetable, planner, whereabouts, note_list |
 
 The page uses Stet's look, icons, data table, undo, menus, dialog, toasts, tooltips and shortcuts.
 It leaves out these parts, which might seem to fit:
