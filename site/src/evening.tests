@@ -1,5 +1,7 @@
+import ./clock { clock_time }
 import ./dispatch { Policy }
 import ./floors { Apartment, Floor }
+import ./music { is_lit }
 import ./place { Trip }
 import ./resident { Resident }
 import ./schedule { Schedule }
@@ -67,4 +69,36 @@ test "a full house gets home and to bed, even in one small car" {
   house = crowd(List.filled_by(24, i => 1 + i % 8))
   scenes = play_out(House { ..house, capacity: 1, policy: each(:sweep, :oldest, :nearest) })
   expect scenes[300].places.all(place => place == :asleep)
+}
+
+// The first car's chimes, each as its time, its floor and who caused it.
+fn chimes(house: House) -> List<Text> {
+  var heard = List<Text>()
+  for minute, scene in play_out(house) {
+    car = scene.cars[0]
+    if car.activity is :stopped(call) {
+      heard.push("{clock_time(minute)} {car.floor} {house.residents[call.caller].name}")
+    }
+  }
+
+  heard
+}
+
+// When Bruno gets off on floor 8 at 6:38, Ada is waiting there, and Cleo is waiting in the lobby.
+fn rival_callers(ada_calls: Int = 30, cleo_calls: Int = 25) -> House {
+  ada = Resident(0, 8, Schedule { times: [0, ada_calls, 120, 300], hosts: [2] })
+  bruno = Resident(1, 8, Schedule { times: [20, 300] })
+  cleo = Resident(2, 2, Schedule { times: [cleo_calls, 300] })
+  House { ..House([ada, bruno, cleo]), policy: :oldest, cars: 1, capacity: 1 }
+}
+
+test "Oldest call keeps the only seat for whoever called first" {
+  expect chimes(rival_callers()) == [
+    "6:01 0 Ada", "6:10 8 Ada", "6:29 0 Bruno", "6:38 8 Bruno", "6:47 0 Cleo", "6:50 2 Cleo",
+    "6:57 8 Ada", "7:04 2 Ada", "8:01 2 Ada", "8:08 8 Ada",
+  ]
+
+  scenes = play_out(rival_callers())
+  expect scenes[38].places[0] == :waiting(Trip { car: 0, from: 8, to: 2, since: 30 })
+  expect scenes.find_where(scene => is_lit(rival_callers(), scene, 2)) == 50
 }
