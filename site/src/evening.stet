@@ -25,6 +25,11 @@ pub fn play_out(house: House) -> List<Scene> {
   claim result[0].follows(Scene(house), house, 0)
   claim every minute in 1..result.size { result[minute].follows(result[minute - 1], house, minute) }
 
+  // Under Oldest call, whoever called first is served first, even by a car that's full.
+  claim every minute in 1..result.size {
+    if house.policy == :oldest { result[minute].passes_nobody_over(result[minute - 1]) }
+  }
+
   // In the first minute nobody is home yet, and no car has been sent for.
   claim result[0].is_still()
 

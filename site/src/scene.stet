@@ -49,6 +49,18 @@ pub spec fn Scene.follows(self, before: Scene, house: House, minute: Minute) -> 
     }
 }
 
+// No car moves toward or stops for a call while someone who called it in an earlier minute is still
+// waiting for it or riding in it. This goes by where people are, and not by what a car hears.
+pub spec fn Scene.passes_nobody_over(self, before: Scene) -> Bool {
+  every at, car in @cars {
+    if car.activity is :moving(call) | :stopped(call) {
+      every place in before.places {
+        if place.trip() is some(trip) and trip.car == at { call.since <= trip.since }
+      }
+    }
+  }
+}
+
 spec fn Scene.needs_stop(self, who: Size, car: Int, floor: Floor) -> Bool {
   match @places.get(who) {
     some(:waiting(trip)) => trip.car == car and trip.from == floor
