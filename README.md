@@ -59,7 +59,10 @@ kept in the **Evenings** menu. Undo lasts until a reload, or a change in another
 - A resident joins a queue on their floor if that wouldn't overfill its car, and otherwise sends
   for the least busy car. Each car applies the policy to its own calls.
 - A call's age counts from when the car was sent for, even once the caller is aboard. A full car
-  hears only its riders. People get on oldest first, whichever way the car is going.
+  hears only its riders. People get on oldest first, whichever way the car is going, until it's full.
+- Oldest call makes the one exception. Nobody takes a car's last seat if that would leave someone
+  waiting for it who called in an earlier minute than everyone aboard, the newcomer included.
+  Whoever is turned away goes on waiting for the same car, and their call keeps its age.
 - Everyone finishes a trip before they act on their next plan. So someone who gets home after their
   bedtime lights the window for one minute, and then sleeps.
 - Only an apartment's own residents light its window. A guest waits at a dark door.
@@ -80,7 +83,8 @@ panics.
 | Every resident is in exactly one place | Each has one place, and changes floors only by getting into one of the house's cars that has stopped at their floor, and out where it stops. | evening.stet, place.stet |
 | No car exceeds its capacity | A car never has more riders than the house allows. | evening.stet, scene.stet |
 | Each stop follows the policy | A car hears its riders and, unless it's full, everyone who's waiting for it. It stops only for a call that the policy puts first, and otherwise moves toward one. It never stops for someone who doesn't need it there, or rests with a rider inside. | evening.stet, dispatch.stet, scene.stet |
-| A stop serves its floor | In the step from one minute to the next, every rider who's bound for the stop's floor gets off. Those who were waiting there for that car get on until it's full, and never ahead of someone who has waited longer. | scene.stet |
+| Oldest call serves the first caller first | Under Oldest call, a car never moves toward or stops for a call while someone who called that car in an earlier minute is still waiting for it or riding in it. | evening.stet, scene.stet |
+| A stop serves its floor | In the step from one minute to the next, every rider who's bound for the stop's floor gets off. Those who were waiting there for that car get on until it's full, and never ahead of someone who has waited longer. The only seat that's refused is the last, under Oldest call, while someone is waiting who called before both the newcomer and everyone aboard. | scene.stet |
 | People keep to their plans | Everyone is out until their arrival. Anyone who isn't on a trip is where their plan for that minute says, or sends for a car to go there. | evening.stet, place.stet, schedule.stet |
 | People keep their bedtime | Nobody falls asleep early, and nobody wakes. From their bedtime on, someone is up at home only in the minute that they step out of a car, and is asleep in the next. | evening.stet |
 | A window sounds only while somebody is home and awake | A beat's chord has one note for a floor, at its pitch, exactly when one of that floor's residents is home and awake. | music.stet |

@@ -1,7 +1,7 @@
 // Plays out a house's whole evening. The picture, the score and the sound all come from this.
 import ./clock { evening_minutes }
 import ./house { House }
-import ./scene { Scene, riders }
+import ./scene { Scene, has_no_call_after, riders, shuts_out_no_oldest_call }
 
 // Returns the scene at each minute.
 pub fn play_out(house: House) -> List<Scene> {
@@ -66,6 +66,14 @@ pub fn play_out(house: House) -> List<Scene> {
   }
 
   var scenes: List<Scene> = [Scene(house).next(house, 0)]
-  for minute in 1..evening_minutes { scenes.push(scenes[minute - 1].next(house, minute)) }
+  for minute in 1..evening_minutes {
+    invariant scenes.size == minute and has_no_call_after(scenes[minute - 1].places, minute - 1)
+    invariant if house.policy == :oldest {
+      shuts_out_no_oldest_call(scenes[minute - 1].places, house.capacity)
+    }
+
+    scenes.push(scenes[minute - 1].next(house, minute))
+  }
+
   scenes
 }

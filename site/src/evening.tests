@@ -102,3 +102,30 @@ test "Oldest call keeps the only seat for whoever called first" {
   expect scenes[38].places[0] == :waiting(Trip { car: 0, from: 8, to: 2, since: 30 })
   expect scenes.find_where(scene => is_lit(rival_callers(), scene, 2)) == 50
 }
+
+test "no seat is kept under another policy, or for a call from the same minute" {
+  for house in [
+    House { ..rival_callers(), policy: :sweep },
+    House { ..rival_callers(), policy: :nearest },
+    rival_callers(ada_calls: 25),
+  ] {
+    expect play_out(house)[38].places[0] is :riding(_)
+    expect chimes(house)[3..7] == ["6:38 8 Bruno", "6:45 2 Ada", "6:48 0 Cleo", "6:51 2 Cleo"]
+  }
+}
+
+test "no seat is kept once the oldest caller is aboard" {
+  house = House { ..rival_callers(), capacity: 2 }
+  scenes = play_out(house)
+  expect scenes[29].places.map(place => place is :riding(_)) == [false, true, true]
+  expect scenes[38].places.map(place => place is :riding(_)) == [true, false, true]
+  expect chimes(house)[3..6] == ["6:38 8 Bruno", "6:45 2 Cleo", "8:01 2 Ada"]
+}
+
+test "only the last seat is kept" {
+  var house = House { ..rival_callers(ada_calls: 33, cleo_calls: 31), capacity: 2 }
+  house.residents.push(Resident(3, 8, Schedule { times: [0, 35, 120, 300], hosts: [2] }))
+  expect play_out(house)[38].places.map(place => place is :riding(_)) == [true, false, false, false]
+  expect chimes(house)[3..8]
+    == ["6:38 8 Bruno", "6:47 0 Cleo", "6:50 2 Cleo", "6:57 8 Dev", "7:04 2 Dev"]
+}

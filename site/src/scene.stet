@@ -1,6 +1,6 @@
 // One minute of the evening, and how it leads to the next.
 import ./clock { Minute }
-import ./dispatch { Call, Car, drive, obeys }
+import ./dispatch { Call, Car, Policy, drive, obeys }
 import ./floors { Apartment, Floor, lobby }
 import ./house { Capacity, House }
 import ./place { Place, Trip, has_stopped, is_one_step, keeps_to }
@@ -83,6 +83,47 @@ spec fn is_ahead_in_queue(trip: Trip, other: Trip) -> Bool {
   trip.car == other.car and trip.from == other.from and trip.since < other.since
 }
 
+// Whether this call is from an earlier minute than that of everyone in its car.
+spec fn is_older_than_riders(trip: Trip, places: [Place]) -> Bool {
+  every place in places {
+    if place is :riding(rider) and rider.car == trip.car { trip.since < rider.since }
+  }
+}
+
+// A full car hears only its riders, so Oldest call needs one of them to have the oldest call.
+pub spec fn shuts_out_no_oldest_call(places: [Place], capacity: Capacity) -> Bool {
+  every place in places {
+    if place is :waiting(trip) and is_older_than_riders(trip, places) {
+      riders(places, trip.car) < capacity
+    }
+  }
+}
+
+pub spec fn has_no_call_after(places: [Place], minute: Int) -> Bool {
+  every place in places {
+    if place.trip() is some(trip) { trip.since <= minute }
+  }
+}
+
+// A car leaves someone behind only if it's full, or if Oldest call is keeping its last seat for
+// someone who called before both them and everyone aboard.
+spec fn may_be_left_behind(
+  trip: Trip,
+  places: [Place],
+  capacity: Capacity,
+  policy: Policy,
+) -> Bool {
+  free_seats = capacity - riders(places, trip.car)
+  is_seat_owed = any place in places {
+    place is :waiting(older)
+      and older.car == trip.car
+      and older.since < trip.since
+      and is_older_than_riders(older, places)
+  }
+
+  free_seats == 0 or (free_seats == 1 and policy == :oldest and is_seat_owed)
+}
+
 // Before the evening begins, everyone is out and the cars are in the lobby.
 pub fn Scene.new(house: House) -> Scene {
   claim result.is_of(house)
@@ -156,7 +197,7 @@ pub fn Scene.next(self, house: House, minute: Minute) -> Scene {
   }
 
   // When a car stops, everyone who's bound for that floor gets off, and nobody is left waiting for
-  // it there unless it's full.
+  // it there unless it's full or is keeping a seat.
   claim every who, place in @places {
     if place is :riding(trip) and has_stopped(result.cars, trip.car, trip.to) {
       result.places[who] is not :riding(_)
@@ -165,8 +206,18 @@ pub fn Scene.next(self, house: House, minute: Minute) -> Scene {
 
   claim every who, place in @places {
     if place is :waiting(trip) and has_stopped(result.cars, trip.car, trip.from) {
-      result.places[who] == :riding(trip) or riders(result.places, trip.car) == house.capacity
+      result.places[who] == :riding(trip)
+        or may_be_left_behind(trip, result.places, house.capacity, house.policy)
     }
+  }
+
+  // Under Oldest call, the last seat is kept whenever it has to be.
+  claim if has_no_call_after(@places, minute) { has_no_call_after(result.places, minute) }
+  claim if house.policy == :oldest and shuts_out_no_oldest_call(@places, @capacity) {
+    result.passes_nobody_over(self)
+      and if has_no_call_after(@places, minute) {
+        shuts_out_no_oldest_call(result.places, @capacity)
+      }
   }
 
   // Nobody gets on ahead of someone who has waited longer in the same queue.
@@ -189,12 +240,76 @@ pub fn Scene.next(self, house: House, minute: Minute) -> Scene {
     }
   }
 
-  @board(edit places, cars)
-  Scene { places, cars, capacity: @capacity }
+  proof only_boarding_shuts_out(@places, places, @capacity, minute)
+  @board(edit places, cars, house.policy)
+  after = Scene { places, cars, capacity: @capacity }
+  proof oldest_call_is_answered(self, after, house.policy)
+  after
+}
+
+// Before anyone gets on, a car that's still full has the same riders, and any new call is the
+// latest.
+proof fn only_boarding_shuts_out(before: [Place], after: [Place], capacity: Capacity, minute: Int) {
+  require after.size == before.size and is_within_capacity(before, capacity)
+  require every who, place in after {
+    if place.trip() is some(trip) {
+      place == before[who] or (place is :waiting(_) and trip.since == minute)
+    }
+  }
+
+  claim if has_no_call_after(before, minute) and shuts_out_no_oldest_call(before, capacity) {
+    shuts_out_no_oldest_call(after, capacity)
+  }
+
+  prove every car: Int {
+    riders(after, car) < riders(before, car)
+      or (riders(after, car) == riders(before, car) and every who, place in before {
+        if place.is_in_car(car) { after[who] == place }
+      })
+  } by {
+    riders_only_leave(before, after, car)
+  }
+}
+
+proof fn riders_only_leave(before: [Place], after: [Place], car: Int) {
+  require after.size == before.size
+  require every who, place in after {
+    if place is :riding(_) { place == before[who] }
+  }
+
+  claim riders(after, car) <= riders(before, car)
+  claim if riders(after, car) == riders(before, car) {
+    every who, place in before {
+      if place.is_in_car(car) { after[who] == place }
+    }
+  }
+
+  if before.size > 0 {
+    riders_only_leave(before[..before.size - 1], after[..after.size - 1], car)
+  }
+}
+
+// If a car doesn't hear someone, it's full, and so it hears a rider whose call is at least as old.
+proof fn oldest_call_is_answered(before: Scene, after: Scene, policy: Policy) {
+  require after.cars.size == before.cars.size
+  require every at, car in after.cars { obeys(policy, before.calls_for(at), before.cars[at], car) }
+  claim if policy == :oldest and shuts_out_no_oldest_call(before.places, before.capacity) {
+    after.passes_nobody_over(before)
+  }
+
+  prove every at, car in after.cars {
+    if policy == :oldest and car.activity is :moving(call) | :stopped(call) {
+      every who, place in before.places {
+        if place.trip() is some(trip) and before.call_from(who, at) is not none {
+          call.since <= trip.since
+        }
+      }
+    }
+  }
 }
 
 // Those who were waiting get into the cars that have stopped for them, for as long as there's room.
-fn Scene.board(self, edit places: List<Place>, cars: [Car]) {
+fn Scene.board(self, edit places: List<Place>, cars: [Car], policy: Policy) {
   proved require places.size == @places.size and is_within_capacity(places, @capacity)
   proved require every who, place in @places {
     if place is :waiting(_) { places[who] == place }
@@ -204,13 +319,16 @@ fn Scene.board(self, edit places: List<Place>, cars: [Car]) {
   claim every who, place in @places {
     if place is :waiting(trip) and has_stopped(cars, trip.car, trip.from) {
       places[who] == :riding(trip)
-        or (places[who] == place and riders(places, trip.car) == @capacity)
+        or (places[who] == place and may_be_left_behind(trip, places, @capacity, policy))
     } else {
       places[who] == (old places)[who]
     }
   }
 
   claim nobody_jumps_the_queue(@places, places)
+  claim if policy == :oldest and shuts_out_no_oldest_call(old places, @capacity) {
+    shuts_out_no_oldest_call(places, @capacity)
+  }
 
   queue = @oldest_first()
   for turn, who in queue {
@@ -222,17 +340,49 @@ fn Scene.board(self, edit places: List<Place>, cars: [Car]) {
           and places[other] == :riding(trip))
     }
 
-    // Whoever has had their turn was left behind only by a full car, so nobody later gets into it.
+    invariant nobody_jumps_the_queue(@places, places)
+    invariant if policy == :oldest and shuts_out_no_oldest_call(old places, @capacity) {
+      shuts_out_no_oldest_call(places, @capacity)
+    }
+
+    // Whoever has had their turn was left behind only by a car that has no seat for anyone later.
     invariant every other in queue[..turn] {
       if @places.get(other) is some(:waiting(trip)) and has_stopped(cars, trip.car, trip.from) {
-        places[other] == :riding(trip) or riders(places, trip.car) == @capacity
+        places[other] == :riding(trip) or may_be_left_behind(trip, places, @capacity, policy)
       }
     }
 
     if @places.get(who) is some(:waiting(trip)) and has_stopped(cars, trip.car, trip.from) {
-      if riders(places, trip.car) < @capacity { places[who] = :riding(trip) }
+      if has_seat_for(trip, places, @capacity, policy) { places[who] = :riding(trip) }
     }
   }
+}
+
+// A full car wouldn't hear an older call, so Oldest call keeps the last seat for one.
+fn has_seat_for(trip: Trip, places: [Place], capacity: Capacity, policy: Policy) -> Bool {
+  proved require riders(places, trip.car) <= capacity
+  claim result == not may_be_left_behind(trip, places, capacity, policy)
+
+  free_seats = capacity - riders(places, trip.car)
+  if free_seats != 1 or policy != :oldest { return free_seats > 0 }
+
+  var oldest_aboard = trip.since
+  for who, place in places {
+    invariant every minute: Int {
+      (minute < oldest_aboard)
+        == (minute < trip.since and every seen in places[..who] {
+          if seen is :riding(rider) and rider.car == trip.car { minute < rider.since }
+        })
+    }
+
+    if place is :riding(rider) and rider.car == trip.car {
+      oldest_aboard = min(oldest_aboard, rider.since)
+    }
+  }
+
+  not places.any(
+    it => it is :waiting(other) and other.car == trip.car and other.since < oldest_aboard
+  )
 }
 
 // The order in which people get into a car.
