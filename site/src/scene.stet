@@ -266,26 +266,6 @@ proof fn only_boarding_shuts_out(before: [Place], after: [Place], capacity: Capa
       or (riders(after, car) == riders(before, car) and every who, place in before {
         if place.is_in_car(car) { after[who] == place }
       })
-  } by {
-    riders_only_leave(before, after, car)
-  }
-}
-
-proof fn riders_only_leave(before: [Place], after: [Place], car: Int) {
-  require after.size == before.size
-  require every who, place in after {
-    if place is :riding(_) { place == before[who] }
-  }
-
-  claim riders(after, car) <= riders(before, car)
-  claim if riders(after, car) == riders(before, car) {
-    every who, place in before {
-      if place.is_in_car(car) { after[who] == place }
-    }
-  }
-
-  if before.size > 0 {
-    riders_only_leave(before[..before.size - 1], after[..after.size - 1], car)
   }
 }
 
