@@ -81,3 +81,15 @@ test "an evening is kept once, and browsing keeps nothing more" {
   tab.click("Evenings")
   expect tab.texts(role(:menuitem))[Example.all.size..] == ["Your evening 1, with 2 residents"]
 }
+
+test "an evening that full storage can't keep outlasts Surprise me, an edit and a reload" {
+  tab = open_tab("/")
+  tab.click("Cars: 3")
+  tab.set_storage_full(true)
+  tab.click("Surprise me")
+  tab.press("escape")
+  tab.set_storage_full(false)
+  tab.click("People per car: 2")
+  tab.reload()
+  expect saved_house(tab) == House { ..Example.supper.house(), cars: 3, capacity: 2 }
+}
