@@ -1,8 +1,9 @@
 import codec
 import json
 import test_tabs { BrowserTab, open_tab, role }
-import ./pages { open_house, saved_house }
+import ./pages { Listener, open_house, saved_house, shown_house }
 import ./samples { two_cars, two_neighbors }
+import ./speaker { Speaker }
 
 with test_tabs
 
@@ -28,7 +29,11 @@ test "someone's own evening outlasts a surprise and a reload" {
   expect evenings_on_offer(tab).has(two_neighbors())
 }
 
-type Opening = example | surprise | link | link_in_new_tab
+type Opening = example | surprise | link | link_in_new_tab | kept
+
+fn open_with_one_kept() -> BrowserTab {
+  open_house(two_neighbors(), kept: [House { ..two_cars(), cars: 3 }])
+}
 
 // Returns the tab that it was opened in.
 fn open_another(tab: BrowserTab, opening: Opening) -> BrowserTab {
@@ -48,6 +53,10 @@ fn open_another(tab: BrowserTab, opening: Opening) -> BrowserTab {
       other.click("Open it")
       return other
     }
+    :kept => {
+      tab.click("Evenings")
+      tab.click("Your evening 1, with 3 residents")
+    }
   }
 
   tab
@@ -56,7 +65,7 @@ fn open_another(tab: BrowserTab, opening: Opening) -> BrowserTab {
 test "every evening that someone worked on can be opened again, however it was replaced" {
   set_time_limit(120s)
   (opening, reloads_first) = (Opening.all[each(0..Opening.all.size)], each(false, true))
-  var tab = open_house(two_neighbors()), made = List<House>()
+  var tab = open_with_one_kept(), made = List<House>()
   for capacity in [1, 3] {
     tab.click("People per car: {capacity}")
     made.push(saved_house(tab))
@@ -92,4 +101,62 @@ test "an evening that full storage can't keep outlasts Surprise me, an edit and 
   tab.click("People per car: 2")
   tab.reload()
   expect saved_house(tab) == House { ..Example.supper.house(), cars: 3, capacity: 2 }
+}
+
+type Answer = keep_mine | escape | open_anyway
+
+// Someone may edit the evening, and then opens another in the same tab.
+data Round {
+  skips_edit: Bool,
+  has_room_to_edit: Bool,
+  has_room_to_open: Bool,
+  opening: Opening,
+  answer: Answer,
+  reloads: Bool,
+} where opening != :link_in_new_tab
+
+type Rounds = List<Round> where 1 <= it.size <= 3
+
+test "an evening that someone worked on is replaced only once it's kept or given up" (
+  rounds: Rounds,
+) with Speaker = Listener {} {
+  set_time_limit(120s)
+  tab = open_with_one_kept()
+  var worked_on: List<House> = [two_neighbors()], owed = List<House>()
+  for number, round in rounds {
+    if not round.skips_edit {
+      tab.set_storage_full(not round.has_room_to_edit)
+      tab.type("Floor 8 pitch", ["C3", "D3", "E3"][number])
+      worked_on.push(shown_house(tab))
+    }
+
+    before = shown_house(tab)
+
+    // A link to the open evening has nothing to offer.
+    if round.opening == :link and before == two_cars() { continue }
+    tab.set_storage_full(not round.has_room_to_open)
+    _ = open_another(tab, round.opening)
+    if tab.is_visible("Open anyway") {
+      expect not round.has_room_to_open and not owed.has(before)
+      match round.answer {
+        :keep_mine => tab.click("Keep mine")
+        :escape => tab.press("escape")
+        :open_anyway => tab.click("Open anyway")
+      }
+
+      expect (shown_house(tab) != before) == (round.answer == :open_anyway)
+    } else if worked_on.has(before) {
+      owed.push(before)
+    }
+
+    if round.reloads { tab.reload() }
+  }
+
+  tab.reload()
+  tab.set_storage_full(false)
+
+  // An evening that survives only as the saved one would be lost at the next edit.
+  tab.store(:local, "house", json.encode(Example.empty.house()))
+  on_offer = evenings_on_offer(tab)
+  for house in owed { expect on_offer.has(house) }
 }

@@ -1,4 +1,5 @@
 // Helpers for page tests.
+import codec
 import json
 import test_tabs { BrowserTab, css, open_blank_tab }
 import ./house { House }
@@ -15,15 +16,24 @@ pub Listener is Speaker {
   fn hush(self, _time: F64) {}
 }
 
-pub fn open_house(house: House) -> BrowserTab {
+pub fn open_house(house: House, kept: [House] = []) -> BrowserTab {
   tab = open_blank_tab()
   tab.store(:local, "house", json.encode(house))
+  if not kept.is_empty() { tab.store(:local, "shelf", json.encode(kept)) }
   tab.visit("/")
   tab
 }
 
 pub fn saved_house(tab: BrowserTab) -> House {
   json.decode<House>(tab.stored(:local, "house") else panic("no house has been saved"))
+}
+
+// The house that's open, whether or not it could be saved.
+pub fn shown_house(tab: BrowserTab) -> House {
+  tab.click("Copy link")
+  link = tab.copied() else panic("nothing was copied")
+  fragment = link.cut('#').1 else panic("the link has no house")
+  json.decode<House>(codec.from_base64_exact(fragment, codec.base64_url_safe) else panic("the link is damaged"))
 }
 
 pub fn attribute(tab: BrowserTab, selector: Str, name: Str) -> Text {
