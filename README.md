@@ -50,6 +50,8 @@ a release.
 
 The browser saves each change. When you open another evening, the one that you were working on is
 kept in the **Evenings** menu. Undo lasts until a reload, or a change in another tab.
+If there's no room to keep it, the page asks first. "Keep mine" or Escape leaves it open, and after
+"Open anyway" only Undo brings it back.
 
 ## How the house works
 

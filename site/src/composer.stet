@@ -1,6 +1,8 @@
 // The house that's being worked on, and all that follows from it. Each change is saved at once.
+import json
 import storage
 import extra/undo { History }
+import widgets/dialog
 import ./evening { play_out }
 import ./examples { Example }
 import ./house { House }
@@ -9,11 +11,16 @@ import ./score { write_score }
 
 live store = storage.slot("house", Example.supper.house(), on.outside_change: forget_history())
 
-// The person's earlier evenings, oldest first.
+// The person's earlier evenings, oldest first. Only change_shelf saves them.
 live shelf = storage.slot("shelf", List<House>())
 
 // The house that was last opened, which isn't worth keeping unless it has been changed since.
 var as_opened: House? = none
+
+// While `store` holds a change that it couldn't save, it ignores what other tabs save, and its next
+// save writes over that. This is the latest house that it has ignored.
+var saved_elsewhere: House? = none
+live other_tabs = storage.watch("house", on.outside_change: note_other_tab())
 
 var history = History<House>.new(max_steps: 200)
 
@@ -28,16 +35,62 @@ pub live notes = write_score(@house, @scenes)
 pub live can_undo = @history.can_undo() or (@before_gesture is some(before) and before != @house)
 pub live can_redo = @history.can_redo()
 
-// Undo lasts only until a reload, so this puts the person's own evening on the shelf first.
-pub fn open(other: House) {
-  current = copy @house
-  if other == current { return }
-  if current != @as_opened and not Example.all.any(example => example.house() == current) {
-    @shelf.change(kept => if not kept.has(current) { kept.push(copy current) })
+// Undo lasts only until a reload, so this puts the person's own evening on the shelf first, or else
+// asks whether it may be lost. Returns false if they'd rather keep it open.
+pub fn open(other: House) -> Bool {
+  if other == @house { return true }
+
+  // An answer covers only what was at stake when they were asked, which another tab may change.
+  var given_up = List<House>()
+  while not keep(work_at_stake()) and work_at_stake() != given_up {
+    given_up = work_at_stake()
+    is_agreed = await dialog.confirm(
+      "Your evening can’t be kept",
+      detail: "This browser’s storage is full or turned off. If you open another evening, only Undo can bring yours back, and only until you reload.",
+      accept: "Open anyway",
+      decline: "Keep mine",
+      is_destructive: true,
+    )
+
+    if not is_agreed { return false }
   }
 
   @as_opened = other
+  @saved_elsewhere = none
   change(it => it = copy other)
+  true
+}
+
+// The person's own evenings that opening another would replace.
+fn work_at_stake() -> List<House> {
+  var houses: List<House> = [@house]
+  if @saved_elsewhere is some(ignored) { houses.push(ignored) }
+  houses.filter(it => it != @as_opened and not Example.all.any(example => example.house() == it))
+}
+
+fn keep(houses: [House]) -> Bool {
+  change_shelf(
+    kept => for it in houses {
+      if not kept.has(it) { kept.push(it) }
+    }
+  )
+}
+
+// Returns false, and changes nothing, if that can't be saved. The slot's own `change` would go on
+// showing what it had failed to save, as if that were kept.
+fn change_shelf(make_change: fn(edit List<House>)) -> Bool {
+  @shelf.read_again()
+  var changed = copy @shelf.value
+  make_change(edit changed)
+  if changed == @shelf.value { return true }
+
+  // As a slot does, this sets aside what it can't read before it writes over that.
+  if @shelf.is_unreadable
+      and not Storage.set(:local, "shelf.unread", Storage.get(:local, "shelf")) {
+    return false
+  }
+
+  Storage.set(:local, "shelf", json.encode(changed))
 }
 
 // Makes a change as one step of Undo.
@@ -83,4 +136,10 @@ pub fn step_forward() {
 fn forget_history() {
   @history.clear()
   @before_gesture = none
+}
+
+fn note_other_tab() {
+  if not @store.has_failed { return }
+  text = Storage.get(:local, "house") else return
+  @saved_elsewhere = json.try_decode<House>(text)
 }

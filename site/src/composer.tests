@@ -1,5 +1,6 @@
 import codec
 import json
+import random
 import test_tabs { BrowserTab, open_tab, role }
 import ./pages { Listener, open_house, saved_house, shown_house }
 import ./samples { two_cars, two_neighbors }
@@ -105,51 +106,43 @@ test "an evening that full storage can't keep outlasts Surprise me, an edit and 
 
 type Answer = keep_mine | escape | open_anyway
 
-// Someone may edit the evening, and then opens another in the same tab.
-data Round {
-  skips_edit: Bool,
-  has_room_to_edit: Bool,
-  has_room_to_open: Bool,
-  opening: Opening,
-  answer: Answer,
-  reloads: Bool,
-} where opening != :link_in_new_tab
-
-type Rounds = List<Round> where 1 <= it.size <= 3
-
-test "an evening that someone worked on is replaced only once it's kept or given up" (
-  rounds: Rounds,
-) with Speaker = Listener {} {
+// In each round someone may edit the evening, and then opens another. The seeds are listed, since a
+// run takes seconds.
+test "an evening that someone worked on is replaced only once it's kept or given up"
+    with Speaker = Listener {} {
   set_time_limit(120s)
   tab = open_with_one_kept()
   var worked_on: List<House> = [two_neighbors()], owed = List<House>()
-  for number, round in rounds {
-    if not round.skips_edit {
-      tab.set_storage_full(not round.has_room_to_edit)
-      tab.type("Floor 8 pitch", ["C3", "D3", "E3"][number])
+  var rng = random.new(each(0..16))
+  for pitch in ["C3", "D3", "E3"] {
+    opening = [Opening.example, :surprise, :link, :kept][rng.below(4)]
+    (is_full, answer) = (rng.chance(0.6), Answer.all[rng.below(3)])
+    if rng.chance(0.7) {
+      tab.set_storage_full(rng.chance(0.5))
+      tab.type("Floor 8 pitch", pitch)
       worked_on.push(shown_house(tab))
     }
 
     before = shown_house(tab)
 
     // A link to the open evening has nothing to offer.
-    if round.opening == :link and before == two_cars() { continue }
-    tab.set_storage_full(not round.has_room_to_open)
-    _ = open_another(tab, round.opening)
+    if opening == :link and before == two_cars() { continue }
+    tab.set_storage_full(is_full)
+    _ = open_another(tab, opening)
     if tab.is_visible("Open anyway") {
-      expect not round.has_room_to_open and not owed.has(before)
-      match round.answer {
+      expect is_full and not owed.has(before)
+      match answer {
         :keep_mine => tab.click("Keep mine")
         :escape => tab.press("escape")
         :open_anyway => tab.click("Open anyway")
       }
 
-      expect (shown_house(tab) != before) == (round.answer == :open_anyway)
+      expect (shown_house(tab) != before) == (answer == :open_anyway)
     } else if worked_on.has(before) {
       owed.push(before)
     }
 
-    if round.reloads { tab.reload() }
+    if rng.chance(0.3) { tab.reload() }
   }
 
   tab.reload()
@@ -159,4 +152,68 @@ test "an evening that someone worked on is replaced only once it's kept or given
   tab.store(:local, "house", json.encode(Example.empty.house()))
   on_offer = evenings_on_offer(tab)
   for house in owed { expect on_offer.has(house) }
+}
+
+const question = "Your evening can’t be kept"
+
+// Presses Surprise me on two_neighbors, with no room to keep it.
+fn tab_that_asks() -> BrowserTab {
+  tab = open_house(two_neighbors())
+  tab.set_storage_full(true)
+  tab.click("Surprise me")
+  tab
+}
+
+test "every way of opening an evening asks first if mine can't be kept" {
+  first = open_with_one_kept()
+  first.set_storage_full(true)
+  tab = open_another(first, Opening.all[each(0..Opening.all.size)])
+  expect tab.is_visible(question) and tab.is_focused("Keep mine")
+  tab.click("Keep mine")
+  expect shown_house(tab) == two_neighbors()
+  tab.reload()
+  expect shown_house(tab) == two_neighbors()
+}
+
+test "Open anyway opens the surprise, and Undo brings back an evening that still isn't kept" {
+  tab = tab_that_asks()
+  tab.click("Open anyway")
+  expect shown_house(tab).residents.size >= 10
+  tab.click("Undo")
+  expect shown_house(tab) == two_neighbors() and evenings_on_offer(tab) == []
+  tab.click("Surprise me")
+  expect tab.is_visible(question)
+}
+
+test "full storage asks nothing about an unedited example or surprise, or one that's already kept" {
+  tab = open_house(each(Example.supper.house(), two_neighbors()), kept: [two_neighbors()])
+  tab.set_storage_full(true)
+  for opening in [Opening.surprise, :example] { _ = open_another(tab, opening) }
+  expect shown_house(tab) == Example.owls.house()
+}
+
+test "an evening is kept after all if there's room by the time of Open anyway" {
+  tab = tab_that_asks()
+  tab.set_storage_full(false)
+  tab.click("Open anyway")
+  expect evenings_on_offer(tab) == [two_neighbors()]
+}
+
+test "Open anyway doesn't give up what another tab has made since the question" {
+  tab = tab_that_asks()
+  tab.store(:local, "house", json.encode(two_cars()))
+  tab.click("Open anyway")
+  tab.click("Keep mine")
+  expect shown_house(tab) == two_cars()
+}
+
+test "a tab that couldn't save keeps what another has made and kept since" {
+  tab = tab_that_asks()
+  tab.click("Open anyway")
+  tab.set_storage_full(false)
+  other = open_another(tab, :link_in_new_tab)
+  other.click("Cars: 1")
+  _ = open_another(tab, :example)
+  tab.reload()
+  expect evenings_on_offer(tab) == [two_neighbors(), House { ..two_cars(), cars: 1 }]
 }

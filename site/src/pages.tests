@@ -33,7 +33,9 @@ pub fn shown_house(tab: BrowserTab) -> House {
   tab.click("Copy link")
   link = tab.copied() else panic("nothing was copied")
   fragment = link.cut('#').1 else panic("the link has no house")
-  json.decode<House>(codec.from_base64_exact(fragment, codec.base64_url_safe) else panic("the link is damaged"))
+  json.decode<House>(
+    codec.from_base64_exact(fragment, codec.base64_url_safe) else panic("the link is damaged")
+  )
 }
 
 pub fn attribute(tab: BrowserTab, selector: Str, name: Str) -> Text {

@@ -46,10 +46,11 @@ task follow_link {
   router.replace("/")
 }
 
-fn open(shared: House) {
+action open(shared: House) {
+  restart if running
+
   @offered = none
-  composer.open(shared)
-  selection.choose(none)
+  if await composer.open(shared) { selection.choose(none) }
 }
 
 pub view Offer() {

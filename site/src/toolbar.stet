@@ -52,9 +52,11 @@ pub view Toolbar() {
   </div>
 }
 
-fn open(house: House, name: Str) {
+action open(house: House, name: Text) {
+  queue if running
+
   if house == composer.house { return }
-  composer.open(house)
+  if not await composer.open(house) { return }
   selection.choose(none)
   toasts.show("Opened {name}. Undo brings back the last one.")
 }
