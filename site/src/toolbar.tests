@@ -1,5 +1,6 @@
+import json
 import test_tabs { css, open_blank_tab, open_tab }
-import ./pages { open_house, saved_house }
+import ./pages { open_house, saved_house, shown_house }
 import ./samples { two_neighbors }
 
 with test_tabs
@@ -49,4 +50,13 @@ test "a damaged save opens the first example" {
   tab.store(:local, "house", `{"pitches":[],"residents":[]}`)
   tab.visit("/")
   expect tab.count(css(".threads")) == 12
+}
+
+const house_notice = "Your saved evening couldn’t be read."
+
+test "a save that was cut off opens the supper, and says so" {
+  tab = open_blank_tab()
+  tab.store(:local, "house", json.encode(two_neighbors()).first_bytes(60))
+  tab.visit("/")
+  expect tab.is_visible(house_notice) and shown_house(tab) == Example.supper.house()
 }
