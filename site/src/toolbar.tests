@@ -1,5 +1,6 @@
+import codec
 import json
-import test_tabs { css, open_blank_tab, open_tab }
+import test_tabs { css, open_blank_tab, open_tab, wait }
 import ./pages { open_house, saved_house, shown_house }
 import ./samples { two_neighbors }
 
@@ -53,10 +54,50 @@ test "a damaged save opens the first example" {
 }
 
 const house_notice = "Your saved evening couldn’t be read."
+const shelf_notice = "Your kept evenings couldn’t be read."
 
 test "a save that was cut off opens the supper, and says so" {
   tab = open_blank_tab()
   tab.store(:local, "house", json.encode(two_neighbors()).first_bytes(60))
   tab.visit("/")
   expect tab.is_visible(house_notice) and shown_house(tab) == Example.supper.house()
+}
+
+test "whatever the page has saved and can't read gets a notice, until that's dismissed" {
+  tab = open_house(two_neighbors())
+  tab.click("Surprise me")
+
+  // Anything more that the page comes to save has to be tried here too.
+  notices: List<(Text, Text)> = [("house", house_notice), ("shelf", shelf_notice)]
+  expect tab.stored_keys(:local) == notices.map(it => it.0)
+  (name, notice) = notices[each(0..notices.size)]
+  saved = tab.stored(:local, name) else panic("nothing was saved")
+  damaged = each("", saved.first_bytes(60), saved.replace(`"cars":`, `"cars":9`))
+  tab.store(:local, name, damaged, is_heard: false)
+  tab.reload()
+  tab.click("Cars: 1")
+  tab.click("Surprise me")
+  wait(1h)
+  expect notices.filter(it => tab.is_visible(it.1)) == [(name, notice)]
+  expect tab.stored(:local, "{name}.unread") == damaged
+  tab.click("Dismiss")
+  expect not tab.is_visible(notice)
+}
+
+test "damage is reported though a link replaces it at once, or it comes while the page is open" {
+  tab = open_house(two_neighbors())
+  tab.store(:local, "house", "?")
+  expect tab.is_visible(house_notice)
+  linked = open_tab("/#{codec.base64_url(json.encode(two_neighbors()))}")
+  expect linked.is_visible(house_notice) and saved_house(linked) == two_neighbors()
+}
+
+test "there's no notice on a first visit, or if all that's saved can be read" {
+  tab = if each(false, true) {
+    open_house(two_neighbors(), kept: [two_neighbors()])
+  } else {
+    open_tab("/")
+  }
+
+  expect tab.count(css(".toast")) == 0
 }
