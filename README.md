@@ -53,6 +53,10 @@ kept in the **Evenings** menu. Undo lasts until a reload, or a change in another
 If there's no room to keep it, the page asks first. "Keep mine" or Escape leaves it open, and after
 "Open anyway" only Undo brings it back.
 
+If the saved evening or the kept ones can't be read, a notice says so until it's dismissed. The page
+then has Supper in C, or no kept evenings. When it next saves them, it copies the damaged text to
+`house.unread` or `shelf.unread` in the browser's storage.
+
 ## How the house works
 
 - It has a lobby, eight floors with one apartment each, up to 24 residents, and one to three cars

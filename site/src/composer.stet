@@ -3,6 +3,7 @@ import json
 import storage
 import extra/undo { History }
 import widgets/dialog
+import widgets/toasts
 import ./evening { play_out }
 import ./examples { Example }
 import ./house { House }
@@ -34,6 +35,18 @@ pub live scenes = play_out(@house)
 pub live notes = write_score(@house, @scenes)
 pub live can_undo = @history.can_undo() or (@before_gesture is some(before) and before != @house)
 pub live can_redo = @history.can_redo()
+
+task report_damaged_house {
+  run while @store.is_unreadable
+
+  toasts.show("Your saved evening couldn’t be read.", kind: :error, duration: 0s)
+}
+
+task report_damaged_shelf {
+  run while @shelf.is_unreadable
+
+  toasts.show("Your kept evenings couldn’t be read.", kind: :error, duration: 0s)
+}
 
 // Undo lasts only until a reload, so this puts the person's own evening on the shelf first, or else
 // asks whether it may be lost. Returns false if they'd rather keep it open.
