@@ -9,11 +9,12 @@ import ./examples { Example }
 import ./house { House }
 import ./resident { Resident, ResidentId }
 import ./score { write_score }
+import ./shelf { Kept }
 
 live store = storage.slot("house", Example.supper.house(), on.outside_change: forget_history())
 
 // The person's earlier evenings, oldest first. Only change_shelf saves them.
-live shelf = storage.slot("shelf", List<House>())
+live shelf_store = storage.slot("shelf", List<Kept>())
 
 // The house that was last opened, which isn't worth keeping unless it has been changed since.
 var as_opened: House? = none
@@ -30,7 +31,7 @@ var before_gesture: House? = none
 
 pub live house = @store.value
 pub live has_saved = @store.found is not none
-pub live earlier_evenings = @shelf.value
+pub live earlier_evenings = @shelf_store.value
 pub live scenes = play_out(@house)
 pub live notes = write_score(@house, @scenes)
 pub live can_undo = @history.can_undo() or (@before_gesture is some(before) and before != @house)
@@ -43,7 +44,7 @@ task report_damaged_house {
 }
 
 task report_damaged_shelf {
-  run while @shelf.is_unreadable
+  run while @shelf_store.is_unreadable
 
   toasts.show("Your kept evenings couldn’t be read.", kind: :error, duration: 0s)
 }
@@ -82,23 +83,19 @@ fn work_at_stake() -> List<House> {
 }
 
 fn keep(houses: [House]) -> Bool {
-  change_shelf(
-    kept => for it in houses {
-      if not kept.has(it) { kept.push(it) }
-    }
-  )
+  change_shelf(kept => for it in houses { shelf.keep(edit kept, it) })
 }
 
 // Returns false, and changes nothing, if that can't be saved. The slot's own `change` would go on
 // showing what it had failed to save, as if that were kept.
-fn change_shelf(make_change: fn(edit List<House>)) -> Bool {
-  @shelf.read_again()
-  var changed = copy @shelf.value
+fn change_shelf(make_change: fn(edit List<Kept>)) -> Bool {
+  @shelf_store.read_again()
+  var changed = copy @shelf_store.value
   make_change(edit changed)
-  if changed == @shelf.value { return true }
+  if changed == @shelf_store.value { return true }
 
   // As a slot does, this sets aside what it can't read before it writes over that.
-  if @shelf.is_unreadable
+  if @shelf_store.is_unreadable
       and not Storage.set(:local, "shelf.unread", Storage.get(:local, "shelf")) {
     return false
   }

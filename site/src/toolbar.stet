@@ -8,6 +8,7 @@ import ./house { House }
 import ./recording { Record }
 import ./selection
 import ./sharing { Share }
+import ./shelf { label_at, phrase_at }
 import ./surprise { surprise_house }
 
 pub view Toolbar() {
@@ -19,9 +20,9 @@ pub view Toolbar() {
           {example.label}
         </menus.MenuItem>
       }
-      for at, house in composer.earlier_evenings key at {
-        <menus.MenuItem on.click={open(house, "your evening {at + 1}")}>
-          "Your evening {at + 1}, with {house.residents.size.with_noun("resident", "residents")}"
+      for at, kept in composer.earlier_evenings key at {
+        <menus.MenuItem on.click={open(kept.house.value, phrase_at(composer.earlier_evenings, at))}>
+          {label_at(composer.earlier_evenings, at)}
         </menus.MenuItem>
       }
     </menus.Menu>
