@@ -53,6 +53,15 @@ kept in the **Evenings** menu. Undo lasts until a reload, or a change in another
 If there's no room to keep it, the page asks first. "Keep mine" or Escape leaves it open, and after
 "Open anyway" only Undo brings it back.
 
+**Kept evenings** renames and deletes them, and neither changes the open evening or another entry.
+
+- A name is trimmed and cut to 40 characters, where an accented letter or a flag counts as one. A
+  blank one changes nothing. Links carry no name.
+- An evening with no name goes by its number, which is one more than that of the last in the menu
+  when it's kept, and never changes. An edit of a kept evening is kept as a new one.
+- Deleting asks first. If that evening is open, it stays open, and is kept again when you open
+  another. To be rid of it, open another first.
+
 If the saved evening or the kept ones can't be read, a notice says so until it's dismissed. The page
 then has Supper in C, or no kept evenings. When it next saves them, it copies the damaged text to
 `house.unread` or `shelf.unread` in the browser's storage.
@@ -138,7 +147,8 @@ It's all in site/src.
 The page uses Stet's look, icons, data table, undo, menus, dialog, toasts, tooltips and shortcuts.
 It leaves out these parts, which might seem to fit:
 
-- extra/data_table for the timetable, whose rows are drawings that must line up with the score.
+- extra/data_table for the timetable, whose rows are drawings that must line up with the score, and
+  for the kept evenings, which are a plain list in the menu's order.
 - widgets/range_slider, which has two thumbs, where a schedule has many that limit each other.
 - extra/sortable, since a drag here changes a time and not an order.
 - extra/zoomable and extra/panes, since the score's lines have to stay level with the floors.

@@ -29,6 +29,10 @@ h1 { margin: 0; color: var(--lamplight); font-size: 1.6rem; font-weight: 500 }
 h2 { margin: 0; font-size: 1.1rem; font-weight: 500 }
 
 .toolbar { --gap: 0.2rem }
+.confirm h2 { margin-bottom: 1rem }
+
+/* An evening's name may be one long word. */
+dialog h2, [role=menuitem], .toast { overflow-wrap: anywhere; white-space: normal }
 
 /* The right column is under the score, so that the timetable's hours line up with the score's. */
 .desk { display: grid; grid-template-columns: minmax(0, 420fr) minmax(0, 820fr); align-items: start }

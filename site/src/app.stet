@@ -16,6 +16,9 @@ import ./tuner { Tunings }
 
 with Speaker = WebAudio {}
 
+// Deleting an evening always asks first.
+claim before composer.delete_kept(_) { dialog.confirm returned true }
+
 type Shortcut = play | undo | redo
 
 const commands: List<Command<Shortcut>> = [

@@ -16,7 +16,8 @@ live store = storage.slot("house", Example.supper.house(), on.outside_change: fo
 // The person's earlier evenings, oldest first. Only change_shelf saves them.
 live shelf_store = storage.slot("shelf", List<Kept>())
 
-// The house that was last opened, which isn't worth keeping unless it has been changed since.
+// The house that was last opened, which isn't worth keeping unless it has been changed since. It's
+// none for one from the shelf, which is the person's own work, and may be deleted from there.
 var as_opened: House? = none
 
 // While `store` holds a change that it couldn't save, it ignores what other tabs save, and its next
@@ -69,7 +70,7 @@ pub fn open(other: House) -> Bool {
     if not is_agreed { return false }
   }
 
-  @as_opened = other
+  @as_opened = if shelf.position_of(@earlier_evenings, other) is none { other } else { none }
   @saved_elsewhere = none
   change(it => it = copy other)
   true
@@ -85,6 +86,12 @@ fn work_at_stake() -> List<House> {
 fn keep(houses: [House]) -> Bool {
   change_shelf(kept => for it in houses { shelf.keep(edit kept, it) })
 }
+
+pub fn rename_kept(which: House, name: Str) -> Bool {
+  change_shelf(kept => shelf.rename(edit kept, which, name))
+}
+
+pub fn delete_kept(which: House) -> Bool { change_shelf(kept => shelf.delete(edit kept, which)) }
 
 // Returns false, and changes nothing, if that can't be saved. The slot's own `change` would go on
 // showing what it had failed to save, as if that were kept.

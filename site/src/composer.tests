@@ -2,26 +2,11 @@ import codec
 import json
 import random
 import test_tabs { BrowserTab, open_tab, role }
-import ./pages { Listener, open_house, saved_house, shown_house }
+import ./pages { Listener, evenings_on_offer, open_house, saved_house, shown_house }
 import ./samples { two_cars, two_neighbors }
 import ./speaker { Speaker }
 
 with test_tabs
-
-// Opens each evening in the menu after the examples, and returns their houses.
-fn evenings_on_offer(tab: BrowserTab) -> List<House> {
-  tab.click("Evenings")
-  labels = tab.texts(role(:menuitem))
-  tab.press("escape")
-  var houses = List<House>()
-  for label in labels[Example.all.size..] {
-    tab.click("Evenings")
-    tab.click(label)
-    houses.push(saved_house(tab))
-  }
-
-  houses
-}
 
 test "someone's own evening outlasts a surprise and a reload" {
   tab = open_house(two_neighbors())

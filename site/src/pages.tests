@@ -1,7 +1,8 @@
 // Helpers for page tests.
 import codec
 import json
-import test_tabs { BrowserTab, css, open_blank_tab }
+import test_tabs { BrowserTab, css, open_blank_tab, role }
+import ./examples { Example }
 import ./house { House }
 import ./music { Beat }
 import ./speaker { Speaker }
@@ -36,6 +37,26 @@ pub fn shown_house(tab: BrowserTab) -> House {
   json.decode<House>(
     codec.from_base64_exact(fragment, codec.base64_url_safe) else panic("the link is damaged")
   )
+}
+
+// What the Evenings menu has after the examples.
+pub fn kept_labels(tab: BrowserTab) -> List<Text> {
+  tab.click("Evenings")
+  labels = tab.texts(role(:menuitem))
+  tab.press("escape")
+  labels[Example.all.size..]
+}
+
+// Opens each of those, and returns their houses.
+pub fn evenings_on_offer(tab: BrowserTab) -> List<House> {
+  var houses = List<House>()
+  for label in kept_labels(tab) {
+    tab.click("Evenings")
+    tab.click(label)
+    houses.push(saved_house(tab))
+  }
+
+  houses
 }
 
 pub fn attribute(tab: BrowserTab, selector: Str, name: Str) -> Text {

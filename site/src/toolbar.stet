@@ -5,6 +5,7 @@ import widgets/toasts
 import ./composer
 import ./examples { Example }
 import ./house { House }
+import ./organizer { Organizer }
 import ./recording { Record }
 import ./selection
 import ./sharing { Share }
@@ -26,6 +27,7 @@ pub view Toolbar() {
         </menus.MenuItem>
       }
     </menus.Menu>
+    <Organizer/>
     <button class="ghost" on.click={open(surprise_house(Random.below(1 << 32)), "a new evening")}>
       <Icon name={icons.dices}/>
       "Surprise me"

@@ -1,0 +1,2 @@
+.stack { outline: none }
+.label { flex: 1; min-width: 0; overflow-wrap: anywhere }
