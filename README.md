@@ -42,6 +42,8 @@ a release.
   steps. They differ only when a car has several calls, so crowds and fewer cars bring them out.
 - Drag arrivals, visits and bedtimes in the **timetable**. Pick a name to edit that resident, to
   read where they are and when they're home, and to see their notes stand out.
+- Below the timetable are **warnings** of plans that didn't work out. The first five show, and a
+  button shows any more. While a resident is picked, only theirs are listed, all of them.
 - Set a floor's **pitch** beside its window, or pick a tuning for the whole house.
 - In the **score**, a dot is a chime, with the initial of whoever called the car. A band is a lit
   window, with a thread for each person who's keeping it lit. The thin lines are the cars' routes.

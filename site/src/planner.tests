@@ -79,12 +79,19 @@ test "moving in with one's host turns the visit round" {
 }
 
 test "a plan that goes wrong is explained until it's mended" {
-  tab = plan_for("Bruno")
+  tab = open_house(two_neighbors())
   expect tab.texts(css(".mishap")) == ["From 7:30, nobody on floor 5 is up to let Ada in."]
-  tab.type("Goes to bed", "359")
+  set_brunos_time(tab, "Goes to bed", "359")
   expect tab.count(css(".mishap")) == 0
-  tab.type("Comes home", "354")
+  set_brunos_time(tab, "Comes home", "354")
   expect tab.texts(css(".mishap"))[1] == "Bruno is still on the way at midnight."
+}
+
+// This leaves nobody picked, so that everyone's warnings show.
+fn set_brunos_time(tab: BrowserTab, label: Str, minute: Str) {
+  tab.click("Bruno")
+  tab.type(label, minute)
+  tab.click("Bruno")
 }
 
 test "moving past a host's floor with the arrow keys leaves the visit there" {

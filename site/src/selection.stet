@@ -5,7 +5,7 @@ import ./resident { ResidentId }
 pub var chosen: ResidentId? = none
 
 // This is none if they've moved out.
-live position = if @chosen is some(id) { composer.house.position_of(id) } else { none }
+pub live position = if @chosen is some(id) { composer.house.position_of(id) } else { none }
 
 pub fn choose(id: ResidentId?) { @chosen = id }
 

@@ -22,6 +22,7 @@ li:hover, li.open { background: #ffffff0a }
 .dragging, .dragging * { cursor: grabbing }
 
 .mishap { display: flex; align-items: center; gap: 0.4rem; padding-inline: 1rem }
+.more-mishaps { justify-self: start; margin-inline: 1rem }
 
 @media (max-width: 900px) {
   .track { margin-right: 0.6rem }

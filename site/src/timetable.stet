@@ -13,6 +13,9 @@ import ./selection
 // How far from a handle a press may be, in pixels.
 const reach = 9.0
 
+// Any more than this wait behind a button.
+const few_warnings = 5
+
 pub view Timetable() {
   <section class="panel timetable" aria-label="Residents" tabindex="-1">
     <header>
@@ -45,10 +48,30 @@ view MoveIn() {
 }
 
 view Mishaps() {
-  for who in 0..composer.house.residents.size {
-    for mishap in mishaps(composer.house, composer.scenes, who) {
-      <p class="mishap warning"><Icon name={icons.info}/>{mishap}</p>
-    }
+  var shows_all = false
+  live warnings = List
+    .filled_by(composer.house.residents.size, who => who)
+    .filter(who => not selection.leaves_out([who]))
+    .flat_map(who => mishaps(composer.house, composer.scenes, who))
+  live can_fold = @warnings.size > few_warnings and selection.position is none
+  live shown = if @can_fold and not @shows_all { few_warnings } else { @warnings.size }
+
+  // The button comes first, so that it stays where it was pressed.
+  if @can_fold {
+    <button
+      class="small more-mishaps"
+      aria-expanded={@shows_all}
+      on.click={@shows_all = not @shows_all}
+    >
+      if @shows_all {
+        "Show only {few_warnings} of {@warnings.size} warnings"
+      } else {
+        "Show all {@warnings.size} warnings"
+      }
+    </button>
+  }
+  for warning in @warnings[..@shown] {
+    <p class="mishap warning"><Icon name={icons.info}/>{warning}</p>
   }
 }
 

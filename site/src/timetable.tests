@@ -1,7 +1,10 @@
 import json
 import test_tabs { BrowserTab, css, wait }
+import ./evening { play_out }
+import ./house { House }
 import ./pages { attribute, open_house, saved_house }
 import ./samples { full_house, two_neighbors }
+import ./schedule { Schedule }
 
 with test_tabs
 
@@ -117,4 +120,55 @@ test "whatever else changes a resident during a drag is kept, however the drag e
   if each(false, true) { tab.press("escape") } else { tab.point_at(ada(), x_of(tab, 250), 14.0) }
   tab.pointer_up()
   expect changed != before and saved_house(tab) == changed
+}
+
+fn warnings(tab: BrowserTab) -> List<Text> { tab.texts(css(".mishap")) }
+
+fn all_warnings(house: House) -> List<Text> {
+  scenes = play_out(house)
+  var found = List<Text>()
+  for who in 0..house.residents.size { found.append(mishaps(house, scenes, who)) }
+  found
+}
+
+test "a full house shows five of its 94 warnings, or all of them, or one resident's" {
+  tab = open_house(full_house())
+  all = all_warnings(full_house())
+  expect warnings(tab) == all[..5]
+  tab.click("Show all 94 warnings")
+  expect warnings(tab) == all
+  tab.click("Ada")
+  expect warnings(tab).size == 3 and warnings(tab) == all.filter(it => it.contains("Ada"))
+  expect tab.count(css(".more-mishaps")) == 0
+  tab.click("Ada")
+  tab.click("Show only 5 of 94 warnings")
+  expect warnings(tab) == all[..5]
+}
+
+// Each visit is to an empty apartment, and so gets a warning.
+fn lonely_guest(id: Int, visits: Size) -> Resident {
+  times: List<Minute> = List.filled_by(2 * visits + 2, at => 22 * at)
+  Resident(id, 1, Schedule { times, hosts: List.filled_by(visits, _ => 2) })
+}
+
+test "it takes six warnings to bring the button, even if they're all alike" {
+  count = each(0, 5, 6)
+  tab = open_house(House(List.filled_by(count, id => Resident {
+    ..lonely_guest(id, 1),
+    name: "Al",
+  })))
+
+  expect warnings(tab).size == min(count, 5)
+  expect tab.is_visible(css(".more-mishaps")) == (count == 6)
+}
+
+test "all of a picked resident's warnings show, and everyone's are back once they've gone" {
+  tab = open_house(House([lonely_guest(1, 1), lonely_guest(0, 7)]))
+  tab.click("Ada")
+  expect warnings(tab).size == 7 and warnings(tab).all(it => it.contains("Ada"))
+  expect tab.count(css(".more-mishaps")) == 0
+  tab.click("Move someone in")
+  expect warnings(tab) == []
+  tab.click("Undo")
+  expect warnings(tab).size == 5 and tab.is_visible("Show all 8 warnings")
 }
