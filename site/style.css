@@ -10,7 +10,8 @@
   --beat: 167ms;
 }
 
-main.dark {
+/* The data table takes its colors from the root. */
+:root:has(main.dark), main.dark {
   --background: #111226;
   --card: #111226;
   --popover: #1f2040;
