@@ -10,30 +10,8 @@ It's written in Stet, whose pages are experimental, and has only been tried in C
     stet run --watch    # serves the page
     stet prove          # proves the claims
     stet test           # runs the tests, which need Node 22.15 and Chromium
-    stet test --scripts # also listens to the built page as it plays
+    stet test --scripts # also tries the built page's sound, colors and storage
     stet release        # writes site/dist, to be served at the top of a site
-
-## Questions for the owner
-
-The spec leaves these open, and the claims permit each of them. Please settle the first two before
-a release.
-
-1. **Should Oldest call keep a seat for whoever has waited longest?** Later callers can fill a car
-   at each stop, and a full car doesn't hear an older call. In Rooftop party with one car for one
-   person, Noor waits from 8:20 to 10:27 while seven later callers ride, though the page says
-   "Whoever called first is served first". The other policies leave Kofi there for over three hours.
-   Keeping a seat would change the tunes that people have saved.
-2. **Should the policy choose among all of the house's calls?** Each car has its own, so one may
-   rest while people wait for another. In Supper in C, one rests for nine minutes of Esme's wait
-   from 6:22. Handing calls over would change saved tunes too.
-3. **Should a plan that has run out be dropped?** People finish each trip, even to a visit that's
-   over, and someone who gets home after their bedtime lights the window for a minute. They could
-   leave the queue, and go to bed in the dark.
-4. **Is it all right that the sound trails the picture?** A window can be heard for up to a quarter
-   of a second after it's drawn dark. The picture could be delayed to match.
-5. **Does saving need more?** Earlier evenings can't be named or deleted. A browser that's killed
-   can lose its last minute of changes. A save that can't be read opens the first example without a
-   word. If storage is full the page says so, but still opens another evening.
 
 ## Using it
 
@@ -74,18 +52,36 @@ then has Supper in C, or no kept evenings. When it next saves them, it copies th
   that hold one to six people.
 - A minute is one beat. In it a car moves one floor, or stops, or rests if it has no calls.
 - A resident joins a queue on their floor if that wouldn't overfill its car, and otherwise sends
-  for the least busy car. Each car applies the policy to its own calls.
+  for the least busy car.
+- Each car is a voice of its own. It hears only its own calls, and applies the policy to those, even
+  if it rests while someone waits for another.
 - A call's age counts from when the car was sent for, even once the caller is aboard. A full car
-  hears only its riders. People get on oldest first, whichever way the car is going, until it's full.
+  hears only its riders. People get on oldest first, whichever way the car is going, until it's
+  full.
 - Oldest call makes the one exception. Nobody takes a car's last seat if that would leave someone
   waiting for it who called in an earlier minute than everyone aboard, the newcomer included.
   Whoever is turned away goes on waiting for the same car, and their call keeps its age.
-- Everyone finishes a trip before they act on their next plan. So someone who gets home after their
-  bedtime lights the window for one minute, and then sleeps.
+- Everyone finishes a trip before they act on their next plan, even to a visit that's over. Someone
+  who gets home after their bedtime is home and awake for one minute, and lights the window for it.
 - Only an apartment's own residents light its window. A guest waits at a dark door.
 - Lit windows with the same pitch make one louder note.
 - If someone moves to a floor that they visit, they visit their old floor instead.
 - At midnight the evening starts over, wherever people have got to.
+
+### Ties
+
+- **Between calls.** Under Sweep and Nearest call, of two calls that the policy likes as well, the
+  older goes first. Under every policy, a tie between calls from the same minute goes to whoever is
+  higher in the timetable, which is also the order in which such callers get on.
+- **Between cars.** Of several cars whose queue someone could join, or of all the cars if there's no
+  such queue, they take the one with the fewest people waiting for it or riding in it, and then the
+  one with the lowest number. People who call in the same minute choose in the timetable's order.
+
+## Limits
+
+- A window's sound may trail its picture by up to a quarter of a second.
+- A browser that's killed may lose its last minute of changes.
+- While storage is full, the page says that an edit couldn't be saved, and a reload loses it.
 - If the browser suspends the sound, as for a phone call, the evening goes on. Of the beats that are
   missed, only the first still rings when the sound comes back.
 
@@ -116,7 +112,16 @@ That a schedule's times are in order, and that nobody visits their own floor, is
 change, and when a save or a link is read. It's proved that moving one time leaves the others alone,
 and stops short only at another plan or at an end of the evening.
 
+For the list of kept evenings, it's proved that keeping one puts it there, that deleting one removes
+just that one, that renaming changes no house, and that none of these changes another entry's house,
+number or name (shelf.stet). The page calls for a deletion only after a yes to a question
+(app.stet).
+
 ## What's only tested
+
+- **That opening an evening never loses one's own without asking,** with storage full or not, and
+  with other tabs open. So is that the list of kept evenings is saved, and that a deletion goes to
+  the evening that was asked about. test/full-storage.mjs fills a real browser's storage.
 
 - **The saved sound.** The tests measure recordings for each car's chime, a passing note, each
   floor's window in both channels, windows that share a pitch, and clipping. A window takes a tenth
@@ -131,7 +136,8 @@ and stops short only at another plan or at an end of the evening.
   they may not, and the timetable then names each missed visit, and whoever isn't home at midnight.
 - Each note's story in words, and that whoever a car stops for is among those who get on.
 - What the house, the score, the timetable and the list of notes show.
-- Editing, dragging, Undo, keys, saving, earlier evenings, links, and that the page doesn't panic.
+- Editing, dragging, Undo, keys, saving, names and labels of kept evenings, notices of damage,
+  links, and that the page doesn't panic.
 
 ## The code
 
@@ -139,12 +145,12 @@ It's all in site/src.
 
 | Part | Files |
 |-|-|
-| What a person composes | house, resident, schedule, pitch, floors, clock, examples, surprise |
+| What a person composes | house, resident, schedule, pitch, floors, clock, examples, surprise, shelf |
 | What follows from it | dispatch, place, scene, evening, music, score, mishaps |
 | Sound | synth, speaker, recording, wav |
 | State | composer, player, selection |
 | Geometry | layout, grip |
-| Views | app, toolbar, sharing, transport, stage, building, staff, tuner, dispatcher, timetable, planner, whereabouts, note_list |
+| Views | app, toolbar, organizer, sharing, transport, stage, building, staff, tuner, dispatcher, timetable, planner, whereabouts, note_list |
 
 The page uses Stet's look, icons, data table, undo, menus, dialog, toasts, tooltips and shortcuts.
 It leaves out these parts, which might seem to fit:

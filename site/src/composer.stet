@@ -53,6 +53,8 @@ task report_damaged_shelf {
 // Undo lasts only until a reload, so this puts the person's own evening on the shelf first, or else
 // asks whether it may be lost. Returns false if they'd rather keep it open.
 pub fn open(other: House) -> Bool {
+  // Another tab may have saved an evening that this one has yet to hear of.
+  @store.read_again()
   if other == @house { return true }
 
   // An answer covers only what was at stake when they were asked, which another tab may change.

@@ -202,3 +202,11 @@ test "a tab that couldn't save keeps what another has made and kept since" {
   tab.reload()
   expect evenings_on_offer(tab) == [two_neighbors(), House { ..two_cars(), cars: 1 }]
 }
+
+test "a tab that has missed another's saves loses none of them by opening an evening" {
+  tab = open_tab("/")
+  tab.store(:local, "house", json.encode(two_neighbors()), is_heard: false)
+  tab.store(:local, "shelf", json.encode([two_cars()]), is_heard: false)
+  tab.click("Surprise me")
+  expect evenings_on_offer(tab) == [two_cars(), two_neighbors()]
+}

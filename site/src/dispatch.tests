@@ -30,6 +30,18 @@ test "of two calls that are as near, the older is served first" {
   expect stops(:nearest, [6, 2]) == [6, 2]
 }
 
+test "of calls to one floor, the oldest is answered, and then the first that's listed" (
+  policy: Policy,
+) {
+  calls = List.filled_by(3, caller => Call { caller, floor: 6, since: [9, 5, 5][caller] })
+  expect drive(policy, calls, Car { floor: 6 }).activity == :stopped(calls[1])
+}
+
+test "of two calls from one minute, Oldest call takes the first resident's, even if it's farther" {
+  calls = [Call { caller: 0, floor: 0, since: 5 }, Call { caller: 1, floor: 5, since: 5 }]
+  expect drive(:oldest, calls, Car { floor: 4 }).activity == :moving(calls[0])
+}
+
 test "a car with no calls rests where it is" {
   car = Car { floor: 5, heading: :down }
   for policy in Policy.all { expect drive(policy, [], car) == car }

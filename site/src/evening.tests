@@ -65,6 +65,11 @@ test "someone with no queue to join sends for the least busy car" {
   expect play_out(house)[6].places.filter_map(place => place.trip()?.car) == [0, 0, 1, 2, 1]
 }
 
+test "people who call together choose cars and get on in the timetable's order" (policy: Policy) {
+  house = House { ..crowd([7, 2, 5]), capacity: 1, cars: 2, policy }
+  expect stops(house, car: 0) == [0, 7, 0, 5] and stops(house, car: 1) == [0, 2]
+}
+
 test "a full house gets home and to bed, even in one small car" {
   house = crowd(List.filled_by(24, i => 1 + i % 8))
   scenes = play_out(House { ..house, capacity: 1, policy: each(:sweep, :oldest, :nearest) })
