@@ -70,7 +70,7 @@ view Mishaps() {
       }
     </button>
   }
-  for warning in @warnings[..@shown] {
+  for at, warning in @warnings[..@shown] key at {
     <p class="mishap warning"><Icon name={icons.info}/>{warning}</p>
   }
 }
