@@ -21,7 +21,8 @@ It's written in Stet, whose pages are experimental, and has only been tried in C
 - Drag arrivals, visits and bedtimes in the **timetable**. Pick a name to edit that resident, to
   read where they are and when they're home, and to see their notes stand out.
 - Below the timetable are **warnings** of plans that didn't work out. The first five show, and a
-  button shows any more. While a resident is picked, only theirs are listed, all of them.
+  button shows any more. While a resident is picked, only theirs are listed, all of them. A visit
+  that has a warning is striped and has a warning sign, whether or not that warning is listed.
 - Set a floor's **pitch** beside its window, or pick a tuning for the whole house.
 - In the **score**, a dot is a chime, with the initial of whoever called the car. A band is a lit
   window, with a thread for each person who's keeping it lit. The thin lines are the cars' routes.
@@ -45,6 +46,47 @@ If there's no room to keep it, the page asks first. "Keep mine" or Escape leaves
 If the saved evening or the kept ones can't be read, a notice says so until it's dismissed. The page
 then has Supper in C, or no kept evenings. When it next saves them, it copies the damaged text to
 `house.unread` or `shelf.unread` in the browser's storage.
+
+## Movements
+
+An evening has one to eight movements, end to end from six to midnight, each at least 15 minutes
+long. Each has its own policy, pitches and choice of ringing in passing. Residents, cars and people
+per car belong to the whole evening.
+
+- The **strip** above the score always shows every movement's start, policy and tuning. Pressing one
+  moves the clock to its start.
+- The controls show and change the movement that the clock is in, and the policies' sketches preview
+  it. A pitch list that's open stays with the movement where it was opened.
+- **Split here** starts a movement at the clock's minute, with the settings of the one that it
+  splits, or says which limit that would break. **Join to previous** gives the clock's movement's
+  time to the one before.
+- Drag a later movement's number along the strip's ruler to move its start, which stops 15 minutes
+  from its neighbors. Escape puts it back. The arrow keys move it by a minute, Page Up and Page Down
+  by 15, and Home and End as far as it goes.
+- A split, a join, a drag or a run of keys on one start is one step of Undo.
+- Movements are saved, kept and shared with their evening. A save or a link from before there were
+  movements opens as one, and one whose movements break the limits is damaged.
+
+### Where they meet
+
+- A movement rules from its first minute. Cars keep their floor, heading and riders, and calls keep
+  their age.
+- A seat is kept only in a minute under Oldest call. A car that's already full when Oldest call
+  takes over hears only its riders until its next stop. That's the only exception to serving the
+  earliest caller first.
+- Chimes and passing notes take the settings of the minute in which they sound, and die away
+  unchanged.
+- A window that stays lit at the same pitch stays one note. If its pitch changes, a new held note
+  begins, whose cause is whoever is highest in the timetable of those home and awake there.
+
+### Looping one
+
+- While **Loop this movement** is on, Play repeats whichever movement the clock is in. So pressing
+  another, or moving a start past the clock, loops that other movement.
+- The score, the timetable and the time slider stretch that movement to their full width. The
+  timetable shows only the plans within it, though a drag can carry one out of it.
+- Looping isn't saved, shared or undone, and opening another evening in this tab turns it off. Save
+  audio, the list of notes and the warnings still cover the whole evening.
 
 ## How the house works
 
