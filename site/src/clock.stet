@@ -10,6 +10,13 @@ pub const beats_per_second = 6
 // Minutes are counted from the start of the evening.
 pub type Minute = Int where 0 <= it <= last_minute
 
+// A stretch of the evening. `until` is the first minute after it.
+pub data Span { from: Minute, until: Int } where from < until <= evening_minutes
+
+pub fn Span.length(self) -> Int { @until - @from }
+
+pub fn Span.has(self, minute: Int) -> Bool { @from <= minute < @until }
+
 pub fn clock_time(minute: Int) -> Text { "{first_hour + minute / 60}:{(minute % 60).zero_pad(2)}" }
 
 expect clock_time(0) == "6:00"
