@@ -4,9 +4,11 @@ import storage
 import extra/undo { History }
 import widgets/dialog
 import widgets/toasts
+import ./clock { Minute }
 import ./evening { play_out }
 import ./examples { Example }
 import ./house { House }
+import ./movement { Settings }
 import ./resident { Resident, ResidentId }
 import ./score { write_score }
 import ./shelf { Kept }
@@ -125,6 +127,13 @@ pub fn adjust(make_change: fn(edit House)) {
   var changed = copy @house
   make_change(edit changed)
   @store.set(changed)
+}
+
+// Changes the movement that this minute is in.
+pub fn change_settings(minute: Minute, make_change: fn(edit Settings)) {
+  var settings = copy @house.settings_at(minute)
+  make_change(edit settings)
+  change(it => it.movements.set(minute, settings))
 }
 
 pub fn change_resident(id: ResidentId, make_change: fn(edit Resident)) {

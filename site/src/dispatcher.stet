@@ -1,9 +1,12 @@
 // The elevators' settings.
+import ./clock { Span }
 import ./composer
 import ./dispatch { Policy }
 import ./evening { play_out }
 import ./floors { Floor, top_floor }
 import ./house { House, largest_car, most_cars }
+import ./movement { Settings }
+import ./player
 
 const sketched_stops = 24
 
@@ -14,15 +17,15 @@ pub view Dispatcher() {
       for policy in Policy.all {
         <button
           class="plain policy policy-{policy.name}"
-          aria-pressed={composer.house.policy == policy}
-          on.click={composer.change(house => house.policy = policy)}
+          aria-pressed={player.settings.policy == policy}
+          on.click={composer.change_settings(player.minute, it => it.policy = policy)}
         >
-          <Sketch stops={first_stops(House { ..composer.house, policy })}/>
+          <Sketch stops={first_stops(composer.house, player.span, policy)}/>
           {policy.label}
         </button>
       }
     </div>
-    <p class="muted">{composer.house.policy.effect}</p>
+    <p class="muted">{player.settings.policy.effect}</p>
     <Count
       label="Cars"
       most={most_cars}
@@ -40,15 +43,17 @@ pub view Dispatcher() {
       <input
         type="checkbox"
         role="switch"
-        checked={composer.house.rings_in_passing}
-        on.change={composer.change(house => house.rings_in_passing = checked)}
+        checked={player.settings.rings_in_passing}
+        on.change={composer.change_settings(player.minute, it => it.rings_in_passing = checked)}
       />
     </label>
   </section>
 }
 
-fn first_stops(house: House) -> List<Floor> {
-  cars = play_out(house).map(scene => scene.cars[0])
+// The first car's stops in this movement, if it had that policy.
+fn first_stops(take house: House, movement: Span, policy: Policy) -> List<Floor> {
+  house.movements.set(movement.from, Settings { ..house.settings_at(movement.from), policy })
+  cars = play_out(house)[movement.from..movement.until].map(scene => scene.cars[0])
   var stops = cars.filter(car => car.activity is :stopped(_)).map(car => car.floor)
   stops.truncate(sketched_stops)
   stops

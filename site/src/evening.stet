@@ -1,7 +1,7 @@
 // Plays out a house's whole evening. The picture, the score and the sound all come from this.
-import ./clock { evening_minutes }
+import ./clock { Minute, evening_minutes }
 import ./house { House }
-import ./scene { Scene, has_no_call_after, riders, shuts_out_no_oldest_call }
+import ./scene { Scene, has_no_call_after, riders }
 
 // Returns the scene at each minute.
 pub fn play_out(house: House) -> List<Scene> {
@@ -20,14 +20,20 @@ pub fn play_out(house: House) -> List<Scene> {
     }
   }
 
-  // Each car obeys the house's policy, nobody changes floors except in a car, and everyone acts on
-  // their plan for that very minute.
+  // Each car obeys that minute's policy, nobody changes floors except in a car, and everyone acts
+  // on their plan for that very minute.
   claim result[0].follows(Scene(house), house, 0)
   claim every minute in 1..result.size { result[minute].follows(result[minute - 1], house, minute) }
 
-  // Under Oldest call, whoever called first is served first, even by a car that's full.
+  // Under Oldest call, whoever called first is served first, even by a car that's full. The only
+  // exception is one that was full when Oldest call took over, until its next stop.
   claim every minute in 1..result.size {
-    if house.policy == :oldest { result[minute].passes_nobody_over(result[minute - 1]) }
+    every car in 0..house.cars {
+      if house.settings_at(minute).policy == :oldest {
+        result[minute].passes_nobody_over(result[minute - 1], car)
+          or is_full_from_another_policy(house, result, car, minute - 1)
+      }
+    }
   }
 
   // In the first minute nobody is home yet, and no car has been sent for.
@@ -68,12 +74,24 @@ pub fn play_out(house: House) -> List<Scene> {
   var scenes: List<Scene> = [Scene(house).next(house, 0)]
   for minute in 1..evening_minutes {
     invariant scenes.size == minute and has_no_call_after(scenes[minute - 1].places, minute - 1)
-    invariant if house.policy == :oldest {
-      shuts_out_no_oldest_call(scenes[minute - 1].places, house.capacity)
-    }
 
     scenes.push(scenes[minute - 1].next(house, minute))
   }
 
   scenes
+}
+
+// The car was full in the latest minute that wasn't under Oldest call, and hasn't stopped since.
+spec fn is_full_from_another_policy(
+  house: House,
+  scenes: [Scene],
+  car: Size,
+  minute: Minute,
+) -> Bool {
+  scene = scenes.get(minute) else return false
+  if riders(scene.places, car) < house.capacity { return false }
+  if house.settings_at(minute).policy != :oldest { return true }
+  minute > 0
+    and scene.cars.get(car)?.activity is not some(:stopped(_))
+    and is_full_from_another_policy(house, scenes, car, minute - 1)
 }

@@ -4,6 +4,7 @@ import ./floors { Apartment, Floor }
 import ./music { is_lit }
 import ./place { Trip }
 import ./resident { Resident }
+import ./samples { under }
 import ./schedule { Schedule }
 
 // Everyone comes home at 6:00, to a house with one car.
@@ -30,12 +31,12 @@ test "a resident comes home, pays a visit and goes to bed" {
 
 test "the policy decides the order in which a crowd gets home" {
   house = crowd([7, 2, 8, 3])
-  expect stops(House { ..house, policy: :sweep }) == [0, 2, 3, 7, 8]
-  expect stops(House { ..house, policy: :oldest }) == [0, 7, 2, 8, 3]
+  expect stops(under(:sweep, house)) == [0, 2, 3, 7, 8]
+  expect stops(under(:oldest, house)) == [0, 7, 2, 8, 3]
 }
 
 test "a full car leaves people behind, and comes back for them" (policy: Policy) {
-  expect stops(House { ..crowd([2, 3, 4]), capacity: 2, policy }) == [0, 2, 3, 0, 4]
+  expect stops(under(policy, House { ..crowd([2, 3, 4]), capacity: 2 })) == [0, 2, 3, 0, 4]
 }
 
 test "whoever has waited longest gets on first" {
@@ -66,13 +67,13 @@ test "someone with no queue to join sends for the least busy car" {
 }
 
 test "people who call together choose cars and get on in the timetable's order" (policy: Policy) {
-  house = House { ..crowd([7, 2, 5]), capacity: 1, cars: 2, policy }
+  house = under(policy, House { ..crowd([7, 2, 5]), capacity: 1, cars: 2 })
   expect stops(house, car: 0) == [0, 7, 0, 5] and stops(house, car: 1) == [0, 2]
 }
 
 test "a full house gets home and to bed, even in one small car" {
   house = crowd(List.filled_by(24, i => 1 + i % 8))
-  scenes = play_out(House { ..house, capacity: 1, policy: each(:sweep, :oldest, :nearest) })
+  scenes = play_out(under(each(:sweep, :oldest, :nearest), House { ..house, capacity: 1 }))
   expect scenes[300].places.all(place => place == :asleep)
 }
 
@@ -94,7 +95,7 @@ fn rival_callers(ada_calls: Int = 30, cleo_calls: Int = 25) -> House {
   ada = Resident(0, 8, Schedule { times: [0, ada_calls, 120, 300], hosts: [2] })
   bruno = Resident(1, 8, Schedule { times: [20, 300] })
   cleo = Resident(2, 2, Schedule { times: [cleo_calls, 300] })
-  House { ..House([ada, bruno, cleo]), policy: :oldest, cars: 1, capacity: 1 }
+  House { ..House([ada, bruno, cleo], policy: :oldest), cars: 1, capacity: 1 }
 }
 
 test "Oldest call keeps the only seat for whoever called first" {
@@ -110,8 +111,8 @@ test "Oldest call keeps the only seat for whoever called first" {
 
 test "no seat is kept under another policy, or for a call from the same minute" {
   for house in [
-    House { ..rival_callers(), policy: :sweep },
-    House { ..rival_callers(), policy: :nearest },
+    under(:sweep, rival_callers()),
+    under(:nearest, rival_callers()),
     rival_callers(ada_calls: 25),
   ] {
     expect play_out(house)[38].places[0] is :riding(_)
@@ -133,4 +134,25 @@ test "only the last seat is kept" {
   expect play_out(house)[38].places.map(place => place is :riding(_)) == [true, false, false, false]
   expect chimes(house)[3..8]
     == ["6:38 8 Bruno", "6:47 0 Cleo", "6:50 2 Cleo", "6:57 8 Dev", "7:04 2 Dev"]
+}
+
+test "a policy rules from its movement's first minute, and the car keeps its heading" {
+  var house = crowd([8, 2, 4, 6])
+  for edit resident in house.residents { resident.schedule.move_time(0, 60) }
+  expect chimes(under(:oldest, house, from: 67))
+    == ["7:01 0 Ada", "7:04 2 Bruno", "7:11 8 Ada", "7:16 4 Cleo", "7:19 6 Dev"]
+  expect chimes(under(:oldest, house, from: 68))
+    == ["7:01 0 Ada", "7:04 2 Bruno", "7:07 4 Cleo", "7:12 8 Ada", "7:15 6 Dev"]
+  expect chimes(under(:sweep, under(:oldest, house), from: 65))
+    == ["7:01 0 Ada", "7:06 4 Cleo", "7:09 6 Dev", "7:12 8 Ada", "7:19 2 Bruno"]
+}
+
+test "a seat is kept only in a minute under Oldest call" {
+  sweeping = under(:sweep, rival_callers())
+  expect chimes(under(:oldest, sweeping, from: 38))[3..7]
+    == ["6:38 8 Bruno", "6:47 0 Cleo", "6:50 2 Cleo", "6:57 8 Ada"]
+  expect chimes(under(:oldest, sweeping, from: 39))[3..7]
+    == ["6:38 8 Bruno", "6:45 2 Ada", "6:48 0 Cleo", "6:51 2 Cleo"]
+  expect chimes(under(:sweep, rival_callers(), from: 39))[3..7]
+    == ["6:38 8 Bruno", "6:39 8 Ada", "6:46 2 Ada", "6:49 0 Cleo"]
 }

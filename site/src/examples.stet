@@ -15,12 +15,10 @@ pub table Example | label: Str {
 pub fn Example.house(self) -> House {
   match self {
     :supper => House { ..House(supper_guests(), tuning: :major), capacity: 5 }
-    :rooftop => House { ..House(partygoers(), tuning: :minor_pentatonic), policy: :oldest, cars: 3 }
+    :rooftop => House { ..House(partygoers(), tuning: :minor_pentatonic, policy: :oldest), cars: 3 }
     :owls => House {
-      ..House(night_owls(), tuning: :hirajoshi),
-      policy: :nearest,
+      ..House(night_owls(), tuning: :hirajoshi, policy: :nearest, rings_in_passing: true),
       cars: 1,
-      rings_in_passing: true,
     }
     :empty => House([])
   }

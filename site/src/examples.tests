@@ -2,6 +2,7 @@ import ./evening { play_out }
 import ./mishaps { mishaps }
 import ./music { beat_at }
 import ./pitch { pitch_name }
+import ./score { write_score }
 
 test "the windows of the supper play its chords" {
   house = Example.supper.house()
@@ -21,4 +22,17 @@ test "nobody in an example is left standing at a door" (example: Example) {
   house = example.house()
   scenes = play_out(house)
   for who in 0..house.residents.size { expect mishaps(house, scenes, who) == [] }
+}
+
+test "the first examples have the notes that they had before there were movements" {
+  (example, checksum) =
+    each((Example.supper, 205_902_683), (Example.rooftop, 490_883_449), (Example.owls, 950_034_635))
+  var sum = 0
+  for note in write_score(example.house(), play_out(example.house())) {
+    for byte in "{note.from} {note.until} {note.pitch} {note.story}".bytes {
+      sum = (31 * sum + Int(byte)) % 1_000_000_007
+    }
+  }
+
+  expect sum == checksum
 }

@@ -2,9 +2,11 @@
 import json { Json }
 import ./dispatch { Policy }
 import ./floors { Apartment, top_floor }
-import ./pitch { Pitch, Tuning, pitches_of }
+import ./movement { Movement, Movements, Settings }
+import ./pitch { Pitch, Tuning }
 import ./resident { Resident, ResidentId, most_residents }
 import ./schedule { Schedule }
+import ./clock { Minute }
 
 pub const most_cars = 3
 pub const largest_car = 6
@@ -13,28 +15,72 @@ pub type CarCount = Int where 1 <= it <= most_cars
 pub type Capacity = Int where 1 <= it <= largest_car
 
 pub data House {
+  movements: Movements,
+  residents: List<Resident>,
+  cars: CarCount = 2,
+  capacity: Capacity = 4,
+} where have_distinct_ids(residents)
+
+fn have_distinct_ids(residents: [Resident]) -> Bool {
+  for at, resident in residents {
+    if residents[..at].any(other => other.id == resident.id) { return false }
+  }
+
+  true
+}
+
+// A house of one movement is written just as it was before there were movements. So old saves and
+// links still open, and the kept evenings don't outgrow a full storage when they're written again.
+pub data SavedHouse {
   pitches: List<Pitch>,
   residents: List<Resident>,
   policy: Policy = :sweep,
   cars: CarCount = 2,
   capacity: Capacity = 4,
   rings_in_passing: Bool = false,
-}
-  where pitches.size == top_floor + 1,
-    every i in 0..residents.size {
-      every j in 0..i { residents[i].id != residents[j].id }
+  later_movements: List<Movement>? = none,
+} where pitches.size == top_floor + 1, have_distinct_ids(residents)
+
+pub SavedHouse is Json
+
+pub House is StandIn {
+  fn stand_in(self) -> SavedHouse {
+    (first, later) = (@movements.all[0].settings, @movements.all[1..])
+    SavedHouse {
+      pitches: first.pitches,
+      residents: @residents,
+      policy: first.policy,
+      cars: @cars,
+      capacity: @capacity,
+      rings_in_passing: first.rings_in_passing,
+      later_movements: if later.is_empty() { none } else { later },
     }
+  }
+
+  fn from_stand_in(take saved: SavedHouse) -> House? {
+    SavedHouse { pitches, residents, policy, cars, capacity, rings_in_passing, later_movements } =
+      take saved
+    var all: List<Movement> = [
+      Movement { start: 0, settings: Settings { pitches, policy, rings_in_passing } },
+    ]
+    all.append(later_movements else [])
+    House { movements: try Movements.from_list(all), residents, cars, capacity }
+  }
+}
 
 pub House is Json
 
-pub fn House.new(take residents: List<Resident>, tuning: Tuning = :pentatonic) -> House {
-  House { pitches: pitches_of(tuning), residents }
+pub fn House.new(
+  take residents: List<Resident>,
+  tuning: Tuning = :pentatonic,
+  policy: Policy = :sweep,
+  rings_in_passing: Bool = false,
+) -> House {
+  settings = Settings(tuning, policy: policy, rings_in_passing: rings_in_passing)
+  House { movements: Movements(settings), residents }
 }
 
-// This is none if the floors have been tuned by hand.
-pub fn House.tuning(self) -> Tuning? {
-  Tuning.all.first_where(tuning => pitches_of(tuning) == @pitches)
-}
+pub fn House.settings_at(self, minute: Minute) -> read Settings { @movements.settings_at(minute) }
 
 pub fn House.position_of(self, id: ResidentId) -> Size? {
   @residents.find_where(resident => resident.id == id)

@@ -29,10 +29,10 @@ test "a name is trimmed, and can't be blank" {
 }
 
 test "a tuning is recognized until one floor is changed" (tuning: Tuning) {
-  var house = House([], tuning: tuning)
-  expect house.tuning() == tuning
-  house.pitches[3] += 1
-  expect house.tuning() is none
+  var settings = copy House([], tuning: tuning).settings_at(0)
+  expect settings.tuning() == tuning
+  settings.pitches[3] += 1
+  expect settings.tuning() is none
 }
 
 test "a saved house reads back, unless it has been made impossible" {
@@ -57,4 +57,22 @@ test "a name's initial is its whole first letter, in any script" {
     each(("\u{3000}芽衣", "芽"), ("\u{a0}", "B"), ("E\u{301}mile", "E\u{301}"), ("🇧🇷 Bia", "🇧🇷"))
   resident.rename(typed)
   expect resident.initial() == initial
+}
+
+test "saved movements read back, unless they break a limit" {
+  var house = house_of(1)
+  for start in [120, 240] { expect house.movements.split(start) is none }
+  house.movements.set(240, Settings(:dorian, policy: :oldest, rings_in_passing: true))
+  saved = json.encode(house)
+  expect json.try_decode<House>(saved) == house
+  (good, bad) = each(
+    (`"start":120`, `"start":14`),
+    (`"start":240`, `"start":130`),
+    (`"start":240`, `"start":60`),
+    (`"start":240`, `"start":346`),
+    (`"start":240,`, ""),
+    ("[50,", "["),
+    ("[50,", "[47,"),
+  )
+  expect json.try_decode<House>(saved.replace(good, bad)) is none
 }

@@ -20,7 +20,7 @@ pub view Organizer() {
           <p class="empty">"An evening that you’ve worked on is kept when you open another."</p>
         } else {
           <ul class="list">
-            for at, kept in composer.earlier_evenings key kept.house.value {
+            for at, kept in composer.earlier_evenings key kept.house {
               <Entry kept={kept} label={label_at(composer.earlier_evenings, at)}/>
             }
           </ul>
@@ -42,7 +42,7 @@ view Entry(kept: Kept, label: Str) {
     <button
       class="small ghost danger"
       aria-label="Delete {label}"
-      on.click={await ask_to_delete(kept.house.value, label)}
+      on.click={await ask_to_delete(kept.house, label)}
     >
       "Delete"
     </button>
@@ -56,7 +56,7 @@ view Renamer(kept: Kept, label: Str, on.close) {
   var typed = kept.name else ""
 
   fn save() {
-    if composer.rename_kept(kept.house.value, @typed) { return on.close() }
+    if composer.rename_kept(kept.house, @typed) { return on.close() }
     toasts.show("The name couldn’t be saved, since this browser’s storage is full.", kind: :error)
   }
 

@@ -16,6 +16,11 @@ pub var is_playing = false
 pub live minute: Minute = @position else opening_minute
 pub live scene = composer.scenes[@minute]
 
+// The movement that the clock is in.
+pub live movement_at = composer.house.movements.position_at(@minute)
+pub live span = composer.house.movements.span(@movement_at)
+pub live settings = composer.house.movements.all[@movement_at].settings
+
 pub fn seek(minute: Minute) { @position = minute }
 
 pub fn toggle() {
@@ -26,7 +31,7 @@ pub fn toggle() {
 // Rings one floor, unless that would put a stray note in the music.
 pub fn audition(floor: Floor) {
   if @is_playing { return }
-  ring = Ring { car: 0, floor, pitch: composer.house.pitches[floor], caller: 0 }
+  ring = Ring { car: 0, floor, pitch: @settings.pitches[floor], caller: 0 }
   play_in_time(Beat { chimes: [ring] })
 }
 

@@ -4,7 +4,7 @@ import ./house { House }
 import ./pages { open_house }
 import ./pitch
 import ./resident { Resident }
-import ./samples { full_house, two_neighbors }
+import ./samples { from_minute, full_house, two_neighbors }
 import ./schedule { Schedule }
 
 fn recorded(house: House) -> List<u8> {
@@ -77,7 +77,7 @@ fn every_floor() -> House {
   }
 
   residents.push(Resident(8, 6, Schedule { times: [344, 359] }))
-  House { ..House(residents, tuning: :whole_tone), cars: 3, rings_in_passing: true }
+  House { ..House(residents, tuning: :whole_tone, rings_in_passing: true), cars: 3 }
 }
 
 test "every car and every window is heard, and no window outlasts the evening" with test_tabs {
@@ -107,7 +107,7 @@ test "every car and every window is heard, and no window outlasts the evening" w
 test "a full house is loud enough, and doesn't clip" with test_tabs {
   set_time_limit(300s)
   house = full_house()
-  wav = recorded(each(house, House { ..house, pitches: List.filled(9, 57) }))
+  wav = recorded(each(house, from_minute(house, 0, it => it.pitches = List.filled(9, 57))))
   var peak = 0
   for at in 44..wav.size by 2 { peak = max(peak, Int(i16.wrap(wav.load_le16(at))).abs()) }
   expect 8_000 < peak < 32_000
@@ -116,8 +116,8 @@ test "a full house is loud enough, and doesn't clip" with test_tabs {
 test "two windows with the same pitch are heard" with test_tabs {
   set_time_limit(120s)
   schedule = Schedule { times: [0, 300] }
-  var house = House([Resident(0, 1, schedule), Resident(1, 2, schedule)])
-  house.pitches[2] = 60
+  neighbors = House([Resident(0, 1, schedule), Resident(1, 2, schedule)])
+  house = from_minute(neighbors, 0, it => it.pitches[2] = 60)
   expect strength(recorded(house), 100, 261.6) > 0.015
 }
 
@@ -135,7 +135,7 @@ test "each window adds to a shared pitch, whenever it's lit, until the last goes
   hertz = pitch.hertz(shared)
   residents =
     List.filled_by(8, id => Resident(id, id + 1, Schedule { times: [7 * id, 100 + 30 * id] }))
-  wav = recorded(House { pitches: List.filled(9, shared), residents })
+  wav = recorded(from_minute(House(residents), 0, it => it.pitches = List.filled(9, shared)))
   for resident in residents {
     bedtime = resident.schedule.bedtime()
     expect crest(wav, bedtime - 20, hertz) > crest(wav, bedtime + 10, hertz) + 0.005

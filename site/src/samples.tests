@@ -1,9 +1,24 @@
 // Houses for tests to use.
 import random
+import ./clock { Minute }
 import ./dispatch { Policy }
 import ./house { House }
+import ./movement { Movements, Settings }
 import ./resident { Resident }
 import ./schedule { Schedule }
+
+// Changes the movement that starts at this minute, and first makes one if there's none.
+pub fn from_minute(take house: House, start: Minute, change: fn(edit Settings)) -> House {
+  expect house.movements.split(start) is none | some(:starts_here)
+  var settings = copy house.settings_at(start)
+  change(edit settings)
+  house.movements.set(start, settings)
+  house
+}
+
+pub fn under(policy: Policy, house: House, from: Minute = 0) -> House {
+  from_minute(house, from, it => it.policy = policy)
+}
 
 // Ada lives on floor 3, which is E4. She visits Bruno on floor 5, which is G4, and is still there
 // when he goes to bed. The one car stops at these minutes:
@@ -24,12 +39,28 @@ pub fn two_cars() -> House {
   cleo = Resident(2, 4, Schedule { times: [0, 50] })
   dev = Resident(3, 2, Schedule { times: [0, 20] })
   ada = Resident(0, 4, Schedule { times: [0, 30] })
-  House { ..House([cleo, dev, ada], tuning: :major), capacity: 2, rings_in_passing: true }
+  House { ..House([cleo, dev, ada], tuning: :major, rings_in_passing: true), capacity: 2 }
+}
+
+// From 8:00, floor 3 is E♭4 and floor 1 is D4. By then Ada is in bed, so her housemate Bruno holds
+// the note on floor 3, and Dev is just going to bed on floor 1.
+pub fn change_of_key() -> House {
+  residents = [
+    Resident(0, 3, Schedule { times: [0, 100] }),
+    Resident(1, 3, Schedule { times: [20, 300] }),
+    Resident(2, 5, Schedule { times: [40, 300] }),
+    Resident(3, 1, Schedule { times: [60, 120] }),
+  ]
+
+  from_minute(House { ..House(residents, tuning: :major), cars: 1 }, 120, it => {
+    it.pitches[3] = 63
+    it.pitches[1] = 62
+  })
 }
 
 // As many residents and cars as a house can have, all of them busy.
 pub fn full_house() -> House {
-  var house = House { ..House([]), cars: 3, rings_in_passing: true }
+  var house = House { ..House([], rings_in_passing: true), cars: 3 }
   for id in 0..24 {
     house.move_in()
     for _ in 0..4 { house.change_resident(id, it => it.visit_a_neighbor()) }
@@ -42,13 +73,14 @@ pub fn full_house() -> House {
 // end before they can begin. Times often tie, and an id is seldom its resident's position.
 pub fn unruly_house(seed: Int) -> House {
   var rng = random.new(seed)
-  var house = House {
-    pitches: List.filled_by(9, _ => 60 + rng.below(5)),
-    residents: [],
-    policy: Policy.all[rng.below(3)],
-    cars: 1 + rng.below(3),
-    capacity: 1 + rng.below(6),
-    rings_in_passing: rng.chance(0.5),
+  var house = House { ..House([]), cars: 1 + rng.below(3), capacity: 1 + rng.below(6) }
+  for _ in 0..[0, 3, 30][rng.below(3)] { _ = house.movements.split(rng.below(360)) }
+  for start in house.movements.all.map(it => it.start) {
+    house.movements.set(start, Settings {
+      pitches: List.filled_by(9, _ => 60 + rng.below(5)),
+      policy: Policy.all[rng.below(3)],
+      rings_in_passing: rng.chance(0.5),
+    })
   }
 
   for id in reverse 0..=rng.below(24) {

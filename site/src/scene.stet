@@ -33,7 +33,7 @@ pub spec fn Scene.follows(self, before: Scene, house: House, minute: Minute) -> 
   @is_of(house)
     and before.is_of(house)
     and every car in 0..house.cars {
-      obeys(house.policy, before.calls_for(car), before.cars[car], @cars[car])
+      obeys(house.settings_at(minute).policy, before.calls_for(car), before.cars[car], @cars[car])
     }
     and every who in 0..house.residents.size {
       is_one_step(before.places[who], @places[who], house.residents[who].home, @cars)
@@ -49,14 +49,12 @@ pub spec fn Scene.follows(self, before: Scene, house: House, minute: Minute) -> 
     }
 }
 
-// No car moves toward or stops for a call while someone who called it in an earlier minute is still
-// waiting for it or riding in it. This goes by where people are, and not by what a car hears.
-pub spec fn Scene.passes_nobody_over(self, before: Scene) -> Bool {
-  every at, car in @cars {
-    if car.activity is :moving(call) | :stopped(call) {
-      every place in before.places {
-        if place.trip() is some(trip) and trip.car == at { call.since <= trip.since }
-      }
+// The car doesn't move toward or stop for a call while someone who called it in an earlier minute
+// is still waiting for it or riding in it. This goes by where people are, and not by what it hears.
+pub spec fn Scene.passes_nobody_over(self, before: Scene, car: Size) -> Bool {
+  if @cars.get(car) is some(it) and it.activity is :moving(call) | :stopped(call) {
+    every place in before.places {
+      if place.trip() is some(trip) and trip.car == car { call.since <= trip.since }
     }
   }
 }
@@ -207,14 +205,15 @@ pub fn Scene.next(self, house: House, minute: Minute) -> Scene {
   claim every who, place in @places {
     if place is :waiting(trip) and has_stopped(result.cars, trip.car, trip.from) {
       result.places[who] == :riding(trip)
-        or may_be_left_behind(trip, result.places, house.capacity, house.policy)
+        or may_be_left_behind(trip, result.places, house.capacity, house.settings_at(minute).policy)
     }
   }
 
   // Under Oldest call, the last seat is kept whenever it has to be.
   claim if has_no_call_after(@places, minute) { has_no_call_after(result.places, minute) }
-  claim if house.policy == :oldest and shuts_out_no_oldest_call(@places, @capacity) {
-    result.passes_nobody_over(self)
+  claim if house.settings_at(minute).policy == :oldest
+      and shuts_out_no_oldest_call(@places, @capacity) {
+    (every car in 0..house.cars { result.passes_nobody_over(self, car) })
       and if has_no_call_after(@places, minute) {
         shuts_out_no_oldest_call(result.places, @capacity)
       }
@@ -230,7 +229,8 @@ pub fn Scene.next(self, house: House, minute: Minute) -> Scene {
     }
   }
 
-  cars = List.filled_by(@cars.size, car => drive(house.policy, @calls_for(car), @cars[car]))
+  policy = house.settings_at(minute).policy
+  cars = List.filled_by(@cars.size, car => drive(policy, @calls_for(car), @cars[car]))
   var places = @places
   for who, resident in house.residents {
     places[who] = match @places[who] {
@@ -241,9 +241,9 @@ pub fn Scene.next(self, house: House, minute: Minute) -> Scene {
   }
 
   proof only_boarding_shuts_out(@places, places, @capacity, minute)
-  @board(edit places, cars, house.policy)
+  @board(edit places, cars, policy)
   after = Scene { places, cars, capacity: @capacity }
-  proof oldest_call_is_answered(self, after, house.policy)
+  proof oldest_call_is_answered(self, after, policy)
   after
 }
 
@@ -274,7 +274,7 @@ proof fn oldest_call_is_answered(before: Scene, after: Scene, policy: Policy) {
   require after.cars.size == before.cars.size
   require every at, car in after.cars { obeys(policy, before.calls_for(at), before.cars[at], car) }
   claim if policy == :oldest and shuts_out_no_oldest_call(before.places, before.capacity) {
-    after.passes_nobody_over(before)
+    every car in 0..after.cars.size { after.passes_nobody_over(before, car) }
   }
 
   prove every at, car in after.cars {

@@ -1,4 +1,5 @@
 // Every note of an evening, with who caused it and why. It's read off the beats that are played.
+import ./clock { Minute, evening_minutes }
 import ./floors { Floor, floor_phrase, lobby, on_floor }
 import ./house { House }
 import ./music { Beat, Ring, WindowNote, beat_at, beats_of, is_lit }
@@ -24,6 +25,8 @@ pub data Note {
 pub fn Note.involves(self, who: Size) -> Bool { @cause == who or @company.has(who) }
 
 pub fn write_score(house: House, scenes: [Scene]) -> List<Note> {
+  require scenes.size <= evening_minutes
+
   // The score has every note that's played and no other, with the right cause for each. That
   // takes an evening whose first minute is still, as `play_out` claims of them all.
   claim every note in result { is_played(note, beats_of(house, scenes)) }
@@ -46,7 +49,7 @@ pub fn write_score(house: House, scenes: [Scene]) -> List<Note> {
     invariant every note in notes { note.from < minute }
     invariant every note in notes { is_played(note, beats) }
 
-    // A window that stays lit is covered by the note that was written when it lit up.
+    // A window that stays lit at one pitch is covered by a note that has been written already.
     invariant if scenes.first() is some(first) and first.is_still() {
       every earlier in 0..minute { is_written(beats[earlier], earlier, notes) }
     }
@@ -58,11 +61,11 @@ pub fn write_score(house: House, scenes: [Scene]) -> List<Note> {
 }
 
 // The notes that begin in this minute.
-fn notes_from(minute: Size, house: House, scenes: [Scene], beats: [Beat]) -> List<Note> {
+fn notes_from(minute: Minute, house: House, scenes: [Scene], beats: [Beat]) -> List<Note> {
   proved require 0 < minute < beats.size and beats.size == scenes.size
-  proved require beats[minute].has_chord_of(house, scenes[minute])
+  proved require beats[minute].has_chord_of(house, scenes[minute], minute)
     and beats[minute].has_no_repeats()
-  proved require beats[minute - 1].has_chord_of(house, scenes[minute - 1])
+  proved require beats[minute - 1].has_chord_of(house, scenes[minute - 1], minute - 1)
   claim every note in result { note.from == minute and is_played(note, beats) }
   claim every note in result {
     if note.voice == :window { is_lit_by_its_cause(note, house, scenes) }
@@ -141,7 +144,13 @@ fn company(before: Scene, scene: Scene, ring: Ring) -> List<Size> {
 fn held(house: House, scene: Scene, window: WindowNote, beats: [Beat], from: Size) -> Note {
   length = beats[from..].find_where(beat => not beat.chord.has(window)) else (beats.size - from)
   cause = first_one_up(house, scene, window.floor)
-  story = "{house.residents[cause].name} lights the window on floor {window.floor}"
+  name = house.residents[cause].name
+  story = if beats[from - 1].chord.any(it => it.floor == window.floor) {
+    "{name} keeps floor {window.floor} lit as its pitch changes"
+  } else {
+    "{name} lights the window on floor {window.floor}"
+  }
+
   Note {
     voice: :window,
     from,
@@ -155,6 +164,9 @@ fn held(house: House, scene: Scene, window: WindowNote, beats: [Beat], from: Siz
 
 fn first_one_up(house: House, scene: Scene, floor: Floor) -> Size {
   claim house.residents.get(result)?.home == floor and scene.places.get(result) == :home
+  claim every who in 0..result {
+    house.residents.get(who)?.home != floor or scene.places.get(who) != :home
+  }
 
   for who, resident in house.residents {
     if resident.home == floor and scene.places[who] == :home { return who }
@@ -266,12 +278,17 @@ spec fn Note.covers(self, window: WindowNote, minute: Int) -> Bool {
     and @from <= minute < @until
 }
 
-// A held note's cause lives on its floor, and has come home in the minute when it begins.
+// A held note's cause is the highest in the timetable of those who are home and awake on its floor
+// when it begins. They have come home in that minute, unless the floor's pitch has just changed.
 spec fn is_lit_by_its_cause(note: Note, house: House, scenes: [Scene]) -> Bool {
-  0 < note.from < scenes.size
+  0 < note.from < min(scenes.size, evening_minutes)
     and house.residents.get(note.cause)?.home == note.floor
-    and scenes[note.from - 1].places.get(note.cause) != :home
     and scenes[note.from].places.get(note.cause) == :home
+    and (scenes[note.from - 1].places.get(note.cause) != :home
+      or house.settings_at(note.from - 1).pitches[note.floor] != note.pitch)
+    and every who in 0..note.cause {
+      house.residents.get(who)?.home != note.floor or scenes[note.from].places.get(who) != :home
+    }
 }
 
 spec fn is_in_order(notes: [Note]) -> Bool {

@@ -1,6 +1,8 @@
+import ./clock { clock_time }
 import ./evening { play_out }
+import ./pitch { pitch_name }
 import ./resident { Resident }
-import ./samples { two_neighbors, unruly_house }
+import ./samples { change_of_key, from_minute, two_neighbors, unruly_house }
 import ./schedule { Schedule }
 
 fn notes_of(house: House, voice: Voice) -> List<Note> {
@@ -44,7 +46,7 @@ test "a visit to someone who's asleep lights nothing" {
 
 test "passing floors ring only if the house asks for that" {
   expect notes_of(two_neighbors(), :passing).is_empty()
-  passes = notes_of(House { ..two_neighbors(), rings_in_passing: true }, :passing)
+  passes = notes_of(from_minute(two_neighbors(), 0, it => it.rings_in_passing = true), :passing)
   expect passes.map(note => note.floor) == [1, 2, 2, 1, 1, 2, 3, 4, 4, 4, 4]
   expect passes[2].from == 22 and passes[2].story == "Bruno’s call takes car 1 past floor 2"
 }
@@ -83,7 +85,13 @@ test "each note's story is what its cause really did" (seed: Int) {
     before = scenes[note.from - 1].places[note.cause]
     after = scenes[note.from].places[note.cause]
     car = note.car else {
-      expect note.story == "{name} lights the window on floor {floor}"
+      expect note.story
+        == if is_lit(house, scenes[note.from - 1], floor) {
+          "{name} keeps floor {floor} lit as its pitch changes"
+        } else {
+          "{name} lights the window on floor {floor}"
+        }
+
       continue
     }
 
@@ -107,4 +115,48 @@ test "each note's story is what its cause really did" (seed: Int) {
       expect note.story == "{name} rides car {car + 1} {ending}"
     }
   }
+}
+
+fn held_notes(house: House) -> List<Text> {
+  notes_of(house, :window)
+    .map(it => "{pitch_name(it.pitch)} {clock_time(it.from)} {clock_time(it.until)} {it.story}")
+}
+
+test "a lit window begins a new note only if its pitch changes" {
+  var house = change_of_key()
+  expect held_notes(house) == [
+    "E4 6:05 8:00 Ada lights the window on floor 3",
+    "G4 6:50 11:00 Cleo lights the window on floor 5",
+    "C4 7:08 8:00 Dev lights the window on floor 1",
+    "E♭4 8:00 11:00 Bruno keeps floor 3 lit as its pitch changes",
+  ]
+
+  house.movements.join(1)
+  expect held_notes(house).size == 3
+  expect held_notes(house)[0] == "E4 6:05 11:00 Ada lights the window on floor 3"
+}
+
+test "a new pitch is caused by whoever is highest in the timetable, though they came home later" {
+  var house = change_of_key()
+  house.residents[0].schedule = Schedule { times: [90, 300] }
+  expect held_notes(house).last() == "E♭4 8:00 11:00 Ada keeps floor 3 lit as its pitch changes"
+}
+
+test "a window that lights up as its pitch changes has the usual story" {
+  house = from_minute(two_neighbors(), 15, it => it.pitches[3] = 63)
+  expect held_notes(house)[0] == "E♭4 6:15 7:00 Ada lights the window on floor 3"
+}
+
+test "chimes and passing notes take the settings of the minute in which they sound" {
+  alone = House([Resident(0, 8, Schedule { times: [60, 300] })], tuning: :major)
+  house = from_minute(House { ..alone, cars: 1 }, 65, it => {
+    it.rings_in_passing = true
+    it.pitches[3] = 63
+    it.pitches[8] = 74
+  })
+
+  expect notes_of(house, :chime).map(it => "{clock_time(it.from)} {pitch_name(it.pitch)}")
+    == ["7:01 G3", "7:10 D5"]
+  expect notes_of(house, :passing).map(it => "{clock_time(it.from)} {pitch_name(it.pitch)}")
+    == ["7:05 E♭4", "7:06 F4", "7:07 G4", "7:08 A4", "7:09 B4"]
 }

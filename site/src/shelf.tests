@@ -60,7 +60,16 @@ test "the shelf agrees with a plain list of labels, through any steps and saves"
     }
 
     shelf = json.decode<List<Kept>>(json.encode(shelf))
-    expect shelf.map(kept => kept.house.value) == model.map(row => house_of(row.0))
+    expect shelf.map(kept => kept.house) == model.map(row => house_of(row.0))
     expect labels(shelf) == model.map(row => row.2 else "Your evening {row.1}, with 2 residents")
   }
+}
+
+test "a named evening from before there were movements is read, and written as it was" {
+  saved = `[{"pitches":[55,60,62,64,65,67,69,71,72],"residents":[],"policy":"oldest","cars":3,"capacity":2,"rings_in_passing":true,"number":7,"name":"Lullaby"}]`
+  house = House([], tuning: :major, policy: :oldest, rings_in_passing: true)
+  shelf = json.decode<List<Kept>>(saved)
+  expect shelf
+    == [Kept { house: House { ..house, cars: 3, capacity: 2 }, number: 7, name: "Lullaby" }]
+  expect json.encode(shelf) == saved
 }

@@ -61,7 +61,7 @@ view Paper() {
     />
     for minute in 0..evening_minutes by 120 {
       <text class="line-name" x={time_x(minute) + 12} y={ceiling_y(floor) + 40}>
-        {pitch_name(composer.house.pitches[floor])}
+        {pitch_name(composer.house.settings_at(minute).pitches[floor])}
       </text>
     }
   }

@@ -28,11 +28,12 @@ pub fn surprise_house(seed: Int) -> House {
     )
   }
 
+  tuning = Tuning.all[rng.below(Tuning.all.size)]
+  policy = Policy.all[rng.below(Policy.all.size)]
+  cars = 2 + rng.below(2)
   House {
-    ..House(residents, tuning: Tuning.all[rng.below(Tuning.all.size)]),
-    policy: Policy.all[rng.below(Policy.all.size)],
-    cars: 2 + rng.below(2),
-    rings_in_passing: rng.chance(0.3),
+    ..House(residents, tuning: tuning, policy: policy, rings_in_passing: rng.chance(0.3)),
+    cars,
   }
 }
 

@@ -22,7 +22,7 @@ pub view Toolbar() {
         </menus.MenuItem>
       }
       for at, kept in composer.earlier_evenings key at {
-        <menus.MenuItem on.click={open(kept.house.value, phrase_at(composer.earlier_evenings, at))}>
+        <menus.MenuItem on.click={open(kept.house, phrase_at(composer.earlier_evenings, at))}>
           {label_at(composer.earlier_evenings, at)}
         </menus.MenuItem>
       }

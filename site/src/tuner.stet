@@ -13,7 +13,7 @@ pub view Pitches() {
         aria-label="{floor_title(floor)} pitch"
         class.chiming={player.scene.cars.any(car => car.is_open_at(floor))}
         style.top="{100.0 * F64(middle_y(floor)) / F64(stage_height)}%"
-        value={composer.house.pitches[floor]}
+        value={player.settings.pitches[floor]}
         on.change={tune(floor, value)}
       >
         for choice in reverse lowest_pitch..=highest_pitch {
@@ -25,7 +25,7 @@ pub view Pitches() {
 }
 
 fn tune(floor: Floor, pitch: Pitch) {
-  composer.change(house => house.pitches[floor] = pitch)
+  composer.change_settings(player.minute, it => it.pitches[floor] = pitch)
   player.audition(floor)
 }
 
@@ -37,8 +37,8 @@ pub view Tunings() {
       for tuning in Tuning.all {
         <button
           class="small"
-          aria-pressed={composer.house.tuning() == tuning}
-          on.click={composer.change(house => house.pitches = pitches_of(tuning))}
+          aria-pressed={player.settings.tuning() == tuning}
+          on.click={composer.change_settings(player.minute, it => it.pitches = pitches_of(tuning))}
         >
           {tuning.label}
         </button>
