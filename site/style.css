@@ -40,6 +40,7 @@ dialog h2, [role=menuitem], .toast { overflow-wrap: anywhere; white-space: norma
 .settings { display: grid; gap: 0.75rem; margin-right: 0.75rem }
 .panel { display: grid; grid-template-columns: minmax(0, 1fr); gap: 0.7rem; padding: 0.9rem 1rem; border-radius: 14px; background: var(--panel) }
 .panel p { margin: 0; font-size: 0.85rem }
+.panel .scope { color: var(--lamplight); font-variant-numeric: tabular-nums }
 .setting { display: flex; align-items: center; justify-content: space-between; gap: 0.5rem; width: 100%; font-weight: 400 }
 .setting select { width: auto }
 

@@ -19,6 +19,8 @@ pub fn Span.has(self, minute: Int) -> Bool { @from <= minute < @until }
 
 pub fn clock_time(minute: Int) -> Text { "{first_hour + minute / 60}:{(minute % 60).zero_pad(2)}" }
 
+pub fn Span.times(self) -> Text { "{clock_time(@from)} to {clock_time(@until)}" }
+
 expect clock_time(0) == "6:00"
 expect clock_time(125) == "8:05"
 expect clock_time(evening_minutes) == "12:00"

@@ -7,12 +7,14 @@ import ./floors { Floor, top_floor }
 import ./house { House, largest_car, most_cars }
 import ./movement { Settings }
 import ./player
+import ./strip { WhichMovement }
 
 const sketched_stops = 24
 
 pub view Dispatcher() {
   <section class="panel" aria-label="Elevators">
     <h2>"Elevators"</h2>
+    <WhichMovement/>
     <div class="policies" role="group" aria-label="Dispatching policy">
       for policy in Policy.all {
         <button
@@ -26,6 +28,16 @@ pub view Dispatcher() {
       }
     </div>
     <p class="muted">{player.settings.policy.effect}</p>
+    <label class="setting">
+      "Ring floors softly in passing"
+      <input
+        type="checkbox"
+        role="switch"
+        checked={player.settings.rings_in_passing}
+        on.change={composer.change_settings(player.minute, it => it.rings_in_passing = checked)}
+      />
+    </label>
+    <p class="scope">"The whole evening"</p>
     <Count
       label="Cars"
       most={most_cars}
@@ -38,15 +50,6 @@ pub view Dispatcher() {
       count={composer.house.capacity}
       on.choose={composer.change(house => house.capacity = value)}
     />
-    <label class="setting">
-      "Ring floors softly in passing"
-      <input
-        type="checkbox"
-        role="switch"
-        checked={player.settings.rings_in_passing}
-        on.change={composer.change_settings(player.minute, it => it.rings_in_passing = checked)}
-      />
-    </label>
   </section>
 }
 

@@ -1,5 +1,5 @@
 import test_tabs { css }
-import ./pages { attribute, initials, open_house }
+import ./pages { attribute, initials, movements, open_house, press_movement, saved_house, split_at }
 import ./resident { Resident }
 import ./schedule { Schedule }
 
@@ -42,4 +42,36 @@ test "passing floors can be made to ring" {
   expect tab.count(css(".passing")) == 0
   tab.click("Ring floors softly in passing")
   expect tab.count(css(".passing")) == 4
+}
+
+test "the controls show and change the clock's movement, and say which" {
+  tab = open_house(three_together())
+  split_at(tab, [240, 120])
+  for label in ["Nearest call", "Whole tones", "Ring floors softly in passing"] { tab.click(label) }
+  which = "Movement 2, 8:00 to 10:00"
+  expect tab.texts(css(".scope")) == [which, "The whole evening", which]
+  expect movements(tab) == [
+    "1 · 6:00 Sweep Pentatonic",
+    "2 · 8:00 Nearest call Whole tones",
+    "3 · 10:00 Sweep Pentatonic",
+  ]
+  expect saved_house(tab).movements.all.map(it => it.settings.rings_in_passing)
+    == [false, true, false]
+
+  tab.type("Time", "119")
+  expect tab.texts(css(":is(.policies, .tunings) [aria-pressed=true]")) == ["Sweep", "Pentatonic"]
+  expect not tab.is_checked("Ring floors softly in passing") and tab.value("Lobby pitch") == "53"
+}
+
+// By the second movement the car has left Ada on floor 7, and Bruno and Cleo come in together.
+test "the sketches preview just the clock's movement" {
+  var house = three_together()
+  house.residents[1].home = 6
+  for who in [1, 2] { house.residents[who].schedule.move_time(0, 60) }
+  tab = open_house(house)
+  split_at(tab, [60])
+  expect attribute(tab, ".policy-sweep polyline", "points") == "4,36 9,20 14,12"
+  expect attribute(tab, ".policy-oldest polyline", "points") == "4,36 9,12 14,20"
+  press_movement(tab, 1)
+  expect attribute(tab, ".policy-oldest polyline", "points") == "4,36 9,8"
 }

@@ -65,3 +65,17 @@ pub fn attribute(tab: BrowserTab, selector: Str, name: Str) -> Text {
 
 // The initials on the score's chimes, in order.
 pub fn initials(tab: BrowserTab) -> Text { tab.texts(css(".chime text")).join("") }
+
+pub fn split_at(tab: BrowserTab, minutes: [Int]) {
+  for minute in minutes {
+    tab.type("Time", "{minute}")
+    tab.click("Split here")
+  }
+}
+
+// What the strip says of each movement.
+pub fn movements(tab: BrowserTab) -> List<Text> { tab.texts(css(".movement")) }
+
+pub fn press_movement(tab: BrowserTab, number: Int) {
+  tab.click(css(".movement", showing: "{number} ·"))
+}

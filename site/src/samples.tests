@@ -4,6 +4,7 @@ import ./clock { Minute }
 import ./dispatch { Policy }
 import ./house { House }
 import ./movement { Movements, Settings }
+import ./pitch { Tuning }
 import ./resident { Resident }
 import ./schedule { Schedule }
 
@@ -64,6 +65,17 @@ pub fn full_house() -> House {
   for id in 0..24 {
     house.move_in()
     for _ in 0..4 { house.change_resident(id, it => it.visit_a_neighbor()) }
+  }
+
+  house
+}
+
+// A full house with as many movements as it can have, all but the last as short as can be.
+pub fn eight_movements() -> House {
+  var house = full_house()
+  for at in 0..8 {
+    settings = Settings(Tuning.all[at % 7], policy: Policy.all[at % 3], rings_in_passing: true)
+    house = from_minute(house, 15 * at, it => it = copy settings)
   }
 
   house

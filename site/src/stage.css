@@ -12,6 +12,7 @@
 .sky {
   --star: color-mix(in srgb, transparent, #ffffff80 var(--night));
   position: absolute;
+  grid-row: 2 / 3;
   inset: 0;
   z-index: -1;
   background:
@@ -30,6 +31,7 @@
 /* On a narrow screen the score goes below the house, and scrolls so that its initials stay legible. */
 @media (max-width: 700px) {
   .stage { grid-template-columns: minmax(0, 440fr) minmax(0, 60fr) }
-  .score { grid-column: 1 / -1; grid-template-rows: 3.4rem auto; margin-top: -5.2%; background: #15142a }
+  .sky { grid-row: auto }
+  .score { grid-column: 1 / -1; grid-template-rows: 3.4rem auto; background: #15142a }
   .sheet { display: grid; grid-template-columns: 740px; overflow-x: auto }
 }

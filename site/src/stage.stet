@@ -3,6 +3,7 @@ import ./building { Building }
 import ./layout { time_x }
 import ./player
 import ./staff { Caption, Staff }
+import ./strip { Strip }
 import ./tuner { Pitches }
 
 const minutes_of_dusk = 170
@@ -20,6 +21,7 @@ pub view Stage() {
     <div class="sky" style.--night="{min(100, 100 * player.minute / minutes_of_dusk)}%"></div>
     <Building/>
     <Pitches/>
+    <Strip/>
     <div class="score"><Caption/><div class="sheet" id="sheet"><Staff/></div></div>
   </div>
 }

@@ -4,6 +4,7 @@ import ./floors { Floor, floor_title, lobby, top_floor }
 import ./layout { middle_y, stage_height }
 import ./pitch { Pitch, Tuning, highest_pitch, lowest_pitch, pitch_name, pitches_of }
 import ./player
+import ./strip { WhichMovement }
 
 // A column with each floor's pitch at that floor's height.
 pub view Pitches() {
@@ -32,6 +33,7 @@ fn tune(floor: Floor, pitch: Pitch) {
 pub view Tunings() {
   <section class="panel" aria-label="Pitches">
     <h2>"Pitches"</h2>
+    <WhichMovement/>
     <p class="muted">"Tune one floor beside its window, or all of them here."</p>
     <div class="row tunings">
       for tuning in Tuning.all {

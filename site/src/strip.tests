@@ -1,0 +1,78 @@
+import test_tabs { BrowserTab, css, open_tab }
+import ./examples { Example }
+import ./pages {
+  evenings_on_offer, movements, open_house, press_movement, saved_house, shown_house, split_at,
+}
+import ./samples { change_of_key, eight_movements }
+
+with test_tabs
+
+test "splitting the supper changes no note, and each split is one step of Undo" {
+  tab = open_tab("/")
+  split_at(tab, [120, 240])
+  expect movements(tab) == ["1 · 6:00", "2 · 8:00", "3 · 10:00"].map(it => "{it} Sweep Major scale")
+  expect tab.has_text(css(".tally"), "has 103 chimes")
+    and tab.has_text(css(".tally"), "and 22 held")
+  tab.click("Undo")
+  expect movements(tab).size == 2
+  tab.click("Undo")
+  expect saved_house(tab) == Example.supper.house() and tab.is_disabled("Undo")
+}
+
+test "a split that's refused says why, and changes nothing" {
+  (house, minute, reason) = each(
+    (change_of_key(), 106, "A movement needs at least 15 minutes, and 7:46 to 8:00 is only 14."),
+    (change_of_key(), 120, "A movement already starts at 8:00."),
+    (eight_movements(), 200, "An evening can’t have more than 8 movements."),
+  )
+  tab = open_house(house)
+  split_at(tab, [minute])
+  expect tab.is_visible(reason) and saved_house(tab) == house and tab.is_disabled("Undo")
+}
+
+test "pressing a movement moves the clock to its start" {
+  tab = open_house(change_of_key())
+  press_movement(tab, 2)
+  expect tab.texts(css(".clock")) == ["8:00 pm"]
+  expect tab.texts(css(".movement[aria-current=true]")) == ["2 · 8:00 Sweep Own tuning"]
+}
+
+test "any movement but the first can be joined to the one before" {
+  tab = open_house(change_of_key())
+  expect tab.is_disabled("Join to previous")
+  tab.type("Time", "180")
+  tab.click("Join to previous")
+  expect movements(tab) == ["1 · 6:00 Sweep Major scale"]
+  expect tab.has_text(css(".tally"), "and 3 held") and tab.texts(css(".clock")) == ["9:00 pm"]
+  tab.click("Undo")
+  expect saved_house(tab) == change_of_key() and tab.is_disabled("Undo")
+}
+
+test "movements outlast a reload, are in the link, and are kept" {
+  tab = open_house(change_of_key())
+  tab.click("Cars: 1")
+  tab.reload()
+  expect movements(tab).size == 2 and shown_house(tab) == change_of_key()
+  tab.click("Surprise me")
+  tab.reload()
+  expect evenings_on_offer(tab) == [change_of_key()]
+}
+
+test "an example with nothing changed but a split is kept as my own" {
+  tab = open_tab("/")
+  split_at(tab, [120])
+  mine = saved_house(tab)
+  tab.click("Surprise me")
+  expect evenings_on_offer(tab) == [mine]
+}
+
+test "eight short movements can all be read above the score, at any width" {
+  tab = open_house(eight_movements())
+  for width in [320, 390, 720, 1280] {
+    tab.resize(width, 800)
+    score = tab.bounding_box(css(".staff"))
+    cards = tab.bounding_boxes(css(".movement"))
+    expect cards.size == 8 and not tab.overflows_horizontally(css(".movement, .strip, html"))
+    expect cards.all(it => it.y + it.height < score.y and it.width > 44.0 and it.height > 44.0)
+  }
+}
