@@ -5,6 +5,7 @@ import ./clock { Minute, clock_time }
 import ./composer
 import ./movement { Movement, Refusal, most_movements, shortest_movement }
 import ./player
+import ./ruler { Ruler }
 
 pub view Strip() {
   <section class="strip" aria-label="Movements">
@@ -24,6 +25,7 @@ pub view Strip() {
       </div>
     </div>
     <div>
+      <Ruler/>
       <div class="cards">
         for at, movement in composer.house.movements.all key at {
           <Card at={at} movement={movement}/>
