@@ -3,6 +3,7 @@ import ./clock { Minute, beats_per_second, evening_minutes }
 import ./composer
 import ./floors { Floor }
 import ./music { Beat, Ring, beat_at }
+import ./pitch { Pitch }
 import ./speaker { darken_windows, play_in_time }
 
 // The page opens on a minute when there's something to see, but first plays from the start.
@@ -29,9 +30,9 @@ pub fn toggle() {
 }
 
 // Rings one floor, unless that would put a stray note in the music.
-pub fn audition(floor: Floor) {
+pub fn audition(floor: Floor, pitch: Pitch) {
   if @is_playing { return }
-  ring = Ring { car: 0, floor, pitch: @settings.pitches[floor], caller: 0 }
+  ring = Ring { car: 0, floor, pitch, caller: 0 }
   play_in_time(Beat { chimes: [ring] })
 }
 

@@ -1,4 +1,5 @@
 .pitches { position: relative }
+.which { position: absolute; bottom: 88%; left: -4%; width: 96%; margin: 0; color: #f7e4b8; font-size: 0.72rem; text-align: center; white-space: nowrap }
 
 select {
   position: absolute;

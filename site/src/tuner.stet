@@ -1,4 +1,5 @@
 // The controls that give each floor its pitch.
+import browser
 import ./composer
 import ./floors { Floor, floor_title, lobby, top_floor }
 import ./layout { middle_y, stage_height }
@@ -9,25 +10,51 @@ import ./strip { WhichMovement }
 // A column with each floor's pitch at that floor's height.
 pub view Pitches() {
   <div class="pitches">
-    for floor in reverse lobby..=top_floor {
-      <select
-        aria-label="{floor_title(floor)} pitch"
-        class.chiming={player.scene.cars.any(car => car.is_open_at(floor))}
-        style.top="{100.0 * F64(middle_y(floor)) / F64(stage_height)}%"
-        value={player.settings.pitches[floor]}
-        on.change={tune(floor, value)}
-      >
-        for choice in reverse lowest_pitch..=highest_pitch {
-          <option value="{choice}">{pitch_name(choice)}</option>
-        }
-      </select>
-    }
+    <p class="which" data-tip="These are the pitches of movement {player.movement_at + 1}">
+      "Mvt {player.movement_at + 1}"
+    </p>
+    for floor in reverse lobby..=top_floor { <PitchList floor={floor}/> }
   </div>
 }
 
-fn tune(floor: Floor, pitch: Pitch) {
-  composer.change_settings(player.minute, it => it.pitches[floor] = pitch)
-  player.audition(floor)
+view PitchList(floor: Floor) {
+  // The start of this list's movement, which is the clock's unless the list has stayed open.
+  var start = player.span.from
+
+  // No event says that a list has closed.
+  task follow_clock {
+    restart on player.span.from
+
+    while @start != player.span.from and may_be_open(floor) { await sleep(50ms) }
+    @start = player.span.from
+  }
+
+  fn tune(pitch: Pitch) {
+    composer.change_settings(@start, it => it.pitches[floor] = pitch)
+    player.audition(floor, pitch)
+    @start = player.span.from
+  }
+
+  <select
+    id="pitch-{floor}"
+    aria-label="{floor_title(floor)} pitch"
+    class.chiming={player.scene.cars.any(car => car.is_open_at(floor))}
+    style.top="{100.0 * F64(middle_y(floor)) / F64(stage_height)}%"
+    value={composer.house.settings_at(@start).pitches[floor]}
+    on.pointerdown={if event.target_is_self { @start = player.span.from }}
+    on.change={tune(value)}
+  >
+    for choice in reverse lowest_pitch..=highest_pitch {
+      <option value="{choice}">{pitch_name(choice)}</option>
+    }
+  </select>
+}
+
+// An older browser can't tell. There, a list counts as open until it's left, changed or pressed
+// again.
+fn may_be_open(floor: Floor) -> Bool {
+  can_tell = window.supports("CSS") and CSS.supports("selector(:open)")
+  not Window.find("#pitch-{floor}:{if can_tell { "open" } else { "focus" }}", "id").is_empty()
 }
 
 pub view Tunings() {
