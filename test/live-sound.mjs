@@ -99,3 +99,23 @@ test("the sound comes back after a phone call, without the chimes that it missed
   assertHeard(window)
   assert(missedChime < 0.002, `the lobby rang at ${missedChime}, with no car there`)
 })
+
+test("a window that's lit at a loop's end is silent once the clock goes back", async () => {
+  const [atEnd, afterTurn, atStart] = await site.run(async () => {
+    // The loop is from 7:25, when only Bruno is up, to 8:05, when only Ada is.
+    for (const minute of [125, 85]) {
+      await studio.set("Time", minute)
+      await studio.click(".tools button")
+    }
+    await studio.click(".loop input")
+    await studio.click(".play")
+    await studio.waitFor("[aria-valuetext='8:04 pm']")
+    const turned = await studio.waitFor("[aria-valuetext='7:25 pm']")
+    await studio.wait(0.6)
+    const strength = await studio.finish()
+    return [strength(E4, turned - 1 / 6), strength(E4, turned + 0.25), strength(G4, turned + 0.4)]
+  })
+  assertHeard(atEnd)
+  assert(afterTurn < atEnd / 20, `${afterTurn} is left of the last round`)
+  assertHeard(atStart)
+})

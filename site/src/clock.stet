@@ -13,9 +13,20 @@ pub type Minute = Int where 0 <= it <= last_minute
 // A stretch of the evening. `until` is the first minute after it.
 pub data Span { from: Minute, until: Int } where from < until <= evening_minutes
 
+pub const whole_evening = Span { from: 0, until: evening_minutes }
+
 pub fn Span.length(self) -> Int { @until - @from }
 
 pub fn Span.has(self, minute: Int) -> Bool { @from <= minute < @until }
+
+// The minute that comes next when this stretch is played over and over.
+pub fn Span.after(self, minute: Minute) -> Minute {
+  require @has(minute)
+  claim @has(result)
+  claim result == if minute == @until - 1 { @from } else { minute + 1 }
+
+  @from + (minute + 1 - @from) % @length()
+}
 
 pub fn clock_time(minute: Int) -> Text { "{first_hour + minute / 60}:{(minute % 60).zero_pad(2)}" }
 

@@ -5,6 +5,7 @@ import test_tabs { BrowserTab, css, open_blank_tab, role }
 import ./examples { Example }
 import ./house { House }
 import ./music { Beat }
+import ./samples { change_of_key }
 import ./speaker { Speaker }
 
 // A speaker that makes no sound, and whose calls a test can read. `pace` is how many seconds its
@@ -78,4 +79,12 @@ pub fn movements(tab: BrowserTab) -> List<Text> { tab.texts(css(".movement")) }
 
 pub fn press_movement(tab: BrowserTab, number: Int) {
   tab.click(css(".movement", showing: "{number} ·"))
+}
+
+// Splits `change_of_key` again at 7:00, and loops the middle movement.
+pub fn loop_seven_to_eight() -> BrowserTab {
+  tab = open_house(change_of_key())
+  split_at(tab, [60])
+  tab.click("Loop this movement")
+  tab
 }

@@ -1,5 +1,5 @@
 // How far the evening has got, and the loop that plays it.
-import ./clock { Minute, beats_per_second, evening_minutes }
+import ./clock { Minute, beats_per_second, whole_evening }
 import ./composer
 import ./floors { Floor }
 import ./music { Beat, Ring, beat_at }
@@ -13,6 +13,10 @@ const beat_length = 1s / beats_per_second
 
 var position: Minute? = none
 pub var is_playing = false
+pub var is_looping = false
+
+// Whether the next beat is the clock's own minute, and not the one after it.
+var is_cued = false
 
 pub live minute: Minute = @position else opening_minute
 pub live scene = composer.scenes[@minute]
@@ -22,11 +26,22 @@ pub live movement_at = composer.house.movements.position_at(@minute)
 pub live span = composer.house.movements.span(@movement_at)
 pub live settings = composer.house.movements.all[@movement_at].settings
 
+// What Play repeats, and what the score, the timetable and the time slider span.
+pub live passage = if @is_looping { @span } else { whole_evening }
+
 pub fn seek(minute: Minute) { @position = minute }
+
+// Unlike a seek, this doesn't skip the first beat if the evening is playing.
+pub fn go_to_movement(at: Size) {
+  seek(composer.house.movements.all[at].start)
+  @is_cued = true
+}
+
+pub fn set_looping(is_on: Bool) { @is_looping = is_on }
 
 pub fn toggle() {
   @is_playing = not @is_playing
-  if @is_playing { sound(@position else 0) } else { darken_windows() }
+  if @is_playing { sound(@position else @passage.from) } else { darken_windows() }
 }
 
 // Rings one floor, unless that would put a stray note in the music.
@@ -38,6 +53,7 @@ pub fn audition(floor: Floor, pitch: Pitch) {
 
 fn sound(minute: Minute) {
   @position = minute
+  @is_cued = false
   play_in_time(beat_at(composer.house, composer.scenes, minute))
 }
 
@@ -50,6 +66,6 @@ task keep_time {
     now = Clock.monotonic()
     due = if now - due < beat_length { due + beat_length } else { now + beat_length }
     await sleep(due - now)
-    sound((@minute + 1) % evening_minutes)
+    sound(if @is_cued { @minute } else { @passage.after(@minute) })
   }
 }

@@ -1,14 +1,15 @@
 import math { tau }
-import test_tabs { wait }
+import test_tabs { BrowserTab, wait }
 import ./house { House }
-import ./pages { open_house }
+import ./pages { loop_seven_to_eight, open_house }
 import ./pitch
 import ./resident { Resident }
 import ./samples { from_minute, full_house, two_neighbors }
 import ./schedule { Schedule }
 
-fn recorded(house: House) -> List<u8> {
-  tab = open_house(house)
+fn recorded(house: House) -> List<u8> { saved_audio(open_house(house)) }
+
+fn saved_audio(tab: BrowserTab) -> List<u8> {
   tab.click("Save audio")
 
   // Rendering takes real time, which the page's clock doesn't measure. The time limit bounds it.
@@ -142,4 +143,20 @@ test "each window adds to a shared pitch, whenever it's lit, until the last goes
   }
 
   expect strength(wav, 311, hertz) < 0.0002
+}
+
+test "Save audio records every movement while one is looped" with test_tabs {
+  set_time_limit(120s)
+  wav = saved_audio(loop_seven_to_eight())
+  (e4, e_flat4) = (329.6, 311.1)
+  expect wav.size == 44 + 4 * 62 * 32_000 and strength(wav, 1, 196.0) > 0.07
+
+  // A beat is too short to keep pitches a semitone apart quite out of each other's measure.
+  for minute in [40, 119] {
+    expect strength(wav, minute, e4) > 0.015 and strength(wav, minute, e_flat4) < 0.004
+  }
+
+  for minute in [121, 299] {
+    expect strength(wav, minute, e_flat4) > 0.015 and strength(wav, minute, e4) < 0.004
+  }
 }

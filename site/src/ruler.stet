@@ -71,7 +71,7 @@ pub view Ruler() {
     on.pointerdown={press(event)}
     on.pointermove={drag(event)}
     on.pointerup={
-      if @pressed is some(minute) { go_to_movement(minute) }
+      if @pressed is some(minute) { player.go_to_movement(@movements.position_at(minute)) }
       let_go()
     }
     on.pointercancel={cancel()}
@@ -122,10 +122,6 @@ table shift_for(key: Str) -> Int? {
   "Home"                     => -evening_minutes
   "End"                      => evening_minutes
   else                       => none
-}
-
-fn go_to_movement(minute: Minute) {
-  player.seek(@movements.all[@movements.position_at(minute)].start)
 }
 
 fn handle_near(minute: Minute, width: F64) -> Size? {

@@ -8,6 +8,7 @@ import widgets/dialog
 import widgets/toasts
 import ./composer
 import ./house { House }
+import ./player
 import ./selection
 
 // A link's house, while the person decides whether to put their own aside for it.
@@ -50,7 +51,9 @@ action open(shared: House) {
   restart if running
 
   @offered = none
-  if await composer.open(shared) { selection.choose(none) }
+  if not await composer.open(shared) { return }
+  selection.choose(none)
+  player.set_looping(false)
 }
 
 pub view Offer() {

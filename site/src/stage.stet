@@ -17,7 +17,7 @@ task turn_page {
 
 // Things glide only while the evening plays, and not when it jumps back to its start.
 pub view Stage() {
-  <div class="stage" class.playing={player.is_playing and player.minute > 0}>
+  <div class="stage" class.playing={player.is_playing and player.minute > player.passage.from}>
     <div class="sky" style.--night="{min(100, 100 * player.minute / minutes_of_dusk)}%"></div>
     <Building/>
     <Pitches/>

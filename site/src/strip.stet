@@ -22,6 +22,15 @@ pub view Strip() {
         >
           <Icon name={icons.arrow_left_to_line}/>"Join to previous"
         </button>
+        <label class="loop">
+          <input
+            type="checkbox"
+            role="switch"
+            checked={player.is_looping}
+            on.change={player.set_looping(checked)}
+          />
+          "Loop this movement"
+        </label>
       </div>
     </div>
     <div>
@@ -39,7 +48,7 @@ view Card(at: Size, movement: Movement) {
   <button
     class="plain movement"
     aria-current={at == player.movement_at}
-    on.click={player.seek(movement.start)}
+    on.click={player.go_to_movement(at)}
   >
     <b>"{at + 1} · {clock_time(movement.start)}"</b>
     <span>{movement.settings.policy.label}</span>

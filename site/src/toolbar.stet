@@ -6,6 +6,7 @@ import ./composer
 import ./examples { Example }
 import ./house { House }
 import ./organizer { Organizer }
+import ./player
 import ./recording { Record }
 import ./selection
 import ./sharing { Share }
@@ -61,5 +62,6 @@ action open(house: House, name: Text) {
   if house == composer.house { return }
   if not await composer.open(house) { return }
   selection.choose(none)
+  player.set_looping(false)
   toasts.show("Opened {name}. Undo brings back the last one.")
 }
