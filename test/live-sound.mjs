@@ -108,6 +108,7 @@ test("a window that's lit at a loop's end is silent once the clock goes back", a
       await studio.click(".tools button")
     }
     await studio.click(".loop input")
+    await studio.set("Time", 115)
     await studio.click(".play")
     await studio.waitFor("[aria-valuetext='8:04 pm']")
     const turned = await studio.waitFor("[aria-valuetext='7:25 pm']")
