@@ -19,6 +19,15 @@ pub fn Span.length(self) -> Int { @until - @from }
 
 pub fn Span.has(self, minute: Int) -> Bool { @from <= minute < @until }
 
+// Unlike `has`, this includes the time at which it ends.
+pub fn Span.touches(self, time: Int) -> Bool { @from <= time <= @until }
+
+// The part of this stretch that's between those two times.
+pub fn Span.overlap(self, from: Int, until: Int) -> Span? {
+  (first, end) = (max(@from, from), min(@until, until))
+  if first < end { Span { from: first, until: end } } else { none }
+}
+
 // The minute that comes next when this stretch is played over and over.
 pub fn Span.after(self, minute: Minute) -> Minute {
   require @has(minute)

@@ -1,6 +1,6 @@
 // Where things go in the drawings. The house and the score share their rows, so that each floor
 // runs on into its own line of the score.
-import ./clock { Minute, evening_minutes, last_minute }
+import ./clock { Minute, Span, last_minute }
 import ./floors { Floor, lobby, top_floor }
 import ./house { House }
 import ./music { is_lit }
@@ -17,16 +17,37 @@ pub const right_wall = 430
 pub const shaft_width = 42
 const landing_width = 58
 
-const minute_width = 2
+pub const passage_width = 720
 const score_margin = 10
-pub const score_width = evening_minutes * minute_width + 2 * score_margin
+pub const score_width = passage_width + 2 * score_margin
 
-pub fn time_x(minute: Int) -> Int { score_margin + minute * minute_width }
+// The passage that's shown fills the score, however long it is.
+pub fn time_x(passage: Span, minute: Int) -> Int {
+  score_margin + (minute - passage.from) * passage_width / passage.length()
+}
 
-// `across` runs from 0 at the score's left edge to 1 at its right.
-pub fn minute_at(across: F64) -> Minute {
-  x = across * F64(score_width) - F64(score_margin)
-  (x / F64(minute_width)).round().to_int_clamped(0, last_minute)
+// How many minutes this share of the score's width stands for.
+pub fn minutes_in(passage: Span, share: F64) -> F64 {
+  share * F64(score_width * passage.length()) / F64(passage_width)
+}
+
+// `across` runs from 0 at the score's left edge to 1 at its right. At or beyond an edge, the minute
+// may be outside the passage.
+pub fn minute_at(passage: Span, across: F64) -> Minute {
+  minutes = minutes_in(passage, across - F64(score_margin) / F64(score_width))
+  (F64(passage.from) + minutes).round().to_int_clamped(0, last_minute)
+}
+
+// The passage's start, and the round times whose labels have room between that and its end.
+pub fn bar_lines(passage: Span) -> List<Int> {
+  step = [5, 15, 30].first_where(it => passage.length() <= 6 * it) else 60
+  var minutes: List<Int> = [passage.from]
+  for minute in passage.from..passage.until {
+    room = min(minute - passage.from, passage.until - minute)
+    if minute % step == 0 and 10 * room >= passage.length() { minutes.push(minute) }
+  }
+
+  minutes
 }
 
 pub fn ceiling_y(floor: Floor) -> Int { roof_y + (top_floor - floor) * floor_height }

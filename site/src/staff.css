@@ -4,6 +4,8 @@
 .line-name { display: none; fill: #a5a1c4; font-size: 10px }
 .bar-line { stroke: #ffffff1c }
 .hour { fill: #a5a1c4; font-size: 11px }
+.last { text-anchor: end }
+.movement-line { stroke: #f5c877a0; stroke-dasharray: 2 4 }
 .playhead { stroke: #fff6dc; stroke-width: 1.5; pointer-events: none }
 
 .held { fill: #ffbe55; opacity: 0.26 }

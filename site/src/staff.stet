@@ -1,9 +1,10 @@
 // The score, drawn with a line for each floor and time running to the right.
-import ./clock { clock_time, evening_minutes, first_hour }
+import ./clock { clock_time, first_hour, whole_evening }
 import ./composer
 import ./floors { Floor, lobby, top_floor }
 import ./layout {
-  ceiling_y, floor_height, ground_y, middle_y, minute_at, roof_y, score_width, stage_height, time_x,
+  ceiling_y, floor_height, ground_y, middle_y, minute_at, passage_width, roof_y, score_width,
+  stage_height, time_x,
 }
 import ./pitch { pitch_name }
 import ./player
@@ -13,12 +14,13 @@ import ./selection
 const height = stage_height - roof_y
 const lane_height = 4
 const chime_radius = 7
+const name_width = 30
 
 pub view Staff() {
   var is_scrubbing = false
 
   fn scrub(event: PointerEvent) {
-    if @is_scrubbing { player.seek(minute_at(event.x / event.width)) }
+    if @is_scrubbing { seek_to(event) }
   }
 
   // A finger scrolls the score, so it moves the clock only by tapping.
@@ -33,7 +35,7 @@ pub view Staff() {
     }
     on.pointermove={scrub(event)}
     on.pointerup={
-      if event.touch { player.seek(minute_at(event.x / event.width)) }
+      if event.touch { seek_to(event) }
       @is_scrubbing = false
     }
     on.pointercancel={@is_scrubbing = false}
@@ -45,9 +47,17 @@ pub view Staff() {
     <path
       class="playhead"
       d="M 0 {roof_y} V {ground_y}"
-      style.translate="{time_x(player.minute)}px 0"
+      style.translate="{x_of(player.minute)}px 0"
     />
   </svg>
+}
+
+fn x_of(minute: Int) -> Int { time_x(player.passage, minute) }
+
+// The clock stays in the passage, or a drag past its edge would loop one movement after another.
+fn seek_to(event: PointerEvent) {
+  minute = minute_at(player.passage, event.x / event.width)
+  player.seek(minute.clamp(player.passage.from, player.passage.until - 1))
 }
 
 view Paper() {
@@ -59,15 +69,42 @@ view Paper() {
       width={score_width}
       height={floor_height - 1}
     />
-    for minute in 0..evening_minutes by 120 {
-      <text class="line-name" x={time_x(minute) + 12} y={ceiling_y(floor) + 40}>
-        {pitch_name(composer.house.settings_at(minute).pitches[floor])}
+  }
+  for minute in layout.bar_lines(player.passage) {
+    <path class="bar-line" d="M {x_of(minute)} {roof_y} V {ground_y + 18}"/>
+    <text class="hour" x={x_of(minute) + 5} y={ground_y + 17}>
+      if player.passage == whole_evening {
+        "{first_hour + minute / 60} pm"
+      } else {
+        "{clock_time(minute)}"
+      }
+    </text>
+  }
+  if player.passage != whole_evening {
+    <text class="hour last" x={x_of(player.passage.until)} y={ground_y + 17}>
+      {clock_time(player.passage.until)}
+    </text>
+  }
+  for at in 0..composer.house.movements.all.size { <Section at={at}/> }
+}
+
+// A movement's opening line, and its pitches' names, which are repeated for a score that scrolls.
+view Section(at: Size) {
+  movement = composer.house.movements.all.get(at) else return
+
+  if not player.passage.has(movement.start) { return }
+
+  (left, right) = (x_of(movement.start), x_of(composer.house.movements.span(at).until))
+
+  if at > 0 {
+    <path class="movement-line" d="M {left} {roof_y} V {ground_y}"/>
+  }
+  for x in left..=right - name_width by passage_width / 3 {
+    for floor in lobby..=top_floor {
+      <text class="line-name" x={x + 12} y={ceiling_y(floor) + 40}>
+        {pitch_name(movement.settings.pitches[floor])}
       </text>
     }
-  }
-  for hour in 0..evening_minutes / 60 {
-    <path class="bar-line" d="M {time_x(60 * hour)} {roof_y} V {ground_y + 18}"/>
-    <text class="hour" x={time_x(60 * hour) + 5} y={ground_y + 17}>"{first_hour + hour} pm"</text>
   }
 }
 
@@ -78,11 +115,12 @@ fn describe(note: Note) -> Text {
 // A window's note is a band, with a thread in it for each person who's keeping it lit.
 view Windows() {
   for i, note in composer.notes.filter(it => it.voice == :window) key i {
+    shown = player.passage.overlap(note.from, note.until) else continue
     <rect
       class="held"
-      x={time_x(note.from)}
+      x={x_of(shown.from)}
       y={middle_y(note.floor) - 15}
-      width={time_x(note.until) - time_x(note.from)}
+      width={x_of(shown.until) - x_of(shown.from)}
       height="30"
       rx="5"
       data-tip={describe(note)}
@@ -91,8 +129,9 @@ view Windows() {
   for who, resident in composer.house.residents {
     <g class="threads" class.dim={selection.leaves_out([who])} style.--hue="{resident.hue()}">
       for i, stay in stays_at_home(composer.scenes, who) key i {
+        shown = player.passage.overlap(stay.from, stay.until) else continue
         <path
-          d="M {time_x(stay.from)} {thread_y(who)} H {time_x(stay.until)}"
+          d="M {x_of(shown.from)} {thread_y(who)} H {x_of(shown.until)}"
           data-tip="{clock_time(stay.from)} to {clock_time(stay.until)} · {resident.name} is home"
         />
       }
@@ -115,23 +154,23 @@ fn route_y(car: Int, floor: Floor) -> Int {
 
 view Routes() {
   for car in 0..composer.house.cars {
-    points = List.filled_by(
-      evening_minutes,
-      minute => "{time_x(minute)},{route_y(car, composer.scenes[minute].cars[car].floor)}",
-    )
+    points = List
+      .filled_by(player.passage.length(), at => player.passage.from + at)
+      .map(minute => "{x_of(minute)},{route_y(car, composer.scenes[minute].cars[car].floor)}")
     <polyline class="route route-{car}" points={points.join(" ")}/>
   }
 }
 
 view Chimes() {
   for i, note in composer.notes key i {
+    if not player.passage.has(note.from) { continue }
     car = note.car else continue
     resident = composer.house.residents[note.cause]
     <g
       class="note {note.voice.name}"
       class.dim={selection.leaves_out(note.company + [note.cause])}
       class.ringing={note.from == player.minute}
-      transform="translate({time_x(note.from)} {route_y(car, note.floor)})"
+      transform="translate({x_of(note.from)} {route_y(car, note.floor)})"
       style.--hue="{resident.hue()}"
       data-tip={describe(note)}
     >

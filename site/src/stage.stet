@@ -1,6 +1,6 @@
 // The house and its score, under a sky that darkens as the evening goes on.
 import ./building { Building }
-import ./layout { time_x }
+import ./layout { passage_width, time_x }
 import ./player
 import ./staff { Caption, Staff }
 import ./strip { Strip }
@@ -8,11 +8,21 @@ import ./tuner { Pitches }
 
 const minutes_of_dusk = 170
 
-// Where the score has to scroll, it turns to the music twice an hour, and can be read in between.
-task turn_page {
-  restart on player.minute / 30
+// Where the score has to scroll, it turns to the music twice an hour, and can be read in between. A
+// loop crosses it faster, so that turns only three times, and leaves less of the past in view.
+live turns = if player.is_looping { 3 } else { 12 }
+live page = @turns * (player.minute - player.passage.from) / player.passage.length()
 
-  Window.scroll("sheet", max(time_x(player.minute - 60), 0), 0)
+task turn_page {
+  restart on @page, @turns, player.passage
+
+  left = if player.is_looping {
+    @page * passage_width / @turns - 20
+  } else {
+    time_x(player.passage, player.minute - 60)
+  }
+
+  Window.scroll("sheet", max(left, 0), 0)
 }
 
 // Things glide only while the evening plays, and not when it jumps back to its start.

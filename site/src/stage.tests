@@ -1,7 +1,7 @@
 import test_tabs { css }
 import ./house { House }
-import ./pages { attribute, initials, open_house }
-import ./samples { two_cars, two_neighbors }
+import ./pages { attribute, initials, loop_seven_to_eight, open_house, press_movement }
+import ./samples { change_of_key, two_cars, two_neighbors }
 
 with test_tabs
 
@@ -91,4 +91,52 @@ test "each car has its own route, on its own track of each line" {
   tab.type("Comes home", "10")
   expect attribute(tab, ".route-0", "points").contains(" 50,297 ")
   expect attribute(tab, ".route-1", "points").contains(" 50,223 ")
+}
+
+// A minute is now at x = 10 + 12 * (minute - 60).
+test "a looped movement fills the score, with just its own notes" {
+  tab = loop_seven_to_eight()
+  expect tab.texts(css(".hour")) == ["7:00", "7:15", "7:30", "7:45", "8:00"]
+  expect initials(tab) == "DD" and tab.count(css(".held")) == 3
+  expect attribute(tab, ".chime[data-tip^='7:08']", "transform") == "translate(106 392)"
+  expect ["x", "width"].map(it => attribute(tab, ".held[data-tip*=Cleo]", it)) == ["10", "720"]
+  expect attribute(tab, "[data-tip='6:05 to 7:40 · Ada is home']", "d") == "M 10 300 H 490"
+  route = attribute(tab, ".route", "points")
+  expect route.starts_with("10,216 22,260 ") and route.ends_with(" 718,392")
+  expect tab.has_text(css(".tally"), "has 8 chimes") and tab.has_text(css(".tally"), "and 4 held")
+  tab.click("Loop this movement")
+  expect initials(tab) == "AABBCCDD"
+    and tab.texts(css(".hour")) == [6, 7, 8, 9, 10, 11].map(it => "{it} pm")
+}
+
+test "the time slider spans the looped movement, and dragging along the score stays in it" {
+  tab = loop_seven_to_eight()
+  tab.point_at(css(".staff"), 370.0, 70.0)
+  tab.pointer_down()
+  for (x, minute) in [(370.0, "90"), (739.0, "119"), (-90.0, "60")] {
+    tab.point_at(css(".staff"), x, 70.0)
+    expect tab.value("Time") == minute
+  }
+
+  tab.pointer_up()
+  for (number, first, last) in [(3, "120", "359"), (1, "0", "59"), (2, "60", "119")] {
+    press_movement(tab, number)
+    expect tab.value("Time") == first
+    expect ["min", "max"].map(it => attribute(tab, ".scrubber", it)) == [first, last]
+  }
+}
+
+test "on a phone, the score keeps a loop's music in view" {
+  tab = loop_seven_to_eight()
+  tab.resize(320, 800)
+  for minute in [79, 80, 99, 100, 119, 60] {
+    tab.type("Time", "{minute}")
+    expect 10.0 < tab.bounding_box(css(".playhead")).x < 310.0
+  }
+}
+
+test "on a phone, the score's lines are named for each movement's pitches" {
+  tab = open_house(change_of_key())
+  tab.resize(390, 800)
+  expect tab.texts(css(".line-name[y='322']")) == ["E4", "E♭4", "E♭4"]
 }

@@ -14,6 +14,7 @@ li:hover, li.open { background: #ffffff0a }
 .visit::before, .visit::after { content: ""; position: absolute; inset-block: 0; width: 8px; cursor: ew-resize }
 .visit::before { left: 0; border-left: 3px solid var(--own) }
 .visit::after { right: 0; border-right: 3px solid var(--own) }
+.began-earlier::before, .ends-later::after { content: none }
 .handle { display: grid; place-content: center; width: 18px; translate: -50%; border-radius: 50%; cursor: ew-resize }
 .arrival { background: var(--own); color: #14122a }
 .bedtime { border: 1px solid var(--own); background: var(--panel); color: var(--own) }

@@ -1,9 +1,9 @@
 // Everyone's plans, on the same hours as the score.
 import icons { Icon }
-import ./clock { Minute, clock_time }
+import ./clock { Minute, clock_time, evening_minutes }
 import ./composer
 import ./grip { Grip, grip_at }
-import ./layout { minute_at, score_width, time_x }
+import ./layout { minute_at, minutes_in, score_width, time_x }
 import ./mishaps { mishaps }
 import ./planner { Planner }
 import ./player
@@ -93,8 +93,9 @@ view Track(resident: Resident) {
 
   fn press(event: PointerEvent) {
     if event.button != 0 { return }
-    minutes_in_reach = minute_at(0.5 + reach / event.width) - minute_at(0.5)
-    @held = grip_at(resident, minute_under(event), minutes_in_reach)
+    minutes_in_reach =
+      minutes_in(player.passage, reach / event.width).round().to_int_clamped(0, evening_minutes)
+    @held = grip_at(resident, minute_under(event), minutes_in_reach, player.passage)
     @as_dragged = resident
   }
 
@@ -143,37 +144,48 @@ view Track(resident: Resident) {
 view Plans(resident: Resident) {
   (arrival, bedtime) = (resident.schedule.arrival(), resident.schedule.bedtime())
 
-  <span
-    class="stay"
-    style.left="{percent(arrival)}%"
-    style.right="{100.0 - percent(bedtime)}%"
-  ></span>
+  if player.passage.overlap(arrival, bedtime) is some(shown) {
+    <span
+      class="stay"
+      style.left="{percent(shown.from)}%"
+      style.right="{100.0 - percent(shown.until)}%"
+    ></span>
+  }
   for i, visit in resident.schedule.visits() key i {
+    shown = player.passage.overlap(visit.from, visit.until) else continue
     <span
       class="visit"
-      style.left="{percent(visit.from)}%"
-      style.right="{100.0 - percent(visit.until)}%"
+      class.began-earlier={visit.from < shown.from}
+      class.ends-later={visit.until > shown.until}
+      style.left="{percent(shown.from)}%"
+      style.right="{100.0 - percent(shown.until)}%"
       data-tip="Visits floor {visit.host} from {clock_time(visit.from)} to {clock_time(visit.until)}"
     >
       "→{visit.host}"
     </span>
   }
-  <span
-    class="handle arrival"
-    style.left="{percent(arrival)}%"
-    data-tip="Comes home to floor {resident.home} at {clock_time(arrival)}"
-  >
-    "{resident.home}"
-  </span>
-  <span
-    class="handle bedtime"
-    style.left="{percent(bedtime)}%"
-    data-tip="Goes to bed at {clock_time(bedtime)}"
-  >
-    <Icon name={icons.moon}/>
-  </span>
+  if player.passage.touches(arrival) {
+    <span
+      class="handle arrival"
+      style.left="{percent(arrival)}%"
+      data-tip="Comes home to floor {resident.home} at {clock_time(arrival)}"
+    >
+      "{resident.home}"
+    </span>
+  }
+  if player.passage.touches(bedtime) {
+    <span
+      class="handle bedtime"
+      style.left="{percent(bedtime)}%"
+      data-tip="Goes to bed at {clock_time(bedtime)}"
+    >
+      <Icon name={icons.moon}/>
+    </span>
+  }
 }
 
-fn percent(minute: Minute) -> F64 { 100.0 * F64(time_x(minute)) / F64(score_width) }
+fn percent(minute: Int) -> F64 {
+  100.0 * F64(time_x(player.passage, minute)) / F64(score_width)
+}
 
-fn minute_under(event: PointerEvent) -> Minute { minute_at(event.x / event.width) }
+fn minute_under(event: PointerEvent) -> Minute { minute_at(player.passage, event.x / event.width) }

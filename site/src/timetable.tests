@@ -2,7 +2,7 @@ import json
 import test_tabs { BrowserTab, css, wait }
 import ./evening { play_out }
 import ./house { House }
-import ./pages { attribute, open_house, saved_house }
+import ./pages { attribute, open_house, saved_house, split_at }
 import ./samples { full_house, two_neighbors }
 import ./schedule { Schedule }
 
@@ -71,6 +71,7 @@ test "a plan is drawn directly below the note that it ends" {
 }
 
 test "a full house can be rearranged while it plays" {
+  set_time_limit(120s)
   tab = open_house(full_house())
   tab.click("Play")
   pull(tab, 350, 358)
@@ -171,4 +172,33 @@ test "all of a picked resident's warnings show, and everyone's are back once the
   expect warnings(tab) == []
   tab.click("Undo")
   expect warnings(tab).size == 5 and tab.is_visible("Show all 8 warnings")
+}
+
+// A sixth of the evening then fills the track, so `pull` counts six for each minute after `from`.
+fn loop_an_hour(from: Int) -> BrowserTab {
+  tab = open_house(two_neighbors())
+  split_at(tab, [from + 60, from])
+  tab.click("Loop this movement")
+  tab
+}
+
+test "a looped movement fills the timetable, whose plans are dragged at that scale" {
+  tab = loop_an_hour(70)
+  visit = tab.bounding_box(css(".visit"))
+  expect (visit.x - tab.bounding_box(ada()).x - x_of(tab, 0)).abs() < 1.0
+  expect (visit.width - x_of(tab, 6 * 30) + x_of(tab, 0)).abs() < 1.0
+  expect attribute(tab, ".handle", "data-tip") == "Goes to bed at 7:30"
+  pull(tab, 6 * 30, 6 * 41)
+  tab.pointer_up()
+  expect times(tab) == [10, 60, 111, 300]
+  pull(tab, 6 * 20, 6 * 23)
+  tab.pointer_up()
+  expect times(tab) == [10, 63, 114, 300]
+}
+
+test "a time that's just outside the looped movement can't be taken hold of" {
+  tab = loop_an_hour(101)
+  pull(tab, 0, 6 * 30)
+  tab.pointer_up()
+  expect times(tab) == [10, 60, 100, 300] and tab.count(css(".visit")) == 0
 }

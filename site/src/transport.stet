@@ -1,6 +1,6 @@
 // The clock, and the controls that move it.
 import icons { Icon }
-import ./clock { clock_time, last_minute }
+import ./clock { clock_time }
 import ./place { Place }
 import ./player
 
@@ -34,8 +34,8 @@ pub view Transport() {
       type="range"
       aria-label="Time"
       aria-valuetext={@time}
-      min="0"
-      max={last_minute}
+      min={player.passage.from}
+      max={player.passage.until - 1}
       value={player.minute}
       on.input={player.seek(value)}
     />
