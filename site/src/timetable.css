@@ -15,6 +15,8 @@ li:hover, li.open { background: #ffffff0a }
 .visit::before { left: 0; border-left: 3px solid var(--own) }
 .visit::after { right: 0; border-right: 3px solid var(--own) }
 .began-earlier::before, .ends-later::after { content: none }
+.troubled { background-image: repeating-linear-gradient(135deg, #ffffff38 0 2px, transparent 2px 6px) }
+.sign { top: -4px; z-index: 1; width: 14px; height: 12px; translate: -50%; clip-path: polygon(50% 0, 100% 100%, 0 100%); background: #ffd766; color: #14122a; font-size: 9px; font-weight: 800; line-height: 15px }
 .handle { display: grid; place-content: center; width: 18px; translate: -50%; border-radius: 50%; cursor: ew-resize }
 .arrival { background: var(--own); color: #14122a }
 .bedtime { border: 1px solid var(--own); background: var(--panel); color: var(--own) }

@@ -4,7 +4,7 @@ import ./clock { Minute, clock_time, evening_minutes }
 import ./composer
 import ./grip { Grip, grip_at }
 import ./layout { minute_at, minutes_in, score_width, time_x }
-import ./mishaps { mishaps }
+import ./mishaps { Mishap, mishaps }
 import ./planner { Planner }
 import ./player
 import ./resident { Resident }
@@ -15,6 +15,12 @@ const reach = 9.0
 
 // Any more than this wait behind a button.
 const few_warnings = 5
+
+// Each resident's, in the house's order.
+live all_mishaps = List.filled_by(
+  composer.house.residents.size,
+  who => mishaps(composer.house, composer.scenes, who),
+)
 
 pub view Timetable() {
   <section class="panel timetable" aria-label="Residents" tabindex="-1">
@@ -27,7 +33,9 @@ pub view Timetable() {
       <p class="empty">"Move someone in, and their ride home will be the first notes."</p>
     } else {
       <ul>
-        for resident in composer.house.residents { <Row resident={resident}/> }
+        for who, resident in composer.house.residents {
+          <Row resident={resident} troubles={@all_mishaps[who]}/>
+        }
       </ul>
     }
     <Mishaps/>
@@ -52,7 +60,7 @@ view Mishaps() {
   live warnings = List
     .filled_by(composer.house.residents.size, who => who)
     .filter(who => not selection.leaves_out([who]))
-    .flat_map(who => mishaps(composer.house, composer.scenes, who))
+    .flat_map(who => @all_mishaps[who].map(it => it.warning))
   live can_fold = @warnings.size > few_warnings and selection.position is none
   live shown = if @can_fold and not @shows_all { few_warnings } else { @warnings.size }
 
@@ -75,19 +83,19 @@ view Mishaps() {
   }
 }
 
-view Row(resident: Resident) {
+view Row(resident: Resident, troubles: List<Mishap>) {
   live is_open = selection.chosen == resident.id
 
   <li class.open={@is_open} style.--hue="{resident.hue()}">
     <button class="plain name" aria-expanded={@is_open} on.click={selection.toggle(resident.id)}>
       {resident.name}
     </button>
-    <Track resident={resident}/>
+    <Track resident={resident} troubles={troubles}/>
     if @is_open { <Planner resident={resident}/> }
   </li>
 }
 
-view Track(resident: Resident) {
+view Track(resident: Resident, troubles: List<Mishap>) {
   var held: Grip? = none
   var as_dragged = resident
 
@@ -136,12 +144,12 @@ view Track(resident: Resident) {
     on.pointerup={let_go()}
     on.pointercancel={cancel()}
   >
-    <Plans resident={resident}/>
+    <Plans resident={resident} troubles={troubles}/>
     <span class="now" style.left="{percent(player.minute)}%"></span>
   </div>
 }
 
-view Plans(resident: Resident) {
+view Plans(resident: Resident, troubles: List<Mishap>) {
   (arrival, bedtime) = (resident.schedule.arrival(), resident.schedule.bedtime())
 
   if player.passage.overlap(arrival, bedtime) is some(shown) {
@@ -153,8 +161,10 @@ view Plans(resident: Resident) {
   }
   for i, visit in resident.schedule.visits() key i {
     shown = player.passage.overlap(visit.from, visit.until) else continue
+    warning = troubles.first_where(it => it.visits.has(visit))?.warning
     <span
       class="visit"
+      class.troubled={warning is not none}
       class.began-earlier={visit.from < shown.from}
       class.ends-later={visit.until > shown.until}
       style.left="{percent(shown.from)}%"
@@ -163,6 +173,19 @@ view Plans(resident: Resident) {
     >
       "→{visit.host}"
     </span>
+
+    // This is outside the visit, which may be too narrow to hold it.
+    if warning is some(text) {
+      <span
+        class="sign"
+        role="img"
+        aria-label="Warning: {text}"
+        style.left="{(percent(shown.from) + percent(shown.until)) / 2.0}%"
+        data-tip={text}
+      >
+        "!"
+      </span>
+    }
   }
   if player.passage.touches(arrival) {
     <span

@@ -128,7 +128,10 @@ fn warnings(tab: BrowserTab) -> List<Text> { tab.texts(css(".mishap")) }
 fn all_warnings(house: House) -> List<Text> {
   scenes = play_out(house)
   var found = List<Text>()
-  for who in 0..house.residents.size { found.append(mishaps(house, scenes, who)) }
+  for who in 0..house.residents.size {
+    found.append(mishaps(house, scenes, who).map(it => it.warning))
+  }
+
   found
 }
 
@@ -201,4 +204,22 @@ test "a time that's just outside the looped movement can't be taken hold of" {
   pull(tab, 0, 6 * 30)
   tab.pointer_up()
   expect times(tab) == [10, 60, 100, 300] and tab.count(css(".visit")) == 0
+}
+
+test "only a visit that has a warning is marked, until that's put right" {
+  guest = Resident(0, 3, Schedule { times: [10, 35, 50, 60, 100, 300], hosts: [5, 5] })
+  host = Resident(1, 5, Schedule { times: [20, 90] })
+  tab = open_house(House { ..House([guest, host], tuning: :major), cars: 1 })
+  tab.click("Bruno")
+  expect attribute(tab, ".troubled", "data-tip") == "Visits floor 5 from 7:00 to 7:40"
+  expect tab.name_of(css(".sign")) == "Warning: From 7:30, nobody on floor 5 is up to let Ada in."
+  expect tab.bounding_box(css(".sign")).overlaps(tab.bounding_box(css(".troubled")))
+  tab.type("Goes to bed", "120")
+  expect tab.count(css(".troubled, .sign")) == 0
+}
+
+test "the shortest missed visit has a sign that can be seen on a phone" {
+  tab = open_house(House([Resident(0, 8, Schedule { times: [0, 5, 10, 300], hosts: [2] })]))
+  tab.resize(360, 800)
+  expect tab.bounding_box(css(".sign")).width > 12.0
 }
