@@ -2,6 +2,7 @@
 import ./clock { Minute }
 import ./floors { Apartment }
 import ./house { House }
+import ./movement { Movement, Movements, Settings }
 import ./resident { Resident }
 import ./schedule { Schedule }
 
@@ -9,6 +10,7 @@ pub table Example | label: Str {
   supper          | "Supper in C"
   rooftop         | "Rooftop party"
   owls            | "Night owls"
+  suite           | "Suite in three keys"
   empty           | "Empty house"
 }
 
@@ -19,6 +21,12 @@ pub fn Example.house(self) -> House {
     :owls => House {
       ..House(night_owls(), tuning: :hirajoshi, policy: :nearest, rings_in_passing: true),
       cars: 1,
+    }
+    :suite => House {
+      movements: suite_movements(),
+      residents: suite_players(),
+      cars: 1,
+      capacity: 6,
     }
     :empty => House([])
   }
@@ -79,5 +87,33 @@ fn night_owls() -> List<Resident> {
     (1, [46, 90, 120, 246, 280, 355], [6, 8]),
     (8, [100, 164, 210, 320], [1]),
     (4, [130, 180, 200, 260, 290, 310], [3, 8]),
+  ])
+}
+
+// Scales in C, leaps in D minor, and small steps in A minor.
+fn suite_movements() -> Movements {
+  Movements.from_list([
+    Movement { start: 0, settings: Settings(:major) },
+    Movement { start: 120, settings: Settings(:minor_pentatonic, policy: :oldest) },
+    Movement {
+      start: 240,
+      settings: Settings(:hirajoshi, policy: :nearest, rings_in_passing: true),
+    },
+  ]) else panic("these keep to the limits")
+}
+
+// Each movement has a party, to and from which a crowd sets off together.
+fn suite_players() -> List<Resident> {
+  residents([
+    (8, [0, 58, 96, 122, 186, 252, 300, 350], [1, 4, 5]),
+    (1, [0, 122, 186, 250, 300, 355], [4, 5]),
+    (7, [24, 58, 96, 122, 186, 252, 300, 330], [1, 4, 5]),
+    (2, [0, 58, 96, 122, 186, 250, 300, 338], [1, 4, 5]),
+    (6, [24, 58, 96, 122, 186, 246, 300, 342], [1, 4, 5]),
+    (3, [0, 58, 96, 122, 186, 250, 300, 346], [1, 4, 5]),
+    (5, [0, 58, 96, 334], [1]),
+    (4, [0, 326], []),
+    (1, [24, 232], []),
+    (4, [35, 236], []),
   ])
 }

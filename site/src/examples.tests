@@ -1,7 +1,9 @@
+import ./dispatch { Policy }
 import ./evening { play_out }
 import ./mishaps { mishaps }
 import ./music { beat_at }
 import ./pitch { pitch_name }
+import ./samples { under }
 import ./score { write_score }
 
 test "the windows of the supper play its chords" {
@@ -35,4 +37,21 @@ test "the first examples have the notes that they had before there were movement
   }
 
   expect sum == checksum
+}
+
+fn tune_of(house: House, at: Size) -> Text {
+  write_score(house, play_out(house))
+    .filter(note => note.voice == :chime and house.movements.span(at).has(note.from))
+    .map(note => "{note.floor}")
+    .join("")
+}
+
+test "each of the suite's movements has a tune that no other policy would play" {
+  suite = Example.suite.house()
+  for at, movement in suite.movements.all {
+    for policy in Policy.all {
+      is_same = tune_of(under(policy, suite, from: movement.start), at) == tune_of(suite, at)
+      expect is_same == (policy == movement.settings.policy)
+    }
+  }
 }
