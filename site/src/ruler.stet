@@ -106,6 +106,7 @@ view Handle(at: Size) {
     aria-valuemax={latest}
     aria-valuenow={start}
     aria-valuetext={clock_time(start)}
+    data-tip="Drag to move this start"
     style.left="{percent(start)}%"
     on.keydown={nudge(event)}
     on.blur={composer.end_gesture()}

@@ -187,8 +187,9 @@ view Chimes() {
 
 // Says who caused the latest chime.
 pub view Caption() {
-  live latest =
-    composer.notes.last_where(note => note.voice == :chime and note.from <= player.minute)
+  live latest = composer.notes.last_where(
+    note => note.voice == :chime and player.passage.from <= note.from <= player.minute
+  )
 
   <div class="caption">
     if @latest is some(note) {
@@ -199,6 +200,8 @@ pub view Caption() {
           <small>"Sharing the stop: {composer.house.names_of(note.company)}"</small>
         }
       </div>
+    } else if player.passage.from > 0 {
+      <p>"No chime yet in this movement."</p>
     } else {
       <p>"The house is quiet."</p>
     }

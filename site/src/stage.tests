@@ -97,6 +97,7 @@ test "each car has its own route, on its own track of each line" {
 test "a looped movement fills the score, with just its own notes" {
   tab = loop_seven_to_eight()
   expect tab.texts(css(".hour")) == ["7:00", "7:15", "7:30", "7:45", "8:00"]
+  expect tab.texts(css(".caption")) == ["No chime yet in this movement."]
   expect initials(tab) == "DD" and tab.count(css(".held")) == 3
   expect attribute(tab, ".chime[data-tip^='7:08']", "transform") == "translate(106 392)"
   expect ["x", "width"].map(it => attribute(tab, ".held[data-tip*=Cleo]", it)) == ["10", "720"]

@@ -1,7 +1,7 @@
 /* The right column is as wide as the score. */
 .strip { grid-area: 1 / 1 / auto / -1; display: grid; grid-template-columns: minmax(0, 500fr) minmax(0, 740fr); align-items: start; padding-block: 0.6rem; background: var(--panel) }
 .tools { display: grid; gap: 0.5rem; padding-inline: 1rem; --gap: 0.35rem }
-.loop { min-height: 2rem; margin-left: 0.3rem; font-size: 0.85rem; font-weight: 400; align-items: center }
+.loop { padding: 0.35rem 0.3rem; font-size: 0.85rem; font-weight: 400 }
 
 /* A short movement needs as much room for its words as a long one. */
 .cards { display: grid; grid-template-columns: repeat(auto-fit, minmax(4.6rem, 1fr)); gap: 0.25rem; padding-inline: 1.35% }
