@@ -83,6 +83,11 @@ pub fn Movements.settings_at(self, minute: Minute) -> read Settings {
 
 // Changes the settings of the movement that this minute is in.
 pub fn Movements.set(edit self, minute: Minute, take settings: Settings) {
+  spec changed = (old self).span((old self).position_at(minute))
+  claim every other: Minute {
+    @settings_at(other) == if changed.has(other) { settings } else { (old self).settings_at(other) }
+  }
+
   @all[@position_at(minute)].settings = settings
 }
 
@@ -90,6 +95,19 @@ pub type Refusal = too_many | starts_here | too_short(Span)
 
 // Returns why not, if that would break a limit.
 pub fn Movements.split(edit self, minute: Minute) -> Refusal? {
+  claim (result is none)
+    == ((old @all).size < 8
+      and minute + 15 <= evening_minutes
+      and every other in old @all { (other.start - minute).abs() >= 15 })
+
+  claim if result is none {
+    @all.size == (old @all).size + 1 and @all[@position_at(minute)].start == minute
+  } else {
+    identical(self, old self)
+  }
+
+  claim every other: Minute { @settings_at(other) == (old self).settings_at(other) }
+
   at = @position_at(minute)
   whole = @span(at)
   if @all.size == most_movements { return :too_many }
@@ -104,6 +122,7 @@ pub fn Movements.split(edit self, minute: Minute) -> Refusal? {
 // Gives a movement's time to the one before it.
 pub fn Movements.join(edit self, at: Size) {
   require 0 < at < @all.size
+  claim @all == (old @all)[..at] + (old @all)[at + 1..]
 
   _ = @all.remove(at)
 }
@@ -117,6 +136,12 @@ pub fn Movements.leeway(self, at: Size) -> (Int, Int) {
 
 pub fn Movements.move_start(edit self, at: Size, wanted: Int) {
   require 0 < at < @all.size
+  claim @all.size == (old @all).size and @all[at].settings == (old @all)[at].settings
+  claim every other in 0..@all.size { other == at or @all[other] == (old @all)[other] }
+
+  // It stops short only at the limit on a movement's length.
+  claim if @all[at].start > wanted { @span(at - 1).length() == 15 }
+  claim if @all[at].start < wanted { @span(at).length() == 15 }
 
   (earliest, latest) = @leeway(at)
   @all[at].start = wanted.clamp(earliest, latest)

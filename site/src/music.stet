@@ -144,6 +144,12 @@ fn chord(house: House, settings: Settings, scene: Scene) -> List<WindowNote> {
 
 fn chimes(settings: Settings, scene: Scene) -> List<Ring> {
   claim every chime in result { is_a_stop(settings, scene, chime) }
+  claim is_in_order_of_car(result)
+  claim every at, car in scene.cars {
+    if car.activity is :stopped(_) {
+      any chime in result { chime.car == at }
+    }
+  }
 
   var rings = List<Ring>()
   for at, car in scene.cars {

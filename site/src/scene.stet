@@ -89,9 +89,9 @@ spec fn is_older_than_riders(trip: Trip, places: [Place]) -> Bool {
 }
 
 // A full car hears only its riders, so Oldest call needs one of them to have the oldest call.
-pub spec fn shuts_out_no_oldest_call(places: [Place], capacity: Capacity) -> Bool {
+pub spec fn shuts_out_no_oldest_call(places: [Place], capacity: Capacity, car: Int) -> Bool {
   every place in places {
-    if place is :waiting(trip) and is_older_than_riders(trip, places) {
+    if place is :waiting(trip) and trip.car == car and is_older_than_riders(trip, places) {
       riders(places, trip.car) < capacity
     }
   }
@@ -209,14 +209,22 @@ pub fn Scene.next(self, house: House, minute: Minute) -> Scene {
     }
   }
 
-  // Under Oldest call, the last seat is kept whenever it has to be.
+  // Under Oldest call, the last seat is kept whenever it has to be. A car that another policy has
+  // filled is put right by its next stop.
+  spec is_oldest_first = house.settings_at(minute).policy == :oldest
   claim if has_no_call_after(@places, minute) { has_no_call_after(result.places, minute) }
-  claim if house.settings_at(minute).policy == :oldest
-      and shuts_out_no_oldest_call(@places, @capacity) {
-    (every car in 0..house.cars { result.passes_nobody_over(self, car) })
-      and if has_no_call_after(@places, minute) {
-        shuts_out_no_oldest_call(result.places, @capacity)
-      }
+  claim every car in 0..house.cars {
+    if is_oldest_first and shuts_out_no_oldest_call(@places, @capacity, car) {
+      result.passes_nobody_over(self, car)
+    }
+  }
+
+  claim every at, car in result.cars {
+    if is_oldest_first
+        and has_no_call_after(@places, minute)
+        and (shuts_out_no_oldest_call(@places, @capacity, at) or car.activity is :stopped(_)) {
+      shuts_out_no_oldest_call(result.places, @capacity, at)
+    }
   }
 
   // Nobody gets on ahead of someone who has waited longer in the same queue.
@@ -257,8 +265,15 @@ proof fn only_boarding_shuts_out(before: [Place], after: [Place], capacity: Capa
     }
   }
 
-  claim if has_no_call_after(before, minute) and shuts_out_no_oldest_call(before, capacity) {
-    shuts_out_no_oldest_call(after, capacity)
+  claim every car: Int {
+    if has_no_call_after(before, minute) and shuts_out_no_oldest_call(before, capacity, car) {
+      shuts_out_no_oldest_call(after, capacity, car)
+    }
+  }
+
+  // A car that someone has left has room.
+  claim every who, place in before {
+    if place is :riding(trip) and after[who] != place { riders(after, trip.car) < capacity }
   }
 
   prove every car: Int {
@@ -273,8 +288,10 @@ proof fn only_boarding_shuts_out(before: [Place], after: [Place], capacity: Capa
 proof fn oldest_call_is_answered(before: Scene, after: Scene, policy: Policy) {
   require after.cars.size == before.cars.size
   require every at, car in after.cars { obeys(policy, before.calls_for(at), before.cars[at], car) }
-  claim if policy == :oldest and shuts_out_no_oldest_call(before.places, before.capacity) {
-    every car in 0..after.cars.size { after.passes_nobody_over(before, car) }
+  claim every car in 0..after.cars.size {
+    if policy == :oldest and shuts_out_no_oldest_call(before.places, before.capacity, car) {
+      after.passes_nobody_over(before, car)
+    }
   }
 
   prove every at, car in after.cars {
@@ -306,8 +323,10 @@ fn Scene.board(self, edit places: List<Place>, cars: [Car], policy: Policy) {
   }
 
   claim nobody_jumps_the_queue(@places, places)
-  claim if policy == :oldest and shuts_out_no_oldest_call(old places, @capacity) {
-    shuts_out_no_oldest_call(places, @capacity)
+  claim every car: Int {
+    if policy == :oldest and shuts_out_no_oldest_call(old places, @capacity, car) {
+      shuts_out_no_oldest_call(places, @capacity, car)
+    }
   }
 
   queue = @oldest_first()
@@ -321,8 +340,10 @@ fn Scene.board(self, edit places: List<Place>, cars: [Car], policy: Policy) {
     }
 
     invariant nobody_jumps_the_queue(@places, places)
-    invariant if policy == :oldest and shuts_out_no_oldest_call(old places, @capacity) {
-      shuts_out_no_oldest_call(places, @capacity)
+    invariant every car: Int {
+      if policy == :oldest and shuts_out_no_oldest_call(old places, @capacity, car) {
+        shuts_out_no_oldest_call(places, @capacity, car)
+      }
     }
 
     // Whoever has had their turn was left behind only by a car that has no seat for anyone later.
