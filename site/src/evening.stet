@@ -6,6 +6,8 @@ import ./scene { Scene, has_no_call_after, riders, shuts_out_no_oldest_call }
 // Returns the scene at each minute.
 pub fn play_out(house: House) -> List<Scene> {
   claim result.size == evening_minutes
+  claim result[0] == Scene(house).next(house, 0)
+  claim every minute in 1..result.size { result[minute] == result[minute - 1].next(house, minute) }
 
   // Every resident is in exactly one place, and no car exceeds its capacity.
   claim every scene in result { scene.places.size == house.residents.size }

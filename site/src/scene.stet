@@ -239,20 +239,26 @@ pub fn Scene.next(self, house: House, minute: Minute) -> Scene {
 
   policy = house.settings_at(minute).policy
   cars = List.filled_by(@cars.size, car => drive(policy, @calls_for(car), @cars[car]))
-  var places = @places
-  for who, resident in house.residents {
-    places[who] = match @places[who] {
-      :waiting(trip) => :waiting(trip)
-      :riding(trip) => ride(trip, resident.home, cars)
-      else => follow_plan(resident, @places[who], minute, places, house)
-    }
-  }
-
+  var places = @before_boarding(house.residents, cars, minute)
   proof only_boarding_shuts_out(@places, places, @capacity, minute)
   @board(edit places, cars, policy)
   after = Scene { places, cars, capacity: @capacity }
   proof oldest_call_is_answered(self, after, policy)
   after
+}
+
+// Where everyone is once riders have got off, and the others have acted on their plans.
+fn Scene.before_boarding(self, residents: [Resident], cars: [Car], minute: Minute) -> List<Place> {
+  var places = @places
+  for who, resident in residents {
+    places[who] = match @places[who] {
+      :waiting(trip) => :waiting(trip)
+      :riding(trip) => ride(trip, resident.home, cars)
+      else => follow_plan(resident, @places[who], minute, places, cars.size, @capacity)
+    }
+  }
+
+  places
 }
 
 // Before anyone gets on, a car that's still full has the same riders, and any new call is the
@@ -415,7 +421,8 @@ fn follow_plan(
   place: Place,
   minute: Minute,
   others: [Place],
-  house: House,
+  car_count: Size,
+  capacity: Capacity,
 ) -> Place {
   proved require place is not :riding(_)
   claim result is not :riding(_) and result.floor(resident.home) == place.floor(resident.home)
@@ -432,7 +439,12 @@ fn follow_plan(
 
   from = place.floor(resident.home)
   if from != to {
-    return :waiting(Trip { car: choose_car(from, others, house), from, to, since: minute })
+    return :waiting(Trip {
+      car: choose_car(from, others, car_count, capacity),
+      from,
+      to,
+      since: minute,
+    })
   }
 
   if plan == :sleep { :asleep } else { settle(to, resident.home) }
@@ -440,12 +452,12 @@ fn follow_plan(
 
 // People join a queue on their floor until it would fill a car, since it takes a carful to play a
 // scale. Otherwise they send for the car that has the least to do.
-fn choose_car(floor: Floor, others: [Place], house: House) -> Size {
-  cars: List<Size> = List.filled_by(house.cars, car => car)
+fn choose_car(floor: Floor, others: [Place], car_count: Size, capacity: Capacity) -> Size {
+  cars: List<Size> = List.filled_by(car_count, car => car)
   best = cars.min_by(car => {
     queue =
       others.count(place => place is :waiting(trip) and trip.car == car and trip.from == floor)
-    (not (0 < queue < house.capacity), others.count(place => place.trip()?.car == car))
+    (not (0 < queue < capacity), others.count(place => place.trip()?.car == car))
   })
 
   best else panic("a house has at least one car")
