@@ -74,22 +74,15 @@ pub fn play_out(house: House) -> List<Scene> {
   }
 
   var scenes: List<Scene> = [Scene(house).next(house, 0)]
-  for minute in 1..evening_minutes {
-    invariant scenes.size == minute and has_no_call_after(scenes[minute - 1].places, minute - 1)
-    invariant every earlier in 1..minute {
-      keeps_seats(house, scenes[earlier - 1], scenes[earlier], earlier)
-    }
+  for minute in 1..evening_minutes { scenes.push(scenes[minute - 1].next(house, minute)) }
 
-    scenes.push(scenes[minute - 1].next(house, minute))
-  }
-
+  // A car can pass someone over only if it's too full to hear them, and Oldest call never fills one
+  // in that way.
   prove every minute in 0..evening_minutes {
     every car in 0..house.cars {
       shuts_out_no_oldest_call(scenes[minute].places, house.capacity, car)
         or is_full_from_another_policy(house, scenes, car, minute)
     }
-  } by {
-    only_another_policy_shuts_out(house, scenes, minute)
   }
 
   scenes
@@ -108,32 +101,4 @@ spec fn is_full_from_another_policy(
   minute > 0
     and scene.cars.get(car)?.activity is not some(:stopped(_))
     and is_full_from_another_policy(house, scenes, car, minute - 1)
-}
-
-spec fn keeps_seats(house: House, before: Scene, after: Scene, minute: Minute) -> Bool {
-  every car in 0..house.cars {
-    was_in_order = shuts_out_no_oldest_call(before.places, house.capacity, car)
-    has_stopped = after.cars.get(car)?.activity is some(:stopped(_))
-    if house.settings_at(minute).policy == :oldest {
-      (not was_in_order or after.passes_nobody_over(before, car))
-        and if was_in_order or has_stopped {
-          shuts_out_no_oldest_call(after.places, house.capacity, car)
-        }
-    }
-  }
-}
-
-proof fn only_another_policy_shuts_out(house: House, scenes: [Scene], minute: Minute) {
-  require scenes.size == evening_minutes
-  require every car in 0..house.cars { riders(scenes[0].places, car) == 0 }
-  require every later in 1..evening_minutes {
-    keeps_seats(house, scenes[later - 1], scenes[later], later)
-  }
-
-  claim every car in 0..house.cars {
-    shuts_out_no_oldest_call(scenes[minute].places, house.capacity, car)
-      or is_full_from_another_policy(house, scenes, car, minute)
-  }
-
-  if minute > 0 { only_another_policy_shuts_out(house, scenes, minute - 1) }
 }

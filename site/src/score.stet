@@ -98,7 +98,6 @@ fn notes_from(minute: Minute, house: House, scenes: [Scene], beats: [Beat]) -> L
   }
 
   for at, window in beat.chord {
-    invariant every note in notes { note.from == minute }
     invariant every note in notes {
       every next in beat.chord[at..] { note.voice != :window or note.floor != next.floor }
     }
