@@ -76,3 +76,11 @@ test "eight short movements can all be read above the score, at any width" {
     expect cards.all(it => it.y + it.height < score.y and it.width > 44.0 and it.height > 44.0)
   }
 }
+
+test "random use of a looped evening breaks nothing" {
+  set_time_limit(120s)
+  tab = open_house(Example.suite.house())
+  press_movement(tab, 2)
+  tab.click("Loop this movement")
+  tab.run_random_steps(80)
+}
