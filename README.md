@@ -23,11 +23,13 @@ It's written in Stet, whose pages are experimental, and has only been tried in C
 - Below the timetable are **warnings** of plans that didn't work out. The first five show, and a
   button shows any more. While a resident is picked, only theirs are listed, all of them. A visit
   that has a warning is striped and has a warning sign, whether or not that warning is listed.
-- Set a floor's **pitch** beside its window, or pick a tuning for the whole house.
+- Set a floor's **pitch** beside its window, or pick a tuning for every floor.
+- Split the evening into **movements** to change policy or key, as Suite in three keys does.
 - In the **score**, a dot is a chime, with the initial of whoever called the car. A band is a lit
   window, with a thread for each person who's keeping it lit. The thin lines are the cars' routes.
   Rest the pointer on a note for its story, or open the list of every note.
-- **Copy link** shares the evening, and **Save audio** makes a WAV file, which takes several seconds.
+- **Copy link** shares the evening, and **Save audio** makes a WAV file, which takes several seconds,
+  or half a minute for the busiest house.
 
 The browser saves each change. When you open another evening, the one that you were working on is
 kept in the **Evenings** menu. Undo lasts until a reload, or a change in another tab.
@@ -124,6 +126,10 @@ per car belong to the whole evening.
 - A window's sound may trail its picture by up to a quarter of a second.
 - A browser that's killed may lose its last minute of changes.
 - While storage is full, the page says that an edit couldn't be saved, and a reload loses it.
+- A browser that can't say whether a pitch list is open (it lacks CSS's `:open`) keeps a focused one
+  with its movement until it's left, changed or pressed again.
+- A tab that's still running the page from before movements sees only an evening's first, and drops
+  the others from whatever it saves or keeps.
 - If the browser suspends the sound, as for a phone call, the evening goes on. Of the beats that are
   missed, only the first still rings when the sound comes back.
 
@@ -136,16 +142,19 @@ panics.
 | Rule | What's proved | Where |
 |-|-|-|
 | Every resident is in exactly one place | Each has one place, and changes floors only by getting into one of the house's cars that has stopped at their floor, and out where it stops. | evening.stet, place.stet |
+| Every minute belongs to exactly one movement | There are one to eight, from six to midnight, each at least 15 minutes long. Each minute is in just one, and the policy, pitches and ringing in the rows below are that one's. | movement.stet |
+| Edits of movements do what they say | A split starts a movement at its minute, and is refused, changing nothing, exactly when it would break a limit. A join removes just that movement. Moving a start changes nothing else, and stops short only at the 15-minute limit. New settings go to just that movement's minutes. | movement.stet |
+| Splitting changes no note, and settings change nothing earlier | After a split, every minute has the same scene and beat. After a change to a movement's settings, so does every minute before its start. | sameness.stet |
 | No car exceeds its capacity | A car never has more riders than the house allows. | evening.stet, scene.stet |
 | Each stop follows the policy | A car hears its riders and, unless it's full, everyone who's waiting for it. It stops only for a call that the policy puts first, and otherwise moves toward one. It never stops for someone who doesn't need it there, or rests with a rider inside. | evening.stet, dispatch.stet, scene.stet |
-| Oldest call serves the first caller first | Under Oldest call, a car never moves toward or stops for a call while someone who called that car in an earlier minute is still waiting for it or riding in it. | evening.stet, scene.stet |
+| Oldest call serves the first caller first | In a minute under Oldest call, a car never moves toward or stops for a call while someone who called that car in an earlier minute is still waiting for it or riding in it. The only exception is a car that was full when Oldest call took over, up to and including its next stop. | evening.stet, scene.stet |
 | A stop serves its floor | In the step from one minute to the next, every rider who's bound for the stop's floor gets off. Those who were waiting there for that car get on until it's full, and never ahead of someone who has waited longer. The only seat that's refused is the last, under Oldest call, while someone is waiting who called before both the newcomer and everyone aboard. | scene.stet |
 | People keep to their plans | Everyone is out until their arrival. Anyone who isn't on a trip is where their plan for that minute says, or sends for a car to go there. | evening.stet, place.stet, schedule.stet |
 | People keep their bedtime | Nobody falls asleep early, and nobody wakes. From their bedtime on, someone is up at home only in the minute that they step out of a car, and is asleep in the next. | evening.stet |
 | A window sounds only while somebody is home and awake | A beat's chord has one note for a floor, at its pitch, exactly when one of that floor's residents is home and awake. | music.stet |
-| Elevators chime wherever they stop | A beat has one chime for each stop, with that floor's pitch and its caller, and none anywhere else. If the house rings in passing, the same goes for each floor that a car reaches and leaves without stopping. Otherwise there are no passing notes. | music.stet |
-| The score has just the notes that are played | It has every chime, passing note and held note of the beats, once each, in order of time, and no others. A held note lasts for just as long as its window is lit. | score.stet, evening.stet |
-| The score names who caused each note | The cause of a chime or a passing note is whoever's call the car was answering. A held note's cause lives on its floor, and came home in the minute that it began. | score.stet, music.stet |
+| Elevators chime wherever they stop | A beat has one chime for each stop, with that floor's pitch and its caller, and none anywhere else. If the movement rings in passing, the same goes for each floor that a car reaches and leaves without stopping. Otherwise there are no passing notes. | music.stet |
+| The score has just the notes that are played | It has every chime, passing note and held note of the beats, once each, in order of time, and no others. A held note lasts for just as long as its window is lit at that pitch. | score.stet, evening.stet |
+| The score names who caused each note | The cause of a chime or a passing note is whoever's call the car was answering. A held note's cause is the highest in the timetable of those home and awake on its floor when it began. They came home in that minute, unless the floor's pitch changed then. | score.stet, music.stet |
 
 The functions that find who else got on or off at a stop, and each resident's stays at home, are
 proved too. That their answers reach the right note or thread is only tested.
@@ -170,14 +179,22 @@ number or name (shelf.stet). The page calls for a deletion only after a yes to a
   of a second to fade, so they expect its silence one beat after it goes dark, or after midnight.
 - **Keeping time.** The tests read which beats the speaker is sent, and for when, through Pause,
   jumps, edits, the loop and a clock that drifts.
+- **That a loop plays just what the whole evening plays in those minutes.** It's proved that the
+  minute after one in a movement is the next, or the first after the last (clock.stet). That the
+  player sounds the whole evening's beat for each of those is tested.
+- **That the score is the same** after a split, or before a movement that's changed, down to its
+  stories. The proof of that stops at the scenes and beats.
+- **That movements are saved and shared,** that broken ones are refused, and that older saves, links
+  and examples open as they did.
 - **The live sound.** test/live-sound.mjs records the built page as it plays. A chime has to come as
   the doors open, and a window has to be silent a quarter of a second after it goes dark, and a beat
-  after Pause. It also tries a new pitch and a phone call. The clock and the call are simulated, and
-  no test uses a real sound card.
+  after Pause. It also tries a new pitch, a loop and a phone call. The clock and the call are
+  simulated, and no test uses a real sound card.
 - Which car people choose, how a policy breaks a tie, and that people arrive. In an overloaded house
   they may not, and the timetable then names each missed visit, and whoever isn't home at midnight.
 - Each note's story in words, and that whoever a car stops for is among those who get on.
-- What the house, the score, the timetable and the list of notes show.
+- What the house, the strip, the score, the timetable and the list of notes show, which visits are
+  marked, and that the controls change the right movement.
 - Editing, dragging, Undo, keys, saving, names and labels of kept evenings, notices of damage,
   links, and that the page doesn't panic.
 
@@ -187,12 +204,12 @@ It's all in site/src.
 
 | Part | Files |
 |-|-|
-| What a person composes | house, resident, schedule, pitch, floors, clock, examples, surprise, shelf |
-| What follows from it | dispatch, place, scene, evening, music, score, mishaps |
+| What a person composes | house, movement, resident, schedule, pitch, floors, clock, examples, surprise, shelf |
+| What follows from it | dispatch, place, scene, evening, music, score, mishaps, sameness |
 | Sound | synth, speaker, recording, wav |
 | State | composer, player, selection |
 | Geometry | layout, grip |
-| Views | app, toolbar, organizer, sharing, transport, stage, building, staff, tuner, dispatcher, timetable, planner, whereabouts, note_list |
+| Views | app, toolbar, organizer, sharing, transport, stage, strip, ruler, building, staff, tuner, dispatcher, timetable, planner, whereabouts, note_list |
 
 The page uses Stet's look, icons, data table, undo, menus, dialog, toasts, tooltips and shortcuts.
 It leaves out these parts, which might seem to fit:
@@ -202,4 +219,7 @@ It leaves out these parts, which might seem to fit:
 - widgets/range_slider, which has two thumbs, where a schedule has many that limit each other.
 - extra/sortable, since a drag here changes a time and not an order.
 - extra/zoomable and extra/panes, since the score's lines have to stay level with the floors.
+- extra/panes' divider for a movement's start. It moves by whole pixels, and on a phone a minute is
+  less than one. Starts can also be closer than a finger is wide, so the ruler picks the nearest.
+- widgets/tabs for the strip, whose movements have no panels, and follow the clock.
 - widgets/combobox, since a pitch is picked from a short, ordered list.
