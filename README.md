@@ -24,10 +24,11 @@ It's written in Stet, whose pages are experimental, and has only been tried in C
   button shows any more. While a resident is picked, only theirs are listed, all of them. A visit
   that has a warning is striped and has a warning sign, whether or not that warning is listed.
 - Set a floor's **pitch** beside its window, or pick a tuning for every floor.
-- Split the evening into **movements** to change policy or key, as Suite in three keys does.
+- Split the evening into **movements** to change policy, key or the number of cars.
 - In the **score**, a dot is a chime, with the initial of whoever called the car. A band is a lit
-  window, with a thread for each person who's keeping it lit. The thin lines are the cars' routes.
-  Rest the pointer on a note for its story, or open the list of every note.
+  window, with a thread for each person who's keeping it lit, and it breaks where its pitch changes.
+  The thin lines are the cars' routes. Rest the pointer on a note for its story, or open the list of
+  every note.
 - **Copy link** shares the evening, and **Save audio** makes a WAV file, which takes several seconds,
   or half a minute for the busiest house.
 
@@ -52,22 +53,37 @@ then has Supper in C, or no kept evenings. When it next saves them, it copies th
 ## Movements
 
 An evening has one to eight movements, end to end from six to midnight, each at least 15 minutes
-long. Each has its own policy, pitches and choice of ringing in passing. Residents, cars and people
-per car belong to the whole evening.
+long. Each has its own policy, pitches, choice of ringing in passing, and one to three cars.
+Residents and people per car belong to the whole evening.
 
-- The **strip** above the score always shows every movement's start, policy and tuning. Pressing one
-  moves the clock to its start.
+- The **strip** above the score always shows every movement's start, policy, tuning and cars.
+  Pressing one moves the clock to its start.
 - The controls show and change the movement that the clock is in, and the policies' sketches preview
   it. A pitch list that's open stays with the movement where it was opened.
 - **Split here** starts a movement at the clock's minute, with the settings of the one that it
   splits, or says which limit that would break. **Join to previous** gives the clock's movement's
-  time to the one before.
+  time to the one before, which keeps its own settings.
 - Drag a later movement's number along the strip's ruler to move its start, which stops 15 minutes
   from its neighbors. Escape puts it back. The arrow keys move it by a minute, Page Up and Page Down
   by 15, and Home and End as far as it goes.
-- A split, a join, a drag or a run of keys on one start is one step of Undo.
+- A change of setting, a split, a join, a drag or a run of keys on one start is one step of Undo.
 - Movements are saved, kept and shared with their evening. A save or a link from before there were
-  movements opens as one, and one whose movements break the limits is damaged.
+  movements opens as one, and one with a single number of cars gives that to every movement. One
+  whose movements break the limits, as with no cars or more than three, is damaged.
+
+### Their cars
+
+- A movement with one car uses car 1, and one with two uses cars 1 and 2. Every car begins the
+  evening in the lobby.
+- People choose among the cars of the minute in which they call. Nobody changes cars because one has
+  come in or been left out.
+- A car that a movement leaves out takes no new calls, but **first finishes those that it has**, so
+  that nobody is stranded. It serves its riders and whoever had already sent for it, under each
+  minute's policy, and chimes as usual. So a solo that follows a busy movement may not begin as one.
+- A car that's left out and has no calls is **parked**. It never moves or sounds, nobody sends for
+  it, and it keeps its floor and heading until a movement uses it.
+- The house always shows as many shafts as the evening's largest number of cars, even while looping.
+  A parked car has a dashed outline and a P, and draws no route in the score.
 
 ### Where they meet
 
@@ -130,6 +146,8 @@ per car belong to the whole evening.
   with its movement until it's left, changed or pressed again.
 - A tab that's still running the page from before movements sees only an evening's first, and drops
   the others from whatever it saves or keeps.
+- A tab that's still running the page from before each movement had its own cars gives them all the
+  first one's number, also in whatever it saves or keeps.
 - If the browser suspends the sound, as for a phone call, the evening goes on. Of the beats that are
   missed, only the first still rings when the sound comes back.
 
