@@ -3,8 +3,9 @@ import ./evening { play_out }
 import ./mishaps { mishaps }
 import ./music { beat_at }
 import ./pitch { pitch_name }
-import ./samples { under }
+import ./samples { eight_movements, under }
 import ./score { write_score }
+import ./surprise { surprise_house }
 
 test "the windows of the supper play its chords" {
   house = Example.supper.house()
@@ -26,17 +27,32 @@ test "nobody in an example is left standing at a door" (example: Example) {
   for who in 0..house.residents.size { expect mishaps(house, scenes, who) == [] }
 }
 
-test "the first examples have the notes that they had before there were movements" {
-  (example, checksum) =
-    each((Example.supper, 205_902_683), (Example.rooftop, 490_883_449), (Example.owls, 950_034_635))
+// A story says which car rang, and so which bell.
+fn checksum_of(houses: [House]) -> Int {
   var sum = 0
-  for note in write_score(example.house(), play_out(example.house())) {
+  for note in houses.flat_map(house => write_score(house, play_out(house))) {
     for byte in "{note.from} {note.until} {note.pitch} {note.story}".bytes {
       sum = (31 * sum + Int(byte)) % 1_000_000_007
     }
   }
 
-  expect sum == checksum
+  sum
+}
+
+test "the first examples have the notes that they had before there were movements" {
+  (example, checksum) =
+    each((Example.supper, 205_902_683), (Example.rooftop, 490_883_449), (Example.owls, 950_034_635))
+  expect checksum_of([example.house()]) == checksum
+}
+
+test "one number of cars all evening gives the notes that it did when the evening had only one" {
+  (cars, checksum) = each((1, 800_169_810), (2, 360_977_450), (3, 959_656_022))
+  houses = [Example.suite.house(), Example.rooftop.house(), eight_movements(), surprise_house(1)]
+  expect checksum_of(houses.map(it => House { ..it, cars })) == checksum
+}
+
+test "surprises have the notes that they had when an evening had one number of cars" {
+  expect checksum_of(List.filled_by(20, seed => surprise_house(seed))) == 688_416_746
 }
 
 fn tune_of(house: House, at: Size) -> Text {

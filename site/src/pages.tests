@@ -88,3 +88,8 @@ pub fn loop_seven_to_eight() -> BrowserTab {
   tab.click("Loop this movement")
   tab
 }
+
+// Whether the list of notes counts this many.
+pub fn has_tally(tab: BrowserTab, chimes: Int, held: Int) -> Bool {
+  tab.has_text(css(".tally"), "has {chimes} chimes") and tab.has_text(css(".tally"), "and {held} held")
+}

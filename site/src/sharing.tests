@@ -1,7 +1,7 @@
-import test_tabs { css, open_tab }
+import test_tabs { css, open_blank_tab, open_tab }
 import ./examples { Example }
 import ./movement { Movements, Settings }
-import ./pages { initials, open_house, saved_house }
+import ./pages { has_tally, initials, open_house, saved_house }
 import ./samples { change_of_key, two_neighbors }
 import ./surprise { surprise_house }
 
@@ -61,4 +61,24 @@ test "a link brings its movements, unless one of them is too short" with test_ta
   expect saved_house(tab) == house
   tab.visit("/#{codec.base64_url(json.encode(house).replace(`"start":135`, `"start":130`))}")
   expect tab.is_visible("That link is damaged, so it wasn’t opened.") and saved_house(tab) == house
+}
+
+// Suite in three keys, and Rooftop party split at 8:00, as the page wrote them when an evening had
+// one number of cars.
+const old_suite = `{"pitches":[55,60,62,64,65,67,69,71,72],"residents":[{"id":0,"name":"Ada","home":8,"schedule":{"times":[0,58,96,122,186,252,300,350],"hosts":[1,4,5]}},{"id":1,"name":"Bruno","home":1,"schedule":{"times":[0,122,186,250,300,355],"hosts":[4,5]}},{"id":2,"name":"Cleo","home":7,"schedule":{"times":[24,58,96,122,186,252,300,330],"hosts":[1,4,5]}},{"id":3,"name":"Dev","home":2,"schedule":{"times":[0,58,96,122,186,250,300,338],"hosts":[1,4,5]}},{"id":4,"name":"Esme","home":6,"schedule":{"times":[24,58,96,122,186,246,300,342],"hosts":[1,4,5]}},{"id":5,"name":"Femi","home":3,"schedule":{"times":[0,58,96,122,186,250,300,346],"hosts":[1,4,5]}},{"id":6,"name":"Greta","home":5,"schedule":{"times":[0,58,96,334],"hosts":[1]}},{"id":7,"name":"Hugo","home":4,"schedule":{"times":[0,326],"hosts":[]}},{"id":8,"name":"Ines","home":1,"schedule":{"times":[24,232],"hosts":[]}},{"id":9,"name":"Jun","home":4,"schedule":{"times":[35,236],"hosts":[]}}],"policy":"sweep","cars":1,"capacity":6,"rings_in_passing":false,"later_movements":[{"start":120,"settings":{"pitches":[50,57,62,65,67,69,72,74,77],"policy":"oldest","rings_in_passing":false}},{"start":240,"settings":{"pitches":[52,57,60,64,65,69,71,72,76],"policy":"nearest","rings_in_passing":true}}]}`
+const old_rooftop = `{"pitches":[50,57,62,65,67,69,72,74,77],"residents":[{"id":0,"name":"Ada","home":8,"schedule":{"times":[0,268,310,350],"hosts":[2]}},{"id":1,"name":"Bruno","home":2,"schedule":{"times":[0,90,200,355],"hosts":[8]}},{"id":2,"name":"Cleo","home":6,"schedule":{"times":[0,40,72,104,200,250,310,336],"hosts":[2,8,2]}},{"id":3,"name":"Dev","home":3,"schedule":{"times":[0,110,200,232,280,320],"hosts":[8,6]}},{"id":4,"name":"Esme","home":7,"schedule":{"times":[18,56,84,126,216,256,310,340],"hosts":[3,8,2]}},{"id":5,"name":"Femi","home":1,"schedule":{"times":[18,96,160,190,216,300],"hosts":[8,8]}},{"id":6,"name":"Greta","home":5,"schedule":{"times":[18,136,216,290],"hosts":[8]}},{"id":7,"name":"Hugo","home":4,"schedule":{"times":[18,60,84,118,176,262,310,344],"hosts":[1,8,2]}},{"id":8,"name":"Ines","home":1,"schedule":{"times":[46,146,236,284],"hosts":[8]}},{"id":9,"name":"Jun","home":7,"schedule":{"times":[46,86,176,276,322,346],"hosts":[8,2]}},{"id":10,"name":"Kofi","home":3,"schedule":{"times":[46,100,160,184,236,306],"hosts":[8,8]}},{"id":11,"name":"Lena","home":5,"schedule":{"times":[70,112,236,286,322,348],"hosts":[8,2]}},{"id":12,"name":"Mateo","home":4,"schedule":{"times":[140,166,200,296],"hosts":[8]}},{"id":13,"name":"Noor","home":6,"schedule":{"times":[140,170,216,330],"hosts":[8]}}],"policy":"oldest","cars":3,"capacity":4,"rings_in_passing":false,"later_movements":[{"start":120,"settings":{"pitches":[50,57,62,65,67,69,72,74,77],"policy":"oldest","rings_in_passing":false}}]}`
+
+test "a link with one number of cars opens as it did, and is written in the same way"
+    with test_tabs {
+  tab = open_tab("/#{codec.base64_url(old_suite)}")
+  expect has_tally(tab, 62, 38) and saved_house(tab) == Example.suite.house()
+  expect tab.stored(:local, "house") == old_suite
+}
+
+test "a save with one number of cars opens as it did, and is written in the same way"
+    with test_tabs {
+  tab = open_blank_tab()
+  tab.store(:local, "house", old_rooftop)
+  tab.visit("/")
+  expect has_tally(tab, 105, 28) and json.encode(saved_house(tab)) == old_rooftop
 }
