@@ -14,7 +14,6 @@ const room_height = floor_height - 5
 const car_width = shaft_width - 3
 
 pub view Building() {
-  live cars = composer.house.cars
   live figures = layout.figures(composer.house, player.scene)
 
   <svg
@@ -23,11 +22,17 @@ pub view Building() {
     role="img"
     aria-label="The house"
   >
-    <Shell cars={@cars}/>
+    <Shell cars={composer.shafts}/>
     for floor in 1..=top_floor {
-      <Room floor={floor} door={door_x(@cars)} is_on={is_lit(composer.house, player.scene, floor)}/>
+      <Room
+        floor={floor}
+        door={door_x(composer.shafts)}
+        is_on={is_lit(composer.house, player.scene, floor)}
+      />
     }
-    for number, car in player.scene.cars key number { <Elevator number={number} car={car}/> }
+    for number, car in player.scene.cars[..composer.shafts] key number {
+      <Elevator number={number} car={car}/>
+    }
     for who, resident in composer.house.residents {
       <Person resident={resident} figure={@figures[who]}/>
     }

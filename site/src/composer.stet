@@ -35,6 +35,7 @@ var before_gesture: House? = none
 pub live house = @store.value
 pub live has_saved = @store.found is not none
 pub live earlier_evenings = @shelf_store.value
+pub live shafts = @house.shafts()
 pub live scenes = play_out(@house)
 pub live notes = write_score(@house, @scenes)
 pub live can_undo = @history.can_undo() or (@before_gesture is some(before) and before != @house)

@@ -3,7 +3,7 @@ import json
 import random
 import test_tabs { BrowserTab, open_tab, role }
 import ./pages { Listener, evenings_on_offer, open_house, saved_house, shown_house }
-import ./samples { two_cars, two_neighbors }
+import ./samples { two_cars, two_neighbors, with_cars }
 import ./speaker { Speaker }
 
 with test_tabs
@@ -18,7 +18,7 @@ test "someone's own evening outlasts a surprise and a reload" {
 type Opening = example | surprise | link | link_in_new_tab | kept
 
 fn open_with_one_kept() -> BrowserTab {
-  open_house(two_neighbors(), kept: [House { ..two_cars(), cars: 3 }])
+  open_house(two_neighbors(), kept: [with_cars(3, two_cars())])
 }
 
 // Returns the tab that it was opened in.
@@ -86,7 +86,7 @@ test "an evening that full storage can't keep outlasts Surprise me, an edit and 
   tab.set_storage_full(false)
   tab.click("People per car: 2")
   tab.reload()
-  expect saved_house(tab) == House { ..Example.supper.house(), cars: 3, capacity: 2 }
+  expect saved_house(tab) == House { ..with_cars(3, Example.supper.house()), capacity: 2 }
 }
 
 type Answer = keep_mine | escape | open_anyway
@@ -200,7 +200,7 @@ test "a tab that couldn't save keeps what another has made and kept since" {
   other.click("Cars: 1")
   _ = open_another(tab, :example)
   tab.reload()
-  expect evenings_on_offer(tab) == [two_neighbors(), House { ..two_cars(), cars: 1 }]
+  expect evenings_on_offer(tab) == [two_neighbors(), with_cars(1, two_cars())]
 }
 
 test "a tab that has missed another's saves loses none of them by opening an evening" {

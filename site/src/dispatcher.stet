@@ -4,8 +4,8 @@ import ./composer
 import ./dispatch { Policy }
 import ./evening { play_out }
 import ./floors { Floor, top_floor }
-import ./house { House, largest_car, most_cars }
-import ./movement { Settings }
+import ./house { House, largest_car }
+import ./movement { Settings, most_cars }
 import ./player
 import ./strip { WhichMovement }
 
@@ -37,13 +37,13 @@ pub view Dispatcher() {
         on.change={composer.change_settings(player.minute, it => it.rings_in_passing = checked)}
       />
     </label>
-    <p class="scope">"The whole evening"</p>
     <Count
       label="Cars"
       most={most_cars}
-      count={composer.house.cars}
-      on.choose={composer.change(house => house.cars = value)}
+      count={player.settings.cars}
+      on.choose={composer.change_settings(player.minute, it => it.cars = value)}
     />
+    <p class="scope">"The whole evening"</p>
     <Count
       label="People per car"
       most={largest_car}

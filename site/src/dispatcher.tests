@@ -1,6 +1,7 @@
 import test_tabs { css }
 import ./pages { attribute, initials, movements, open_house, press_movement, saved_house, split_at }
 import ./resident { Resident }
+import ./samples { cars_of, duet_solo_duet }
 import ./schedule { Schedule }
 
 with test_tabs
@@ -8,10 +9,7 @@ with test_tabs
 // Ada, Bruno and Cleo come in together, bound for floors 7, 2 and 4.
 fn three_together() -> House {
   schedule = Schedule { times: [0, 300] }
-  House {
-    ..House([Resident(0, 7, schedule), Resident(1, 2, schedule), Resident(2, 4, schedule)]),
-    cars: 1,
-  }
+  House([Resident(0, 7, schedule), Resident(1, 2, schedule), Resident(2, 4, schedule)], cars: 1)
 }
 
 test "choosing a policy changes the tune" {
@@ -74,4 +72,23 @@ test "the sketches preview just the clock's movement" {
   expect attribute(tab, ".policy-oldest polyline", "points") == "4,36 9,12 14,20"
   press_movement(tab, 1)
   expect attribute(tab, ".policy-oldest polyline", "points") == "4,36 9,8"
+}
+
+test "Cars shows and changes the clock's movement, as one step of Undo" {
+  tab = open_house(duet_solo_duet())
+  for (minute, shown) in [("59", "2"), ("120", "2"), ("119", "1"), ("60", "1")] {
+    tab.type("Time", minute)
+    expect tab.texts(css("[aria-label=Cars] [aria-pressed=true]")) == [shown]
+  }
+
+  tab.click("Cars: 3")
+  expect cars_of(saved_house(tab)) == [2, 3, 2]
+  for number in 1..=3 {
+    press_movement(tab, number)
+    expect tab.count(css(".shaft")) == 3
+  }
+
+  tab.click("Undo")
+  expect saved_house(tab) == duet_solo_duet() and tab.is_disabled("Undo")
+  expect tab.count(css(".shaft")) == 2
 }

@@ -1,6 +1,7 @@
 // Plays out a house's whole evening. The picture, the score and the sound all come from this.
 import ./clock { Minute, evening_minutes }
 import ./house { House }
+import ./movement { most_cars }
 import ./scene { Scene, has_no_call_after, riders, shuts_out_no_oldest_call }
 
 // Returns the scene at each minute.
@@ -18,7 +19,7 @@ pub fn play_out(house: House) -> List<Scene> {
   // Nobody waits for a car that the house doesn't have, or rides in one.
   claim every scene in result {
     every place in scene.places {
-      if place.trip() is some(trip) { trip.car < house.cars }
+      if place.trip() is some(trip) { trip.car < house.shafts() }
     }
   }
 
@@ -30,7 +31,7 @@ pub fn play_out(house: House) -> List<Scene> {
   // Under Oldest call, whoever called first is served first, even by a car that's full. The only
   // exception is one that was full when Oldest call took over, until its next stop.
   claim every minute in 1..result.size {
-    every car in 0..house.cars {
+    every car in 0..most_cars {
       if house.settings_at(minute).policy == :oldest {
         result[minute].passes_nobody_over(result[minute - 1], car)
           or is_full_from_another_policy(house, result, car, minute - 1)
@@ -79,7 +80,7 @@ pub fn play_out(house: House) -> List<Scene> {
   // A car can pass someone over only if it's too full to hear them, and Oldest call never fills one
   // in that way.
   prove every minute in 0..evening_minutes {
-    every car in 0..house.cars {
+    every car in 0..most_cars {
       shuts_out_no_oldest_call(scenes[minute].places, house.capacity, car)
         or is_full_from_another_policy(house, scenes, car, minute)
     }

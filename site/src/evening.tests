@@ -1,17 +1,17 @@
 import ./clock { clock_time }
-import ./dispatch { Policy }
+import ./dispatch { Car, Policy }
 import ./floors { Apartment, Floor }
 import ./music { is_lit }
 import ./place { Trip }
 import ./resident { Resident }
-import ./samples { under }
+import ./samples { duet_solo_duet, from_minute, one_at_a_time, solo_then_trio, under, with_cars }
 import ./schedule { Schedule }
 
 // Everyone comes home at 6:00, to a house with one car.
 fn crowd(homes: [Apartment]) -> House {
   residents =
     List.filled_by(homes.size, id => Resident(id, homes[id], Schedule { times: [0, 300] }))
-  House { ..House(residents), cars: 1 }
+  House(residents, cars: 1)
 }
 
 fn stops(house: House, car: Size = 0) -> List<Floor> {
@@ -47,7 +47,7 @@ test "whoever has waited longest gets on first" {
 }
 
 test "a crowd fills one car before it sends for the next" {
-  house = House { ..crowd([2, 3, 4]), capacity: 2, cars: 2 }
+  house = House { ..with_cars(2, crowd([2, 3, 4])), capacity: 2 }
   expect stops(house, car: 0) == [0, 2, 3]
   expect stops(house, car: 1) == [0, 4]
 }
@@ -61,13 +61,13 @@ test "someone whose bedtime passes in the car gets home before they sleep" {
 test "nothing moves in an empty house" { expect stops(House([])).is_empty() }
 
 test "someone with no queue to join sends for the least busy car" {
-  var house = House { ..crowd([8, 8, 7, 6, 5]), cars: 3 }
+  var house = with_cars(3, crowd([8, 8, 7, 6, 5]))
   for who, arrival in [0, 0, 2, 4, 6] { house.residents[who].schedule.move_time(0, arrival) }
   expect play_out(house)[6].places.filter_map(place => place.trip()?.car) == [0, 0, 1, 2, 1]
 }
 
 test "people who call together choose cars and get on in the timetable's order" (policy: Policy) {
-  house = under(policy, House { ..crowd([7, 2, 5]), capacity: 1, cars: 2 })
+  house = under(policy, House { ..with_cars(2, crowd([7, 2, 5])), capacity: 1 })
   expect stops(house, car: 0) == [0, 7, 0, 5] and stops(house, car: 1) == [0, 2]
 }
 
@@ -77,13 +77,13 @@ test "a full house gets home and to bed, even in one small car" {
   expect scenes[300].places.all(place => place == :asleep)
 }
 
-// The first car's chimes, each as its time, its floor and who caused it.
-fn chimes(house: House) -> List<Text> {
+// One car's chimes, each as its time, its floor and who caused it.
+fn chimes(house: House, car: Size = 0) -> List<Text> {
   var heard = List<Text>()
   for minute, scene in play_out(house) {
-    car = scene.cars[0]
-    if car.activity is :stopped(call) {
-      heard.push("{clock_time(minute)} {car.floor} {house.residents[call.caller].name}")
+    it = scene.cars[car]
+    if it.activity is :stopped(call) {
+      heard.push("{clock_time(minute)} {it.floor} {house.residents[call.caller].name}")
     }
   }
 
@@ -95,7 +95,7 @@ fn rival_callers(ada_calls: Int = 30, cleo_calls: Int = 25) -> House {
   ada = Resident(0, 8, Schedule { times: [0, ada_calls, 120, 300], hosts: [2] })
   bruno = Resident(1, 8, Schedule { times: [20, 300] })
   cleo = Resident(2, 2, Schedule { times: [cleo_calls, 300] })
-  House { ..House([ada, bruno, cleo], policy: :oldest), cars: 1, capacity: 1 }
+  House { ..House([ada, bruno, cleo], policy: :oldest, cars: 1), capacity: 1 }
 }
 
 test "Oldest call keeps the only seat for whoever called first" {
@@ -155,4 +155,39 @@ test "a seat is kept only in a minute under Oldest call" {
     == ["6:38 8 Bruno", "6:45 2 Ada", "6:48 0 Cleo", "6:51 2 Cleo"]
   expect chimes(under(:sweep, rival_callers(), from: 39))[3..7]
     == ["6:38 8 Bruno", "6:39 8 Ada", "6:46 2 Ada", "6:49 0 Cleo"]
+}
+
+test "people choose among the cars of the minute in which they call, and keep to their choice" {
+  var house = solo_then_trio()
+  expect chimes(house, car: 0) == ["7:01 0 Ada", "7:10 8 Ada"]
+  expect chimes(house, car: 1) == ["7:01 0 Bruno", "7:04 2 Bruno"]
+  expect chimes(house, car: 2) == ["7:01 0 Cleo", "7:07 5 Cleo"]
+
+  house.movements.move_start(1, 61)
+  expect chimes(house)
+    == ["7:01 0 Ada", "7:10 8 Ada", "7:19 0 Bruno", "7:22 2 Bruno", "7:25 0 Cleo", "7:31 5 Cleo"]
+  expect stops(house, car: 1).is_empty() and stops(house, car: 2).is_empty()
+}
+
+test "a car that's left out keeps its floor and heading until a movement uses it" {
+  house = duet_solo_duet()
+  expect chimes(house, car: 1) == ["6:01 0 Bruno", "6:08 6 Bruno", "8:07 0 Femi", "8:13 5 Femi"]
+  expect chimes(house).has("7:15 4 Dev")
+  expect play_out(house)[60..120].all(it => it.cars[1] == Car { floor: 6, heading: :up })
+}
+
+// At 7:00 Bruno is riding car 2, and Dev is waiting for it. Esme calls in that minute, and can't
+// join his queue.
+test "a car that's left out finishes the calls that it has, and takes no more" (policy: Policy) {
+  duet = one_at_a_time([(3, 55), (6, 55), (2, 55), (4, 55), (1, 60)], 2)
+  house = from_minute(under(policy, duet), 60, it => it.cars = 1)
+  expect chimes(house, car: 1) == ["6:56 0 Bruno", "7:03 6 Bruno", "7:10 0 Dev", "7:15 4 Dev"]
+  expect chimes(house).last() == "7:12 1 Esme"
+}
+
+test "nobody joins the queue for a car that's left out, though it has room" {
+  var house = House { ..one_at_a_time([(8, 55), (6, 59), (2, 60)], 2), capacity: 4 }
+  expect play_out(house)[60].places[2].trip()?.car == 1
+  house = from_minute(house, 60, it => it.cars = 1)
+  expect play_out(house)[60].places.filter_map(place => place.trip()?.car) == [0, 1, 0]
 }

@@ -17,17 +17,10 @@ pub table Example | label: Str {
 pub fn Example.house(self) -> House {
   match self {
     :supper => House { ..House(supper_guests(), tuning: :major), capacity: 5 }
-    :rooftop => House { ..House(partygoers(), tuning: :minor_pentatonic, policy: :oldest), cars: 3 }
-    :owls => House {
-      ..House(night_owls(), tuning: :hirajoshi, policy: :nearest, rings_in_passing: true),
-      cars: 1,
-    }
-    :suite => House {
-      movements: suite_movements(),
-      residents: suite_players(),
-      cars: 1,
-      capacity: 6,
-    }
+    :rooftop => House(partygoers(), tuning: :minor_pentatonic, policy: :oldest, cars: 3)
+    :owls =>
+      House(night_owls(), tuning: :hirajoshi, policy: :nearest, rings_in_passing: true, cars: 1)
+    :suite => House { movements: suite_movements(), residents: suite_players(), capacity: 6 }
     :empty => House([])
   }
 }
@@ -93,11 +86,11 @@ fn night_owls() -> List<Resident> {
 // Scales in C, leaps in D minor, and small steps in A minor.
 fn suite_movements() -> Movements {
   Movements.from_list([
-    Movement { start: 0, settings: Settings(:major) },
-    Movement { start: 120, settings: Settings(:minor_pentatonic, policy: :oldest) },
+    Movement { start: 0, settings: Settings(:major, cars: 1) },
+    Movement { start: 120, settings: Settings(:minor_pentatonic, policy: :oldest, cars: 1) },
     Movement {
       start: 240,
-      settings: Settings(:hirajoshi, policy: :nearest, rings_in_passing: true),
+      settings: Settings(:hirajoshi, policy: :nearest, rings_in_passing: true, cars: 1),
     },
   ]) else panic("these keep to the limits")
 }

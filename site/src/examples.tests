@@ -3,7 +3,7 @@ import ./evening { play_out }
 import ./mishaps { mishaps }
 import ./music { beat_at }
 import ./pitch { pitch_name }
-import ./samples { eight_movements, under }
+import ./samples { eight_movements, under, with_cars }
 import ./score { write_score }
 import ./surprise { surprise_house }
 
@@ -48,7 +48,7 @@ test "the first examples have the notes that they had before there were movement
 test "one number of cars all evening gives the notes that it did when the evening had only one" {
   (cars, checksum) = each((1, 800_169_810), (2, 360_977_450), (3, 959_656_022))
   houses = [Example.suite.house(), Example.rooftop.house(), eight_movements(), surprise_house(1)]
-  expect checksum_of(houses.map(it => House { ..it, cars })) == checksum
+  expect checksum_of(houses.map(it => with_cars(cars, it))) == checksum
 }
 
 test "surprises have the notes that they had when an evening had one number of cars" {

@@ -2,24 +2,18 @@
 import json { Json }
 import ./dispatch { Policy }
 import ./floors { Apartment, top_floor }
-import ./movement { Movement, Movements, Settings }
+import ./movement { CarCount, Movement, Movements, Settings }
 import ./pitch { Pitch, Tuning }
 import ./resident { Resident, ResidentId, most_residents }
 import ./schedule { Schedule }
 import ./clock { Minute }
 
-pub const most_cars = 3
 pub const largest_car = 6
 
-pub type CarCount = Int where 1 <= it <= most_cars
 pub type Capacity = Int where 1 <= it <= largest_car
 
-pub data House {
-  movements: Movements,
-  residents: List<Resident>,
-  cars: CarCount = 2,
-  capacity: Capacity = 4,
-} where have_distinct_ids(residents)
+pub data House { movements: Movements, residents: List<Resident>, capacity: Capacity = 4 }
+  where have_distinct_ids(residents)
 
 fn have_distinct_ids(residents: [Resident]) -> Bool {
   for at, resident in residents {
@@ -38,19 +32,50 @@ pub data SavedHouse {
   cars: CarCount = 2,
   capacity: Capacity = 4,
   rings_in_passing: Bool = false,
-  later_movements: List<Movement>? = none,
+  later_movements: List<SavedMovement>? = none,
 } where pitches.size == top_floor + 1, have_distinct_ids(residents)
 
 pub SavedHouse is Json
 
+pub data SavedMovement { start: Minute, settings: SavedSettings }
+
+pub SavedMovement is Json
+
+// For the same reasons, `cars` is left out where it's the first movement's number, which used to be
+// the whole evening's.
+pub data SavedSettings {
+  pitches: List<Pitch>,
+  policy: Policy,
+  rings_in_passing: Bool,
+  cars: CarCount? = none,
+} where pitches.size == top_floor + 1
+
+fn save_movement(movement: Movement, first_cars: CarCount) -> SavedMovement {
+  Settings { pitches, policy, rings_in_passing, cars } = movement.settings
+  own_cars: CarCount? = if cars == first_cars { none } else { cars }
+  SavedMovement {
+    start: movement.start,
+    settings: SavedSettings { pitches, policy, rings_in_passing, cars: own_cars },
+  }
+}
+
+fn restore_movement(saved: SavedMovement, first_cars: CarCount) -> Movement {
+  SavedSettings { pitches, policy, rings_in_passing, cars } = saved.settings
+  Movement {
+    start: saved.start,
+    settings: Settings { pitches, policy, rings_in_passing, cars: cars else first_cars },
+  }
+}
+
 pub House is StandIn {
   fn stand_in(self) -> SavedHouse {
-    (first, later) = (@movements.all[0].settings, @movements.all[1..])
+    first = @movements.all[0].settings
+    later = @movements.all[1..].map(it => save_movement(it, first.cars))
     SavedHouse {
       pitches: first.pitches,
       residents: @residents,
       policy: first.policy,
-      cars: @cars,
+      cars: first.cars,
       capacity: @capacity,
       rings_in_passing: first.rings_in_passing,
       later_movements: if later.is_empty() { none } else { later },
@@ -61,10 +86,10 @@ pub House is StandIn {
     SavedHouse { pitches, residents, policy, cars, capacity, rings_in_passing, later_movements } =
       take saved
     var all: List<Movement> = [
-      Movement { start: 0, settings: Settings { pitches, policy, rings_in_passing } },
+      Movement { start: 0, settings: Settings { pitches, policy, rings_in_passing, cars } },
     ]
-    all.append(later_movements else [])
-    House { movements: try Movements.from_list(all), residents, cars, capacity }
+    for later in later_movements else [] { all.push(restore_movement(later, cars)) }
+    House { movements: try Movements.from_list(all), residents, capacity }
   }
 }
 
@@ -75,12 +100,18 @@ pub fn House.new(
   tuning: Tuning = :pentatonic,
   policy: Policy = :sweep,
   rings_in_passing: Bool = false,
+  cars: CarCount = 2,
 ) -> House {
-  settings = Settings(tuning, policy: policy, rings_in_passing: rings_in_passing)
+  settings = Settings(tuning, policy: policy, rings_in_passing: rings_in_passing, cars: cars)
   House { movements: Movements(settings), residents }
 }
 
 pub fn House.settings_at(self, minute: Minute) -> read Settings { @movements.settings_at(minute) }
+
+// The evening's largest number of cars.
+pub fn House.shafts(self) -> CarCount {
+  @movements.all.map(it => it.settings.cars).max() else panic("an evening has a movement")
+}
 
 pub fn House.position_of(self, id: ResidentId) -> Size? {
   @residents.find_where(resident => resident.id == id)

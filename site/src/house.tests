@@ -62,7 +62,7 @@ test "a name's initial is its whole first letter, in any script" {
 test "saved movements read back, unless they break a limit" {
   var house = house_of(1)
   for start in [120, 240] { expect house.movements.split(start) is none }
-  house.movements.set(240, Settings(:dorian, policy: :oldest, rings_in_passing: true))
+  house.movements.set(240, Settings(:dorian, policy: :oldest, rings_in_passing: true, cars: 3))
   saved = json.encode(house)
   expect json.try_decode<House>(saved) == house
   (good, bad) = each(
@@ -73,6 +73,8 @@ test "saved movements read back, unless they break a limit" {
     (`"start":240,`, ""),
     ("[50,", "["),
     ("[50,", "[47,"),
+    (`"cars":3`, `"cars":0`),
+    (`"cars":3`, `"cars":4`),
   )
   expect json.try_decode<House>(saved.replace(good, bad)) is none
 }

@@ -68,7 +68,8 @@ data Line { floor: Floor, from: Int, to: Int, spacing: Int }
 
 // Returns a figure for each resident, in the house's order.
 pub fn figures(house: House, scene: Scene) -> List<Figure> {
-  spots = List.filled_by(scene.places.size, who => spot(house, scene, who))
+  shafts = house.shafts()
+  spots = List.filled_by(scene.places.size, who => spot(house, shafts, scene, who))
   List.filled_by(spots.size, who => {
     (pose, line) = spots[who]
     ahead = spots[..who].count(other => other.1 == line)
@@ -82,8 +83,8 @@ fn Line.x_of(self, position: Int, count: Int) -> Int {
   if @to > @from { @from + offset } else { @from - offset }
 }
 
-fn spot(house: House, scene: Scene, who: Size) -> (Pose, Line) {
-  door = door_x(house.cars)
+fn spot(house: House, shafts: Int, scene: Scene, who: Size) -> (Pose, Line) {
+  door = door_x(shafts)
   middle = (door + right_wall) / 2
   household = Line {
     floor: house.residents[who].home,
@@ -96,7 +97,7 @@ fn spot(house: House, scene: Scene, who: Size) -> (Pose, Line) {
     :away => (:out, Line { floor: lobby, from: right_wall - 20, to: right_wall - 20, spacing: 0 })
     :waiting(trip) => {
       to = if trip.from == lobby { middle } else { door - 12 }
-      (:queuing, Line { floor: trip.from, from: shaft_x(house.cars) + 9, to, spacing: 12 })
+      (:queuing, Line { floor: trip.from, from: shaft_x(shafts) + 9, to, spacing: 12 })
     }
     :riding(trip) => {
       shaft = shaft_x(trip.car)

@@ -18,7 +18,7 @@ test "riders are drawn in their car, and nobody else is in a shaft" (seed: Int) 
         expect figure.floor == scene.cars[trip.car].floor
         expect shaft_x(trip.car) < figure.x < shaft_x(trip.car + 1)
       } else {
-        expect shaft_x(house.cars) < figure.x < right_wall
+        expect shaft_x(house.shafts()) < figure.x < right_wall
       }
     }
   }

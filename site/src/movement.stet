@@ -1,5 +1,4 @@
 // An evening is divided into movements, each of which is played in its own way.
-import json { Json }
 import ./clock { Minute, Span, evening_minutes }
 import ./dispatch { Policy }
 import ./floors { top_floor }
@@ -7,16 +6,21 @@ import ./pitch { Pitch, Tuning, pitches_of }
 
 pub const most_movements = 8
 pub const shortest_movement = 15
+pub const most_cars = 3
 
-pub data Settings { pitches: List<Pitch>, policy: Policy, rings_in_passing: Bool }
+pub type CarCount = Int where 1 <= it <= most_cars
+
+// People send only for the first `cars` of the house's cars.
+pub data Settings { pitches: List<Pitch>, policy: Policy, rings_in_passing: Bool, cars: CarCount }
   where pitches.size == top_floor + 1
 
 pub fn Settings.new(
   tuning: Tuning,
   policy: Policy = :sweep,
   rings_in_passing: Bool = false,
+  cars: CarCount = 2,
 ) -> Settings {
-  Settings { pitches: pitches_of(tuning), policy, rings_in_passing }
+  Settings { pitches: pitches_of(tuning), policy, rings_in_passing, cars }
 }
 
 // This is none if the floors have been tuned by hand.
@@ -26,8 +30,6 @@ pub fn Settings.tuning(self) -> Tuning? {
 
 // A movement lasts until the next one starts, or until midnight.
 pub data Movement { start: Minute, settings: Settings }
-
-pub Movement is Json
 
 pub type Movements { pub readonly all: List<Movement> }
   claim are_within_limits(@all)

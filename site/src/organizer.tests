@@ -1,6 +1,6 @@
 import test_tabs { BrowserTab, css, open_tab, wait }
 import ./pages { evenings_on_offer, kept_labels, open_house, saved_house }
-import ./samples { two_cars, two_neighbors }
+import ./samples { two_cars, two_neighbors, with_cars }
 
 with test_tabs
 
@@ -10,7 +10,7 @@ const second = "Your evening 2, with 3 residents"
 const third = "Your evening 3, with 2 residents"
 
 fn three_houses() -> List<House> {
-  [House { ..two_neighbors(), cars: 2 }, two_cars(), House { ..two_neighbors(), cars: 3 }]
+  [with_cars(2, two_neighbors()), two_cars(), with_cars(3, two_neighbors())]
 }
 
 // They're saved as bare houses, as they were before they could be renamed.

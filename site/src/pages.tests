@@ -91,5 +91,6 @@ pub fn loop_seven_to_eight() -> BrowserTab {
 
 // Whether the list of notes counts this many.
 pub fn has_tally(tab: BrowserTab, chimes: Int, held: Int) -> Bool {
-  tab.has_text(css(".tally"), "has {chimes} chimes") and tab.has_text(css(".tally"), "and {held} held")
+  tab.has_text(css(".tally"), "has {chimes} chimes")
+    and tab.has_text(css(".tally"), "and {held} held")
 }

@@ -78,7 +78,7 @@ fn every_floor() -> House {
   }
 
   residents.push(Resident(8, 6, Schedule { times: [344, 359] }))
-  House { ..House(residents, tuning: :whole_tone, rings_in_passing: true), cars: 3 }
+  House(residents, tuning: :whole_tone, rings_in_passing: true, cars: 3)
 }
 
 test "every car and every window is heard, and no window outlasts the evening" with test_tabs {

@@ -37,7 +37,7 @@ spec fn play_alike(a: House, b: House, minute: Minute) -> Bool {
 }
 
 proof fn only_the_past_counts(a: House, b: House, minute: Minute) {
-  require a.residents == b.residents and a.cars == b.cars and a.capacity == b.capacity
+  require a.residents == b.residents and a.capacity == b.capacity
   require every earlier in 0..=minute { a.settings_at(earlier) == b.settings_at(earlier) }
   claim play_alike(a, b, minute)
 

@@ -2,8 +2,9 @@
 import random
 import ./clock { Minute }
 import ./dispatch { Policy }
+import ./floors { Apartment }
 import ./house { House }
-import ./movement { Movements, Settings }
+import ./movement { CarCount, Movements, Settings }
 import ./pitch { Tuning }
 import ./resident { Resident }
 import ./schedule { Schedule }
@@ -21,6 +22,17 @@ pub fn under(policy: Policy, house: House, from: Minute = 0) -> House {
   from_minute(house, from, it => it.policy = policy)
 }
 
+// Gives every movement this number of cars.
+pub fn with_cars(cars: CarCount, take house: House) -> House {
+  for start in house.movements.all.map(it => it.start) {
+    house.movements.set(start, Settings { ..house.settings_at(start), cars })
+  }
+
+  house
+}
+
+pub fn cars_of(house: House) -> List<Int> { house.movements.all.map(it => Int(it.settings.cars)) }
+
 // Ada lives on floor 3, which is E4. She visits Bruno on floor 5, which is G4, and is still there
 // when he goes to bed. The one car stops at these minutes:
 //
@@ -30,7 +42,7 @@ pub fn under(policy: Policy, house: House, from: Minute = 0) -> House {
 pub fn two_neighbors() -> House {
   ada = Resident(0, 3, Schedule { times: [10, 60, 100, 300], hosts: [5] })
   bruno = Resident(1, 5, Schedule { times: [20, 90] })
-  House { ..House([ada, bruno], tuning: :major), cars: 1 }
+  House([ada, bruno], tuning: :major, cars: 1)
 }
 
 // Nobody's id is their position. Cleo and Dev fill car 1 at minute 1, so Ada takes car 2. She
@@ -53,15 +65,36 @@ pub fn change_of_key() -> House {
     Resident(3, 1, Schedule { times: [60, 120] }),
   ]
 
-  from_minute(House { ..House(residents, tuning: :major), cars: 1 }, 120, it => {
+  from_minute(House(residents, tuning: :major, cars: 1), 120, it => {
     it.pitches[3] = 63
     it.pitches[1] = 62
   })
 }
 
+// Each resident is a floor and an arrival, and goes to bed at 11:00. A car holds one.
+pub fn one_at_a_time(arrivals: [(Apartment, Minute)], cars: CarCount) -> House {
+  residents = List.filled_by(arrivals.size, id => {
+    (home, arrival) = arrivals[id]
+    Resident(id, home, Schedule { times: [arrival, 300] })
+  })
+
+  House { ..House(residents, tuning: :major, cars: cars), capacity: 1 }
+}
+
+// There's one car, and three from 7:00, when Ada, Bruno and Cleo all arrive.
+pub fn solo_then_trio() -> House {
+  from_minute(one_at_a_time([(8, 60), (2, 60), (5, 60)], 1), 60, it => it.cars = 3)
+}
+
+// There are two cars, one from 7:00, and two from 8:00. A pair arrives as each movement begins.
+pub fn duet_solo_duet() -> House {
+  house = one_at_a_time([(3, 0), (6, 0), (2, 60), (4, 60), (1, 120), (5, 120)], 2)
+  from_minute(from_minute(house, 60, it => it.cars = 1), 120, it => it.cars = 2)
+}
+
 // As many residents and cars as a house can have, all of them busy.
 pub fn full_house() -> House {
-  var house = House { ..House([], rings_in_passing: true), cars: 3 }
+  var house = House([], rings_in_passing: true, cars: 3)
   for id in 0..24 {
     house.move_in()
     for _ in 0..4 { house.change_resident(id, it => it.visit_a_neighbor()) }
@@ -74,7 +107,8 @@ pub fn full_house() -> House {
 pub fn eight_movements() -> House {
   var house = full_house()
   for at in 0..8 {
-    settings = Settings(Tuning.all[at % 7], policy: Policy.all[at % 3], rings_in_passing: true)
+    settings =
+      Settings(Tuning.all[at % 7], policy: Policy.all[at % 3], rings_in_passing: true, cars: 3)
     house = from_minute(house, 15 * at, it => it = copy settings)
   }
 
@@ -85,13 +119,14 @@ pub fn eight_movements() -> House {
 // end before they can begin. Times often tie, and an id is seldom its resident's position.
 pub fn unruly_house(seed: Int) -> House {
   var rng = random.new(seed)
-  var house = House { ..House([]), cars: 1 + rng.below(3), capacity: 1 + rng.below(6) }
+  var house = House { ..House([]), capacity: 1 + rng.below(6) }
   for _ in 0..[0, 3, 30][rng.below(3)] { _ = house.movements.split(rng.below(360)) }
   for start in house.movements.all.map(it => it.start) {
     house.movements.set(start, Settings {
       pitches: List.filled_by(9, _ => 60 + rng.below(5)),
       policy: Policy.all[rng.below(3)],
       rings_in_passing: rng.chance(0.5),
+      cars: 1 + rng.below(3),
     })
   }
 

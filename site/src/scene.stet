@@ -3,10 +3,12 @@ import ./clock { Minute }
 import ./dispatch { Call, Car, Policy, drive, obeys }
 import ./floors { Apartment, Floor, lobby }
 import ./house { Capacity, House }
+import ./movement { most_cars }
 import ./place { Place, Trip, has_stopped, is_one_step, keeps_to }
 import ./resident { Resident }
 
-// `places` has one place for each of the house's residents, in the same order.
+// `places` has one place for each of the house's residents, in the same order. `cars` has every car
+// that a movement could use, so that a later movement makes no difference to this minute.
 pub type Scene {
   pub readonly places: List<Place>,
   pub readonly cars: List<Car>,
@@ -22,7 +24,7 @@ spec fn is_within_capacity(places: [Place], capacity: Capacity) -> Bool {
 }
 
 pub spec fn Scene.is_of(self, house: House) -> Bool {
-  @places.size == house.residents.size and @cars.size == house.cars and @capacity == house.capacity
+  @places.size == house.residents.size and @cars.size == most_cars and @capacity == house.capacity
 }
 
 pub spec fn Scene.is_still(self) -> Bool {
@@ -32,7 +34,7 @@ pub spec fn Scene.is_still(self) -> Bool {
 pub spec fn Scene.follows(self, before: Scene, house: House, minute: Minute) -> Bool {
   @is_of(house)
     and before.is_of(house)
-    and every car in 0..house.cars {
+    and every car in 0..most_cars {
       obeys(house.settings_at(minute).policy, before.calls_for(car), before.cars[car], @cars[car])
     }
     and every who in 0..house.residents.size {
@@ -130,7 +132,7 @@ pub fn Scene.new(house: House) -> Scene {
 
   Scene {
     places: List.filled(house.residents.size, Place.away),
-    cars: List.filled(house.cars, Car {}),
+    cars: List.filled(most_cars, Car {}),
     capacity: house.capacity,
   }
 }
@@ -184,7 +186,7 @@ pub fn Scene.next(self, house: House, minute: Minute) -> Scene {
 
   // No car sits idle with someone shut inside it.
   claim every place in @places {
-    if place is :riding(trip) and trip.car < house.cars {
+    if place is :riding(trip) and trip.car < most_cars {
       result.cars[trip.car].activity != :resting
     }
   }
@@ -213,7 +215,7 @@ pub fn Scene.next(self, house: House, minute: Minute) -> Scene {
   // filled is put right by its next stop.
   spec is_oldest_first = house.settings_at(minute).policy == :oldest
   claim if has_no_call_after(@places, minute) { has_no_call_after(result.places, minute) }
-  claim every car in 0..house.cars {
+  claim every car in 0..most_cars {
     if is_oldest_first and shuts_out_no_oldest_call(@places, @capacity, car) {
       result.passes_nobody_over(self, car)
     }
@@ -237,9 +239,10 @@ pub fn Scene.next(self, house: House, minute: Minute) -> Scene {
     }
   }
 
-  policy = house.settings_at(minute).policy
+  // A car that this movement leaves out gets no new calls, but still answers those that it has.
+  (policy, car_count) = (house.settings_at(minute).policy, house.settings_at(minute).cars)
   cars = List.filled_by(@cars.size, car => drive(policy, @calls_for(car), @cars[car]))
-  var places = @before_boarding(house.residents, cars, minute)
+  var places = @before_boarding(house.residents, cars, car_count, minute)
   proof only_boarding_shuts_out(@places, places, @capacity, minute)
   @board(edit places, cars, policy)
   after = Scene { places, cars, capacity: @capacity }
@@ -248,13 +251,19 @@ pub fn Scene.next(self, house: House, minute: Minute) -> Scene {
 }
 
 // Where everyone is once riders have got off, and the others have acted on their plans.
-fn Scene.before_boarding(self, residents: [Resident], cars: [Car], minute: Minute) -> List<Place> {
+fn Scene.before_boarding(
+  self,
+  residents: [Resident],
+  cars: [Car],
+  car_count: Size,
+  minute: Minute,
+) -> List<Place> {
   var places = @places
   for who, resident in residents {
     places[who] = match @places[who] {
       :waiting(trip) => :waiting(trip)
       :riding(trip) => ride(trip, resident.home, cars)
-      else => follow_plan(resident, @places[who], minute, places, cars.size, @capacity)
+      else => follow_plan(resident, @places[who], minute, places, car_count, @capacity)
     }
   }
 
@@ -460,5 +469,5 @@ fn choose_car(floor: Floor, others: [Place], car_count: Size, capacity: Capacity
     (not (0 < queue < capacity), others.count(place => place.trip()?.car == car))
   })
 
-  best else panic("a house has at least one car")
+  best else panic("a movement has at least one car")
 }

@@ -148,8 +148,8 @@ test "a window that lights up as its pitch changes has the usual story" {
 }
 
 test "chimes and passing notes take the settings of the minute in which they sound" {
-  alone = House([Resident(0, 8, Schedule { times: [60, 300] })], tuning: :major)
-  house = from_minute(House { ..alone, cars: 1 }, 65, it => {
+  alone = House([Resident(0, 8, Schedule { times: [60, 300] })], tuning: :major, cars: 1)
+  house = from_minute(alone, 65, it => {
     it.rings_in_passing = true
     it.pitches[3] = 63
     it.pitches[8] = 74

@@ -1,8 +1,8 @@
 import test_tabs { css, open_blank_tab, open_tab }
 import ./examples { Example }
 import ./movement { Movements, Settings }
-import ./pages { has_tally, initials, open_house, saved_house }
-import ./samples { change_of_key, two_neighbors }
+import ./pages { evenings_on_offer, has_tally, initials, open_house, saved_house }
+import ./samples { cars_of, change_of_key, duet_solo_duet, two_neighbors, unruly_house }
 import ./surprise { surprise_house }
 
 test "a link brings back the same house" (seed: Int, name: Text) {
@@ -50,7 +50,7 @@ const old_owls = `{"pitches":[52,57,60,64,65,69,71,72,76],"residents":[{"id":0,"
 test "an old link opens as one movement, which is still written in the same way" {
   house = from_fragment(codec.base64_url(old_owls)) else panic("the link wasn't read")
   expect house.movements
-    == Movements(Settings(:hirajoshi, policy: :nearest, rings_in_passing: true))
+    == Movements(Settings(:hirajoshi, policy: :nearest, rings_in_passing: true, cars: 1))
   expect house == Example.owls.house() and json.encode(house) == old_owls
 }
 
@@ -72,7 +72,7 @@ test "a link with one number of cars opens as it did, and is written in the same
     with test_tabs {
   tab = open_tab("/#{codec.base64_url(old_suite)}")
   expect has_tally(tab, 62, 38) and saved_house(tab) == Example.suite.house()
-  expect tab.stored(:local, "house") == old_suite
+  expect cars_of(saved_house(tab)) == [1, 1, 1] and tab.stored(:local, "house") == old_suite
 }
 
 test "a save with one number of cars opens as it did, and is written in the same way"
@@ -81,4 +81,25 @@ test "a save with one number of cars opens as it did, and is written in the same
   tab.store(:local, "house", old_rooftop)
   tab.visit("/")
   expect has_tally(tab, 105, 28) and json.encode(saved_house(tab)) == old_rooftop
+  expect cars_of(saved_house(tab)) == [3, 3]
+}
+
+test "a kept evening with one number of cars gives that to every movement" with test_tabs {
+  tab = open_blank_tab()
+  tab.store(:local, "shelf", "[{old_rooftop},{old_suite}]")
+  tab.visit("/")
+  expect evenings_on_offer(tab).map(it => cars_of(it)) == [[3, 3], [1, 1, 1]]
+}
+
+test "a link brings back every movement's cars" (seed: Int) {
+  expect from_fragment(to_fragment(unruly_house(seed))) == unruly_house(seed)
+}
+
+test "a link that gives a movement no cars, or four, is damaged" with test_tabs {
+  (first, second) = (`"cars":2`, `"cars":1`)
+  damaged = json.encode(duet_solo_duet()).replace(each(first, second), `"cars":` + each("0", "4"))
+  tab = open_house(two_neighbors())
+  tab.visit("/#{codec.base64_url(damaged)}")
+  expect tab.is_visible("That link is damaged, so it wasn’t opened.")
+  expect saved_house(tab) == two_neighbors()
 }

@@ -1,4 +1,4 @@
-import ./samples { two_cars, two_neighbors }
+import ./samples { two_cars, two_neighbors, with_cars }
 
 fn labels(shelf: [Kept]) -> List<Text> { List.filled_by(shelf.size, at => label_at(shelf, at)) }
 
@@ -70,6 +70,6 @@ test "a named evening from before there were movements is read, and written as i
   house = House([], tuning: :major, policy: :oldest, rings_in_passing: true)
   shelf = json.decode<List<Kept>>(saved)
   expect shelf
-    == [Kept { house: House { ..house, cars: 3, capacity: 2 }, number: 7, name: "Lullaby" }]
+    == [Kept { house: House { ..with_cars(3, house), capacity: 2 }, number: 7, name: "Lullaby" }]
   expect json.encode(shelf) == saved
 }

@@ -149,11 +149,11 @@ fn thread_y(who: Size) -> Int {
 
 // Each car has its own track within a line, so that two can chime together and both be seen.
 fn route_y(car: Int, floor: Floor) -> Int {
-  middle_y(floor) + (2 * car + 1 - composer.house.cars) * chime_radius
+  middle_y(floor) + (2 * car + 1 - composer.shafts) * chime_radius
 }
 
 view Routes() {
-  for car in 0..composer.house.cars {
+  for car in 0..composer.shafts {
     points = List
       .filled_by(player.passage.length(), at => player.passage.from + at)
       .map(minute => "{x_of(minute)},{route_y(car, composer.scenes[minute].cars[car].floor)}")

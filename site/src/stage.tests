@@ -1,7 +1,7 @@
 import test_tabs { css }
 import ./house { House }
 import ./pages { attribute, initials, loop_seven_to_eight, open_house, press_movement }
-import ./samples { change_of_key, two_cars, two_neighbors }
+import ./samples { change_of_key, two_cars, two_neighbors, with_cars }
 
 with test_tabs
 
@@ -86,7 +86,7 @@ test "Ada is drawn inside the car or the room that she's in, and counted there" 
 }
 
 test "each car has its own route, on its own track of each line" {
-  tab = open_house(House { ..two_neighbors(), cars: 2, capacity: 1 })
+  tab = open_house(House { ..with_cars(2, two_neighbors()), capacity: 1 })
   tab.click("Bruno")
   tab.type("Comes home", "10")
   expect attribute(tab, ".route-0", "points").contains(" 50,297 ")

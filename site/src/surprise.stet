@@ -31,10 +31,7 @@ pub fn surprise_house(seed: Int) -> House {
   tuning = Tuning.all[rng.below(Tuning.all.size)]
   policy = Policy.all[rng.below(Policy.all.size)]
   cars = 2 + rng.below(2)
-  House {
-    ..House(residents, tuning: tuning, policy: policy, rings_in_passing: rng.chance(0.3)),
-    cars,
-  }
+  House(residents, tuning: tuning, policy: policy, rings_in_passing: rng.chance(0.3), cars: cars)
 }
 
 // A party's hosts stay at home for it, and about half of their neighbors come.

@@ -1,5 +1,7 @@
 import ./evening { play_out }
-import ./house { Capacity, CarCount }
+import ./house { Capacity }
+import ./movement { CarCount }
+import ./samples { with_cars }
 import ./score { write_score }
 
 test "in a surprise, everyone is heard and gets to bed" (seed: Int) {
@@ -15,7 +17,7 @@ test "whoever the score blames for a chime gets on or off there" (
   cars: CarCount,
   capacity: Capacity,
 ) {
-  house = House { ..surprise_house(seed), cars, capacity }
+  house = House { ..with_cars(cars, surprise_house(seed)), capacity }
   scenes = play_out(house)
   for note in write_score(house, scenes).filter(it => it.voice == :chime) {
     (before, after) =

@@ -209,7 +209,7 @@ test "a time that's just outside the looped movement can't be taken hold of" {
 test "only a visit that has a warning is marked, until that's put right" {
   guest = Resident(0, 3, Schedule { times: [10, 35, 50, 60, 100, 300], hosts: [5, 5] })
   host = Resident(1, 5, Schedule { times: [20, 90] })
-  tab = open_house(House { ..House([guest, host], tuning: :major), cars: 1 })
+  tab = open_house(House([guest, host], tuning: :major, cars: 1))
   tab.click("Bruno")
   expect attribute(tab, ".troubled", "data-tip") == "Visits floor 5 from 7:00 to 7:40"
   expect tab.name_of(css(".sign")) == "Warning: From 7:30, nobody on floor 5 is up to let Ada in."

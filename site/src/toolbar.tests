@@ -2,7 +2,7 @@ import codec
 import json
 import test_tabs { css, open_blank_tab, open_tab, wait }
 import ./pages { open_house, saved_house, shown_house }
-import ./samples { two_neighbors, under }
+import ./samples { two_neighbors, under, with_cars }
 
 with test_tabs
 
@@ -42,7 +42,7 @@ test "two tabs keep each other's changes, and Undo can't erase them" {
   other = open_tab("/")
   tab.click("Cars: 3")
   other.click("Oldest call")
-  expect saved_house(tab) == under(:oldest, House { ..two_neighbors(), cars: 3 })
+  expect saved_house(tab) == under(:oldest, with_cars(3, two_neighbors()))
   expect tab.is_disabled("Undo") and other.is_enabled("Undo")
 }
 
