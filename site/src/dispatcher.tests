@@ -49,9 +49,9 @@ test "the controls show and change the clock's movement, and say which" {
   which = "Movement 2, 8:00 to 10:00"
   expect tab.texts(css(".scope")) == [which, "The whole evening", which]
   expect movements(tab) == [
-    "1 · 6:00 Sweep Pentatonic",
-    "2 · 8:00 Nearest call Whole tones",
-    "3 · 10:00 Sweep Pentatonic",
+    "1 · 6:00 Sweep Pentatonic 1 car",
+    "2 · 8:00 Nearest call Whole tones 1 car",
+    "3 · 10:00 Sweep Pentatonic 1 car",
   ]
   expect saved_house(tab).movements.all.map(it => it.settings.rings_in_passing)
     == [false, true, false]

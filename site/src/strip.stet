@@ -53,6 +53,7 @@ view Card(at: Size, movement: Movement) {
     <b>"{at + 1} · {clock_time(movement.start)}"</b>
     <span>{movement.settings.policy.label}</span>
     <span>{movement.settings.tuning()?.label else "Own tuning"}</span>
+    <span class="cars">{movement.settings.cars.with_noun("car", "cars")}</span>
   </button>
 }
 

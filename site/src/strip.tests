@@ -1,16 +1,21 @@
+import codec
+import json
 import test_tabs { BrowserTab, css, open_tab }
+import ./evening { play_out }
 import ./examples { Example }
+import ./music { Beat, beats_of }
 import ./pages {
   evenings_on_offer, movements, open_house, press_movement, saved_house, shown_house, split_at,
 }
-import ./samples { change_of_key, eight_movements }
+import ./samples { change_of_key, duet_solo_duet, eight_movements, with_cars }
 
 with test_tabs
 
 test "splitting the supper changes no note, and each split is one step of Undo" {
   tab = open_tab("/")
   split_at(tab, [120, 240])
-  expect movements(tab) == ["1 · 6:00", "2 · 8:00", "3 · 10:00"].map(it => "{it} Sweep Major scale")
+  expect movements(tab)
+    == ["1 · 6:00", "2 · 8:00", "3 · 10:00"].map(it => "{it} Sweep Major scale 2 cars")
   expect tab.has_text(css(".tally"), "has 103 chimes")
     and tab.has_text(css(".tally"), "and 22 held")
   tab.click("Undo")
@@ -34,7 +39,7 @@ test "pressing a movement moves the clock to its start" {
   tab = open_house(change_of_key())
   press_movement(tab, 2)
   expect tab.texts(css(".clock")) == ["8:00 pm"]
-  expect tab.texts(css(".movement[aria-current=true]")) == ["2 · 8:00 Sweep Own tuning"]
+  expect tab.texts(css(".movement[aria-current=true]")) == ["2 · 8:00 Sweep Own tuning 1 car"]
 }
 
 test "any movement but the first can be joined to the one before" {
@@ -42,7 +47,7 @@ test "any movement but the first can be joined to the one before" {
   expect tab.is_disabled("Join to previous")
   tab.type("Time", "180")
   tab.click("Join to previous")
-  expect movements(tab) == ["1 · 6:00 Sweep Major scale"]
+  expect movements(tab) == ["1 · 6:00 Sweep Major scale 1 car"]
   expect tab.has_text(css(".tally"), "and 3 held") and tab.texts(css(".clock")) == ["9:00 pm"]
   tab.click("Undo")
   expect saved_house(tab) == change_of_key() and tab.is_disabled("Undo")
@@ -56,6 +61,53 @@ test "movements outlast a reload, are in the link, and are kept" {
   tab.click("Surprise me")
   tab.reload()
   expect evenings_on_offer(tab) == [change_of_key()]
+}
+
+fn cars(tab: BrowserTab) -> Text { tab.texts(css(".movement .cars")).join(", ") }
+
+fn music(tab: BrowserTab) -> List<Beat> { beats_of(saved_house(tab), play_out(saved_house(tab))) }
+
+test "a join keeps the earlier movement's cars, until Undo" {
+  tab = open_house(duet_solo_duet())
+  tab.type("Time", "90")
+  tab.click("Join to previous")
+  expect cars(tab) == "2 cars, 2 cars"
+  for story in ["7:12 · F4 · Dev rides car 2 home", "8:11 · G4 · Femi rides car 2 home"] {
+    expect tab.count(css(".chime[data-tip^='{story}']")) == 1
+  }
+
+  tab.click("Undo")
+  expect cars(tab) == "2 cars, 1 car, 2 cars" and tab.is_disabled("Undo")
+}
+
+// sharing.tests shows that this is the very link that the page used to write.
+test "three cars for the suite's last movement change nothing earlier, and a split copies them" {
+  tab = open_tab("/#{codec.base64_url(json.encode(Example.suite.house()))}")
+  expect cars(tab) == "1 car, 1 car, 1 car"
+  solo = music(tab)
+  tab.type("Time", "270")
+  tab.click("Cars: 3")
+  trio = music(tab)
+  expect cars(tab) == "1 car, 1 car, 3 cars" and tab.has_text(css(".tally"), "has 65 chimes")
+  expect trio[..240] == solo[..240]
+  split_at(tab, [300])
+  expect cars(tab) == "1 car, 1 car, 3 cars, 3 cars" and music(tab) == trio
+}
+
+test "each movement's cars outlast a reload, are in the link, and are kept" {
+  tab = open_house(with_cars(2, duet_solo_duet()))
+  press_movement(tab, 2)
+  tab.click("Cars: 1")
+  tab.reload()
+  expect cars(tab) == "2 cars, 1 car, 2 cars"
+
+  tab.click("Copy link")
+  link = tab.copied() else panic("nothing was copied")
+  expect cars(open_tab("/#{link.cut('#').1 else ""}", browser: "friend")) == "2 cars, 1 car, 2 cars"
+
+  tab.click("Surprise me")
+  tab.reload()
+  expect evenings_on_offer(tab) == [duet_solo_duet()] and cars(tab) == "2 cars, 1 car, 2 cars"
 }
 
 test "an example with nothing changed but a split is kept as my own" {
