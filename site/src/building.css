@@ -26,6 +26,8 @@
 .car-number { fill: #e6cf9b; font-size: 10px; text-anchor: middle }
 .cab { fill: #3f4a6b; stroke: #c9ab6c; stroke-width: 1.5; transition: fill 0.6s, filter 0.6s }
 .open .cab { fill: #fff6dc; filter: drop-shadow(0 0 9px #ffe7a8); transition: none }
+.parked .cab { fill: #1b1c33; stroke: #938cb3; stroke-dasharray: 4 3 }
+.parking-sign { fill: #b3b0d1; font-size: 18px; font-weight: 700; text-anchor: middle }
 .arrow { fill: #ffd98a }
 
 .person { fill: oklch(0.76 0.15 var(--hue)); stroke: #191427; stroke-width: 1 }

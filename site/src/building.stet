@@ -31,7 +31,8 @@ pub view Building() {
       />
     }
     for number, car in player.scene.cars[..composer.shafts] key number {
-      <Elevator number={number} car={car}/>
+      is_parked = player.scene.is_parked(composer.house, player.minute, number)
+      <Elevator number={number} car={car} is_parked={is_parked}/>
     }
     for who, resident in composer.house.residents {
       <Person resident={resident} figure={@figures[who]}/>
@@ -110,7 +111,7 @@ view Room(floor: Apartment, door: Int, is_on: Bool) {
   </g>
 }
 
-view Elevator(number: Int, car: Car) {
+view Elevator(number: Int, car: Car, is_parked: Bool) {
   <g transform="translate({shaft_x(number)} 0)">
     <rect class="shaft" y={roof_y} width={car_width} height={ground_y - roof_y - 3}/>
     <path class="cable" d="M {car_width / 2} {roof_y} V {ground_y - 3}"/>
@@ -119,10 +120,14 @@ view Elevator(number: Int, car: Car) {
     <g
       class="car"
       class.open={car.activity is :stopped(_)}
+      class.parked={is_parked}
       data-floor={car.floor}
       style.translate="0 {ceiling_y(car.floor) + 2}px"
     >
       <rect class="cab" width={car_width} height={room_height} rx="3"/>
+      if is_parked {
+        <text class="parking-sign" x={car_width / 2} y={room_height / 2 + 6}>"P"</text>
+      }
       if car.activity is :moving(_) {
         <path
           class="arrow"

@@ -4,7 +4,9 @@ import ./floors { Apartment, Floor }
 import ./music { is_lit }
 import ./place { Trip }
 import ./resident { Resident }
-import ./samples { duet_solo_duet, from_minute, one_at_a_time, solo_then_trio, under, with_cars }
+import ./samples {
+  busy_duet_then_solo, duet_solo_duet, from_minute, one_at_a_time, solo_then_trio, under, with_cars,
+}
 import ./schedule { Schedule }
 
 // Everyone comes home at 6:00, to a house with one car.
@@ -176,11 +178,8 @@ test "a car that's left out keeps its floor and heading until a movement uses it
   expect play_out(house)[60..120].all(it => it.cars[1] == Car { floor: 6, heading: :up })
 }
 
-// At 7:00 Bruno is riding car 2, and Dev is waiting for it. Esme calls in that minute, and can't
-// join his queue.
 test "a car that's left out finishes the calls that it has, and takes no more" (policy: Policy) {
-  duet = one_at_a_time([(3, 55), (6, 55), (2, 55), (4, 55), (1, 60)], 2)
-  house = from_minute(under(policy, duet), 60, it => it.cars = 1)
+  house = under(policy, busy_duet_then_solo(), from: 60)
   expect chimes(house, car: 1) == ["6:56 0 Bruno", "7:03 6 Bruno", "7:10 0 Dev", "7:15 4 Dev"]
   expect chimes(house).last() == "7:12 1 Esme"
 }

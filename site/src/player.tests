@@ -2,9 +2,9 @@ import codec
 import json
 import test_tabs { css, open_tab, wait }
 import ./evening { play_out }
-import ./pages { Listener, loop_seven_to_eight, movements, open_house, press_movement }
+import ./pages { Listener, attribute, loop_seven_to_eight, movements, open_house, press_movement }
 import ./pitch { pitch_name }
-import ./samples { eight_movements, two_cars, two_neighbors, under }
+import ./samples { duet_solo_duet, eight_movements, two_cars, two_neighbors, under }
 import ./speaker { Speaker }
 
 with test_tabs, Speaker = Listener {}
@@ -50,6 +50,19 @@ test "a loop plays what the whole evening does in its minutes, in strict time" {
   for at in 1..times.size {
     expect (times[at] - times[at - 1] - 1.0 / 6.0).abs() < 0.000001
   }
+}
+
+test "a parked car stays where it is, and is silent, in every round of a loop" {
+  set_time_limit(120s)
+  tab = open_house(duet_solo_duet())
+  press_movement(tab, 2)
+  for label in [loop_switch, "Play"] { tab.click(label) }
+  for _ in 0..21 {
+    wait(1s)
+    expect attribute(tab, ".parked", "data-floor") == "6"
+  }
+
+  expect beats().flat_map(beat => beat.chimes).map(it => it.car) == List.filled(9, 0)
 }
 
 test "pressing another movement loops that one, from its first beat" {

@@ -92,6 +92,13 @@ pub fn duet_solo_duet() -> House {
   from_minute(from_minute(house, 60, it => it.cars = 1), 120, it => it.cars = 2)
 }
 
+// There are two cars, and one from 7:00. By then Bruno is riding car 2, and Dev is waiting for it.
+// Esme calls in that minute.
+pub fn busy_duet_then_solo() -> House {
+  duet = one_at_a_time([(3, 55), (6, 55), (2, 55), (4, 55), (1, 60)], 2)
+  from_minute(duet, 60, it => it.cars = 1)
+}
+
 // As many residents and cars as a house can have, all of them busy.
 pub fn full_house() -> House {
   var house = House([], rings_in_passing: true, cars: 3)

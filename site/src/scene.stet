@@ -137,6 +137,13 @@ pub fn Scene.new(house: House) -> Scene {
   }
 }
 
+// A car that this minute's movement leaves out is parked once it has finished its calls.
+pub fn Scene.is_parked(self, house: House, minute: Minute, car: Size) -> Bool {
+  require car < @cars.size
+
+  car >= house.settings_at(minute).cars and @cars[car].activity == :resting
+}
+
 pub fn riders(places: [Place], car: Int) -> Int {
   claim result == places.count(place => place is :riding(trip) and trip.car == car)
 

@@ -1,5 +1,5 @@
 // The score, drawn with a line for each floor and time running to the right.
-import ./clock { clock_time, first_hour, whole_evening }
+import ./clock { Span, clock_time, first_hour, whole_evening }
 import ./composer
 import ./floors { Floor, lobby, top_floor }
 import ./layout {
@@ -154,11 +154,28 @@ fn route_y(car: Int, floor: Floor) -> Int {
 
 view Routes() {
   for car in 0..composer.shafts {
-    points = List
-      .filled_by(player.passage.length(), at => player.passage.from + at)
-      .map(minute => "{x_of(minute)},{route_y(car, composer.scenes[minute].cars[car].floor)}")
-    <polyline class="route route-{car}" points={points.join(" ")}/>
+    for i, shift in shifts(car) key i {
+      points = List
+        .filled_by(shift.length(), at => shift.from + at)
+        .map(minute => "{x_of(minute)},{route_y(car, composer.scenes[minute].cars[car].floor)}")
+      <polyline class="route route-{car}" points={points.join(" ")}/>
+    }
   }
+}
+
+// The stretches of the passage in which a car isn't parked.
+fn shifts(car: Size) -> List<Span> {
+  var found = List<Span>()
+  for minute in player.passage.from..player.passage.until {
+    if composer.scenes[minute].is_parked(composer.house, minute, car) { continue }
+    if found.last()?.until == minute {
+      found[found.size - 1].until += 1
+    } else {
+      found.push(Span { from: minute, until: minute + 1 })
+    }
+  }
+
+  found
 }
 
 view Chimes() {

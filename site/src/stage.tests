@@ -1,7 +1,10 @@
-import test_tabs { css }
+import test_tabs { BrowserTab, css }
 import ./house { House }
 import ./pages { attribute, initials, loop_seven_to_eight, open_house, press_movement }
-import ./samples { change_of_key, two_cars, two_neighbors, with_cars }
+import ./samples {
+  busy_duet_then_solo, change_of_key, duet_solo_duet, solo_then_trio, two_cars, two_neighbors,
+  with_cars,
+}
 
 with test_tabs
 
@@ -140,4 +143,40 @@ test "on a phone, the score's lines are named for each movement's pitches" {
   tab = open_house(change_of_key())
   tab.resize(390, 800)
   expect tab.texts(css(".line-name[y='322']")) == ["E4", "E♭4", "E♭4"]
+}
+
+test "the house shows every shaft all evening, and marks the cars that are parked" {
+  tab = open_house(solo_then_trio())
+  tab.type("Time", "30")
+  expect tab.count(css(".shaft")) == 3 and tab.texts(css(".car")) == ["", "P", "P"]
+  expect tab.count(css(".parked[data-floor='0']")) == 2
+  tab.type("Time", "60")
+  expect tab.texts(css(".car")) == ["", "", ""] and tab.count(css(".parked")) == 0
+}
+
+// The first and last point of each piece of car 2's route.
+fn second_route(tab: BrowserTab) -> List<Text> {
+  List.filled_by(tab.count(css(".route-1")), at => {
+    piece = attribute(tab, ":nth-child({at + 1} of .route-1)", "points").words().list()
+    "{piece[0]} to {piece[piece.size - 1]}"
+  })
+}
+
+test "a parked car draws no route" {
+  tab = open_house(duet_solo_duet())
+  expect second_route(tab) == ["10,443 to 128,179", "250,179 to 728,223"]
+  expect tab.count(css(".route-0")) == 1
+  press_movement(tab, 2)
+  tab.click("Loop this movement")
+  expect second_route(tab) == [] and tab.count(css(".route-0")) == 1
+}
+
+test "a car that's left out keeps its look and its route until it has finished its calls" {
+  tab = open_house(busy_duet_then_solo())
+  for (minute, sign) in [("60", ""), ("75", ""), ("76", "P")] {
+    tab.type("Time", minute)
+    expect tab.texts(css(".car")) == ["", sign]
+  }
+
+  expect second_route(tab) == ["10,443 to 160,267"]
 }
