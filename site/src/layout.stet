@@ -50,6 +50,24 @@ pub fn bar_lines(passage: Span) -> List<Int> {
   minutes
 }
 
+// How far a band stops short of a break, on each side of it.
+pub const break_margin = 5
+
+// The left and right of each piece that breaks at those minutes leave of a band or a thread. A
+// short piece gives up only half its width, so that it can still be seen.
+pub fn pieces(passage: Span, shown: Span, breaks: [Int]) -> List<(Int, Int)> {
+  ends: List<Int> =
+    [shown.from] + breaks.filter(it => shown.from < it < shown.until) + [shown.until]
+  List.filled_by(ends.size - 1, at => {
+    (left, right) = (time_x(passage, ends[at]), time_x(passage, ends[at + 1]))
+    margin = min(break_margin, (right - left) / 2)
+    (
+      if breaks.has(ends[at]) { left + margin } else { left },
+      if breaks.has(ends[at + 1]) { right - margin } else { right },
+    )
+  })
+}
+
 pub fn ceiling_y(floor: Floor) -> Int { roof_y + (top_floor - floor) * floor_height }
 
 pub fn middle_y(floor: Floor) -> Int { ceiling_y(floor) + floor_height / 2 }

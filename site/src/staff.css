@@ -9,6 +9,7 @@
 .playhead { stroke: #fff6dc; stroke-width: 1.5; pointer-events: none }
 
 .held { fill: #ffbe55; opacity: 0.26 }
+.break { stroke: #ffd98a; stroke-width: 2; stroke-linecap: round; pointer-events: none }
 .threads { stroke: oklch(0.76 0.15 var(--hue) / 0.75); stroke-width: 2 }
 
 .route { fill: none; stroke: #dcd8ff; stroke-linejoin: round; opacity: 0.42; pointer-events: none }

@@ -3,7 +3,7 @@ import ./clock { Span, clock_time, first_hour, whole_evening }
 import ./composer
 import ./floors { Floor, lobby, top_floor }
 import ./layout {
-  ceiling_y, floor_height, ground_y, middle_y, minute_at, passage_width, roof_y, score_width,
+  break_margin, ceiling_y, floor_height, ground_y, middle_y, minute_at, passage_width, roof_y, score_width,
   stage_height, time_x,
 }
 import ./pitch { pitch_name }
@@ -114,13 +114,16 @@ fn describe(note: Note) -> Text {
 
 // A window's note is a band, with a thread in it for each person who's keeping it lit.
 view Windows() {
+  live breaks = List.filled_by(top_floor + 1, floor => pitch_changes(floor))
+
   for i, note in composer.notes.filter(it => it.voice == :window) key i {
     shown = player.passage.overlap(note.from, note.until) else continue
+    (left, right) = layout.pieces(player.passage, shown, @breaks[note.floor])[0]
     <rect
       class="held"
-      x={x_of(shown.from)}
+      x={left}
       y={middle_y(note.floor) - 15}
-      width={x_of(shown.until) - x_of(shown.from)}
+      width={right - left}
       height="30"
       rx="5"
       data-tip={describe(note)}
@@ -130,13 +133,36 @@ view Windows() {
     <g class="threads" class.dim={selection.leaves_out([who])} style.--hue="{resident.hue()}">
       for i, stay in stays_at_home(composer.scenes, who) key i {
         shown = player.passage.overlap(stay.from, stay.until) else continue
+        pieces = layout.pieces(player.passage, shown, @breaks[resident.home])
         <path
-          d="M {x_of(shown.from)} {thread_y(who)} H {x_of(shown.until)}"
+          d={pieces.map(((left, right)) => "M {left} {thread_y(who)} H {right}").join(" ")}
           data-tip="{clock_time(stay.from)} to {clock_time(stay.until)} · {resident.name} is home"
         />
       }
     </g>
   }
+  for floor, minutes in @breaks key floor {
+    for minute in minutes {
+      <path
+        class="break"
+        d="M {x_of(minute) - break_margin} {middle_y(floor) - 15} v 30 m {2 * break_margin} 0 v -30"
+      />
+    }
+  }
+}
+
+// The minutes within the passage at which one of a floor's held notes gives way to another.
+fn pitch_changes(floor: Floor) -> List<Int> {
+  held = composer.notes.filter(it => it.voice == :window and it.floor == floor)
+  var minutes = List<Int>()
+  for at in 1..held.size {
+    from = held[at].from
+    if held[at - 1].until == from and player.passage.from < from < player.passage.until {
+      minutes.push(from)
+    }
+  }
+
+  minutes
 }
 
 // A household's threads are spread evenly about the middle of its line.

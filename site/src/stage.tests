@@ -1,9 +1,10 @@
 import test_tabs { BrowserTab, css }
+import ./clock { Minute }
 import ./house { House }
 import ./pages { attribute, initials, loop_seven_to_eight, open_house, press_movement }
 import ./samples {
-  busy_duet_then_solo, change_of_key, duet_solo_duet, solo_then_trio, two_cars, two_neighbors,
-  with_cars,
+  busy_duet_then_solo, change_of_key, duet_solo_duet, from_minute, one_at_a_time, solo_then_trio,
+  two_cars, two_neighbors, with_cars,
 }
 
 with test_tabs
@@ -179,4 +180,44 @@ test "a car that's left out keeps its look and its route until it has finished i
   }
 
   expect second_route(tab) == ["10,443 to 160,267"]
+}
+
+// Ada arrives at that minute, and Bruno at 6:00. From 8:00, Ada's floor 3 is E♭4.
+fn flat_third(arrival: Minute) -> House {
+  from_minute(one_at_a_time([(3, arrival), (5, 0)], 2), 120, it => it.pitches[3] = 63)
+}
+
+fn band(tab: BrowserTab, tip: Str) -> List<Text> {
+  ["x", "width"].map(name => attribute(tab, ".held[data-tip*='{tip}']", name))
+}
+
+// 8:00 is at x = 250.
+test "a band and its threads break where its pitch changes, and no other does" {
+  tab = open_house(flat_third(0))
+  expect band(tab, "Ada lights") == ["20", "225"] and band(tab, "Ada keeps") == ["255", "355"]
+  expect attribute(tab, "[data-tip$='Ada is home']", "d") == "M 20 304 H 245 M 255 304 H 610"
+  expect attribute(tab, ".break", "d") == "M 245 289 v 30 m 10 0 v -30"
+  expect band(tab, "Bruno lights") == ["24", "586"]
+  expect attribute(tab, "[data-tip$='Bruno is home']", "d") == "M 24 216 H 610"
+}
+
+test "a note that lasts a minute before a break still has a band and a thread" {
+  tab = open_house(flat_third(109))
+  expect band(tab, "7:59 · E4") == ["248", "1"]
+  expect attribute(tab, "[data-tip$='Ada is home']", "d") == "M 248 304 H 249 M 255 304 H 610"
+}
+
+test "there's no break where a window lights up with its new pitch, or at a loop's edge" {
+  late = open_house(flat_third(110))
+  expect late.count(css(".break")) == 0 and band(late, "8:00 · E♭4") == ["250", "360"]
+  late.close()
+
+  tab = open_house(flat_third(0))
+  tab.click("Loop this movement")
+  for number in [1, 2] {
+    press_movement(tab, number)
+    expect tab.count(css(".break")) == 0
+  }
+
+  expect band(tab, "Ada keeps") == ["10", "540"]
 }
