@@ -1,5 +1,7 @@
 // Plays out a house's whole evening. The picture, the score and the sound all come from this.
 import ./clock { Minute, evening_minutes }
+import ./dispatch { Car }
+import ./floors { lobby }
 import ./house { House }
 import ./movement { most_cars }
 import ./scene { Scene, has_no_call_after, riders, shuts_out_no_oldest_call }
@@ -20,6 +22,42 @@ pub fn play_out(house: House) -> List<Scene> {
   claim every scene in result {
     every place in scene.places {
       if place.trip() is some(trip) { trip.car < house.shafts() }
+    }
+  }
+
+  // Everyone's car is one of those of the minute in which they sent for it.
+  claim every scene in result {
+    every place in scene.places {
+      if place.trip() is some(trip) { trip.car < house.settings_at(trip.since).cars }
+    }
+  }
+
+  // A car is parked exactly when its movement leaves it out and it has finished its calls.
+  claim every car in 0..most_cars {
+    result[0].cars[car] == Car { floor: lobby }
+      and result[0].is_parked(house, 0, car) == (car >= house.settings_at(0).cars)
+  }
+
+  claim every minute in 1..result.size {
+    every car in 0..most_cars {
+      result[minute].is_parked(house, minute, car)
+        == (car >= house.settings_at(minute).cars and not result[minute - 1].has_use_for(car))
+    }
+  }
+
+  // Nobody is left waiting for a parked car or shut inside it, and it keeps its floor and heading.
+  claim every minute, scene in result {
+    every car in 0..most_cars {
+      if scene.is_parked(house, minute, car) { not scene.has_use_for(car) }
+    }
+  }
+
+  claim every minute in 1..result.size {
+    every car in 0..most_cars {
+      (before, after) = (result[minute - 1].cars[car], result[minute].cars[car])
+      if result[minute].is_parked(house, minute, car) {
+        after.floor == before.floor and after.heading == before.heading
+      }
     }
   }
 

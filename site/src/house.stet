@@ -110,6 +110,9 @@ pub fn House.settings_at(self, minute: Minute) -> read Settings { @movements.set
 
 // The evening's largest number of cars.
 pub fn House.shafts(self) -> CarCount {
+  claim every minute: Minute { @settings_at(minute).cars <= result }
+  claim any movement in @movements.all { movement.settings.cars == result }
+
   @movements.all.map(it => it.settings.cars).max() else panic("an evening has a movement")
 }
 

@@ -60,6 +60,10 @@ pub fn beat_at(house: House, scenes: [Scene], minute: Minute) -> Beat {
     }
   }
 
+  // A parked car is silent.
+  claim every chime in result.chimes { not scenes[minute].is_parked(house, minute, chime.car) }
+  claim every pass in result.passes { not scenes[minute].is_parked(house, minute, pass.car) }
+
   // Nothing sounds twice, and a still house makes no sound at all.
   claim result.has_no_repeats()
   claim if scenes[minute].is_still() { result == Beat {} }

@@ -61,6 +61,11 @@ pub spec fn Scene.passes_nobody_over(self, before: Scene, car: Size) -> Bool {
   }
 }
 
+// Someone is waiting for this car or riding in it.
+pub spec fn Scene.has_use_for(self, car: Int) -> Bool {
+  any place in @places { place.trip() is some(trip) and trip.car == car }
+}
+
 spec fn Scene.needs_stop(self, who: Size, car: Int, floor: Floor) -> Bool {
   match @places.get(who) {
     some(:waiting(trip)) => trip.car == car and trip.from == floor
@@ -191,6 +196,23 @@ pub fn Scene.next(self, house: House, minute: Minute) -> Scene {
   proved require @is_of(house)
   claim result.follows(self, house, minute)
 
+  // Whoever sends for a car picks one of this minute's, and nobody else changes cars.
+  claim every who, place in result.places {
+    if place.trip() is some(trip) {
+      if @places[who].trip() is some(earlier) {
+        trip == earlier
+      } else {
+        trip.since == minute and trip.car < house.settings_at(minute).cars
+      }
+    }
+  }
+
+  // A car is parked exactly when this movement leaves it out and nobody needs it any more.
+  claim every car in 0..most_cars {
+    result.is_parked(house, minute, car)
+      == (car >= house.settings_at(minute).cars and not @has_use_for(car))
+  }
+
   // No car sits idle with someone shut inside it.
   claim every place in @places {
     if place is :riding(trip) and trip.car < most_cars {
@@ -249,6 +271,7 @@ pub fn Scene.next(self, house: House, minute: Minute) -> Scene {
   // A car that this movement leaves out gets no new calls, but still answers those that it has.
   (policy, car_count) = (house.settings_at(minute).policy, house.settings_at(minute).cars)
   cars = List.filled_by(@cars.size, car => drive(policy, @calls_for(car), @cars[car]))
+  proof only_unused_cars_rest(self, cars, policy)
   var places = @before_boarding(house.residents, cars, car_count, minute)
   proof only_boarding_shuts_out(@places, places, @capacity, minute)
   @board(edit places, cars, policy)
@@ -265,6 +288,19 @@ fn Scene.before_boarding(
   car_count: Size,
   minute: Minute,
 ) -> List<Place> {
+  proved require residents.size == @places.size
+  claim result.size == @places.size and is_within_capacity(result, @capacity)
+  claim every who, resident in residents {
+    (before, after) = (@places[who], result[who])
+    match before {
+      :waiting(_) => after == before
+      :riding(trip) => after == ride(trip, resident.home, cars)
+      else => after is not :riding(_)
+        and keeps_to(resident.schedule.plan_at(minute), minute, before, after, resident.home)
+        and if after is :waiting(trip) { trip.car < car_count }
+    }
+  }
+
   var places = @places
   for who, resident in residents {
     places[who] = match @places[who] {
@@ -324,6 +360,23 @@ proof fn oldest_call_is_answered(before: Scene, after: Scene, policy: Policy) {
         }
       }
     }
+  }
+}
+
+// A car that doesn't hear someone is full, and so it hears a rider.
+proof fn only_unused_cars_rest(before: Scene, cars: [Car], policy: Policy) {
+  require cars.size == before.cars.size
+  require every at, car in cars { obeys(policy, before.calls_for(at), before.cars[at], car) }
+  claim every at, car in cars { (car.activity == :resting) == not before.has_use_for(at) }
+
+  prove every at, car in cars {
+    if car.activity == :resting {
+      every who in 0..before.places.size { before.call_from(who, at) is none }
+    }
+  }
+
+  prove every at, car in cars {
+    if car.activity == :resting { riders(before.places, at) == 0 }
   }
 }
 
@@ -469,6 +522,8 @@ fn follow_plan(
 // People join a queue on their floor until it would fill a car, since it takes a carful to play a
 // scale. Otherwise they send for the car that has the least to do.
 fn choose_car(floor: Floor, others: [Place], car_count: Size, capacity: Capacity) -> Size {
+  claim result < car_count
+
   cars: List<Size> = List.filled_by(car_count, car => car)
   best = cars.min_by(car => {
     queue =

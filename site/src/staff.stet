@@ -3,8 +3,8 @@ import ./clock { Span, clock_time, first_hour, whole_evening }
 import ./composer
 import ./floors { Floor, lobby, top_floor }
 import ./layout {
-  break_margin, ceiling_y, floor_height, ground_y, middle_y, minute_at, passage_width, roof_y, score_width,
-  stage_height, time_x,
+  break_margin, ceiling_y, floor_height, ground_y, middle_y, minute_at, passage_width, roof_y,
+  score_width, stage_height, time_x,
 }
 import ./pitch { pitch_name }
 import ./player
