@@ -368,16 +368,6 @@ proof fn only_unused_cars_rest(before: Scene, cars: [Car], policy: Policy) {
   require cars.size == before.cars.size
   require every at, car in cars { obeys(policy, before.calls_for(at), before.cars[at], car) }
   claim every at, car in cars { (car.activity == :resting) == not before.has_use_for(at) }
-
-  prove every at, car in cars {
-    if car.activity == :resting {
-      every who in 0..before.places.size { before.call_from(who, at) is none }
-    }
-  }
-
-  prove every at, car in cars {
-    if car.activity == :resting { riders(before.places, at) == 0 }
-  }
 }
 
 // Those who were waiting get into the cars that have stopped for them, for as long as there's room.
