@@ -13,6 +13,12 @@ It's written in Stet, whose pages are experimental, and has only been tried in C
     stet test --scripts # also tries the built page's sound, colors and storage
     stet release        # writes site/dist, to be served at the top of a site
 
+## Open question
+
+Should a car that a movement leaves out still fetch people who had already sent for it? It does
+today, so it may chime well into a solo (see "Their cars"). Sending them to another car would park it
+sooner, but then people would change cars, which they never do now.
+
 ## Using it
 
 - Press **Play**, or Space while no control has the focus. Drag along the score to move the clock.
@@ -160,9 +166,11 @@ panics.
 | Rule | What's proved | Where |
 |-|-|-|
 | Every resident is in exactly one place | Each has one place, and changes floors only by getting into one of the house's cars that has stopped at their floor, and out where it stops. | evening.stet, place.stet |
-| Every minute belongs to exactly one movement | There are one to eight, from six to midnight, each at least 15 minutes long. Each minute is in just one, and the policy, pitches and ringing in the rows below are that one's. | movement.stet |
+| Every minute belongs to exactly one movement | There are one to eight, from six to midnight, each at least 15 minutes long. Each minute is in just one, and the policy, pitches, ringing and cars in the rows below are that one's. | movement.stet |
 | Edits of movements do what they say | A split starts a movement at its minute, and is refused, changing nothing, exactly when it would break a limit. A join removes just that movement. Moving a start changes nothing else, and stops short only at the 15-minute limit. New settings go to just that movement's minutes. | movement.stet |
 | Splitting changes no note, and settings change nothing earlier | After a split, every minute has the same scene and beat. After a change to a movement's settings, so does every minute before its start. | sameness.stet |
+| People call only their movement's cars | Whoever sends for a car picks one of that minute's, and keeps it until their trip is over. The number of shafts is the largest of the movements' numbers of cars, and nobody waits for or rides in a car that has none. | evening.stet, scene.stet, house.stet |
+| A parked car never moves or sounds, and nobody sends for it | Every car begins in the lobby. A car is parked in just those minutes when the movement leaves it out, and nobody was waiting for it or riding in it the minute before. Then it keeps its floor and heading, has no chime or passing note, and has nobody waiting for it or shut inside it. | evening.stet, scene.stet, music.stet |
 | No car exceeds its capacity | A car never has more riders than the house allows. | evening.stet, scene.stet |
 | Each stop follows the policy | A car hears its riders and, unless it's full, everyone who's waiting for it. It stops only for a call that the policy puts first, and otherwise moves toward one. It never stops for someone who doesn't need it there, or rests with a rider inside. | evening.stet, dispatch.stet, scene.stet |
 | Oldest call serves the first caller first | In a minute under Oldest call, a car never moves toward or stops for a call while someone who called that car in an earlier minute is still waiting for it or riding in it. The only exception is a car that was full when Oldest call took over, up to and including its next stop. | evening.stet, scene.stet |
@@ -202,17 +210,21 @@ number or name (shelf.stet). The page calls for a deletion only after a yes to a
   player sounds the whole evening's beat for each of those is tested.
 - **That the score is the same** after a split, or before a movement that's changed, down to its
   stories. The proof of that stops at the scenes and beats.
-- **That movements are saved and shared,** that broken ones are refused, and that older saves, links
-  and examples open as they did.
+- **That an evening with the same number of cars throughout sounds as it used to.** The tests compare
+  checksums of 35 scores with those from before each movement had its own cars.
+- **That movements and their cars are saved and shared,** that broken ones are refused, and that older
+  saves, kept evenings, links and examples open as they did.
 - **The live sound.** test/live-sound.mjs records the built page as it plays. A chime has to come as
   the doors open, and a window has to be silent a quarter of a second after it goes dark, and a beat
   after Pause. It also tries a new pitch, a loop and a phone call. The clock and the call are
   simulated, and no test uses a real sound card.
-- Which car people choose, how a policy breaks a tie, and that people arrive. In an overloaded house
-  they may not, and the timetable then names each missed visit, and whoever isn't home at midnight.
+- Which of a minute's cars people choose, how a policy breaks a tie, and that people arrive. In an
+  overloaded house they may not, and the timetable then names each missed visit, and whoever isn't
+  home at midnight.
 - Each note's story in words, and that whoever a car stops for is among those who get on.
-- What the house, the strip, the score, the timetable and the list of notes show, which visits are
-  marked, and that the controls change the right movement.
+- What the house, the strip, the score, the timetable and the list of notes show, including parked
+  cars, routes and breaks in bands, which visits are marked, and that the controls change the right
+  movement.
 - Editing, dragging, Undo, keys, saving, names and labels of kept evenings, notices of damage,
   links, and that the page doesn't panic.
 

@@ -53,8 +53,8 @@ pub fn bar_lines(passage: Span) -> List<Int> {
 // How far a band stops short of a break, on each side of it.
 pub const break_margin = 5
 
-// The left and right of each piece that breaks at those minutes leave of a band or a thread. A
-// short piece gives up only half its width, so that it can still be seen.
+// Cuts a band or a thread at those minutes, and returns each piece's left and right. A short piece
+// gives up only half its width, so that it can still be seen.
 pub fn pieces(passage: Span, shown: Span, breaks: [Int]) -> List<(Int, Int)> {
   ends: List<Int> =
     [shown.from] + breaks.filter(it => shown.from < it < shown.until) + [shown.until]
