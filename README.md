@@ -159,9 +159,12 @@ Residents and people per car belong to the whole evening.
 
 ## What's proved
 
-These hold for every house, in every minute that the code works out. The proofs stop at the lists of
-scenes, beats and notes. They don't cover playing or drawing those, or say that the code never
-panics.
+For each minute, the page works out a *scene*, which is where every person and car is, and a *beat*,
+which is what should sound. These rules are proved of the scenes, the beats and the score's notes,
+for every house. The proofs don't cover playing or drawing those, or say that the code never panics.
+
+Nor do they say how long anything takes. In a busy house someone may never get home, and a car that a
+movement leaves out may chime for hours before it parks.
 
 | Rule | What's proved | Where |
 |-|-|-|
@@ -169,13 +172,13 @@ panics.
 | Every minute belongs to exactly one movement | There are one to eight, from six to midnight, each at least 15 minutes long. Each minute is in just one, and the policy, pitches, ringing and cars in the rows below are that one's. | movement.stet |
 | Edits of movements do what they say | A split starts a movement at its minute, and is refused, changing nothing, exactly when it would break a limit. A join removes just that movement. Moving a start changes nothing else, and stops short only at the 15-minute limit. New settings go to just that movement's minutes. | movement.stet |
 | Splitting changes no note, and settings change nothing earlier | After a split, every minute has the same scene and beat. After a change to a movement's settings, so does every minute before its start. | sameness.stet |
-| People call only their movement's cars | Whoever sends for a car picks one of that minute's, and keeps it until their trip is over. The number of shafts is the largest of the movements' numbers of cars, and nobody waits for or rides in a car that has none. | evening.stet, scene.stet, house.stet |
-| A parked car never moves or sounds, and nobody sends for it | Every car begins in the lobby. A car is parked in just those minutes when the movement leaves it out, and nobody was waiting for it or riding in it the minute before. Then it keeps its floor and heading, has no chime or passing note, and has nobody waiting for it or shut inside it. | evening.stet, scene.stet, music.stet |
+| People call only their movement's cars | Whoever sends for a car picks one of that minute's, and keeps it until their trip is over. The house has as many shafts as the evening's largest number of cars, and nobody uses a car without a shaft. | evening.stet, scene.stet, house.stet |
+| A parked car never moves or sounds, and nobody sends for it | Every car begins in the lobby. A car is parked exactly when its movement leaves it out and it has finished its calls, so that nobody was waiting for it or riding in it a minute earlier. While it's parked, it keeps its floor and heading, makes no sound, and has nobody waiting for it or shut inside it. | evening.stet, scene.stet, music.stet |
 | No car exceeds its capacity | A car never has more riders than the house allows. | evening.stet, scene.stet |
 | Each stop follows the policy | A car hears its riders and, unless it's full, everyone who's waiting for it. It stops only for a call that the policy puts first, and otherwise moves toward one. It never stops for someone who doesn't need it there, or rests with a rider inside. | evening.stet, dispatch.stet, scene.stet |
 | Oldest call serves the first caller first | In a minute under Oldest call, a car never moves toward or stops for a call while someone who called that car in an earlier minute is still waiting for it or riding in it. The only exception is a car that was full when Oldest call took over, up to and including its next stop. | evening.stet, scene.stet |
-| A stop serves its floor | In the step from one minute to the next, every rider who's bound for the stop's floor gets off. Those who were waiting there for that car get on until it's full, and never ahead of someone who has waited longer. The only seat that's refused is the last, under Oldest call, while someone is waiting who called before both the newcomer and everyone aboard. | scene.stet |
-| People keep to their plans | Everyone is out until their arrival. Anyone who isn't on a trip is where their plan for that minute says, or sends for a car to go there. | evening.stet, place.stet, schedule.stet |
+| A stop serves its floor | When a car stops, every rider who's bound for that floor gets off. Those who called it there in an earlier minute get on until it's full, and never ahead of someone who has waited longer. Only Oldest call turns anyone away from a free seat. It keeps the last one for someone who called before both them and everyone aboard. | scene.stet |
+| People keep to their plans | Everyone is out until their arrival. Someone on a trip finishes it, even if their plan has changed. From the minute after they step out, they're where their plan says, or they send for a car to go there. | evening.stet, place.stet, schedule.stet |
 | People keep their bedtime | Nobody falls asleep early, and nobody wakes. From their bedtime on, someone is up at home only in the minute that they step out of a car, and is asleep in the next. | evening.stet |
 | A window sounds only while somebody is home and awake | A beat's chord has one note for a floor, at its pitch, exactly when one of that floor's residents is home and awake. | music.stet |
 | Elevators chime wherever they stop | A beat has one chime for each stop, with that floor's pitch and its caller, and none anywhere else. If the movement rings in passing, the same goes for each floor that a car reaches and leaves without stopping. Otherwise there are no passing notes. | music.stet |
@@ -189,17 +192,19 @@ That a schedule's times are in order, and that nobody visits their own floor, is
 change, and when a save or a link is read. It's proved that moving one time leaves the others alone,
 and stops short only at another plan or at an end of the evening.
 
-For the list of kept evenings, it's proved that keeping one puts it there, that deleting one removes
-just that one, that renaming changes no house, and that none of these changes another entry's house,
-number or name (shelf.stet). The page calls for a deletion only after a yes to a question
-(app.stet).
+For the list of kept evenings, it's proved that keeping one puts it in the list, that a deletion
+removes at most one entry, and that a renaming changes at most one name. Every other entry keeps its
+house, number and name (shelf.stet). The page deletes only after a yes to a question (app.stet).
+
+It isn't proved that the entry is the one that you chose. If two have the same house, as a tab with
+an older page can leave them, the first is renamed or deleted (REVIEWS.md, bug 2).
 
 ## What's only tested
 
 - **That opening an evening never loses one's own without asking,** with storage full or not, and
-  with other tabs open. So is that the list of kept evenings is saved, and that a deletion goes to
-  the evening that was asked about. test/full-storage.mjs fills a real browser's storage.
-
+  with other tabs open. test/full-storage.mjs fills a real browser's storage.
+- **That the kept evenings are saved,** and that a deletion goes to the one that was asked about,
+  where no two have the same house.
 - **The saved sound.** The tests measure recordings for each car's chime, a passing note, each
   floor's window in both channels, windows that share a pitch, and clipping. A window takes a tenth
   of a second to fade, so they expect its silence one beat after it goes dark, or after midnight.
@@ -218,9 +223,9 @@ number or name (shelf.stet). The page calls for a deletion only after a yes to a
   the doors open, and a window has to be silent a quarter of a second after it goes dark, and a beat
   after Pause. It also tries a new pitch, a loop and a phone call. The clock and the call are
   simulated, and no test uses a real sound card.
-- Which of a minute's cars people choose, how a policy breaks a tie, and that people arrive. In an
-  overloaded house they may not, and the timetable then names each missed visit, and whoever isn't
-  home at midnight.
+- Which of a minute's cars people choose (see REVIEWS.md, bug 1), how a policy breaks a tie, and that
+  people arrive. Where they don't, the timetable names each missed visit, and whoever isn't home at
+  midnight.
 - Each note's story in words, and that whoever a car stops for is among those who get on.
 - What the house, the strip, the score, the timetable and the list of notes show, including parked
   cars, routes and breaks in bands, which visits are marked, and that the controls change the right
