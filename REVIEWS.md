@@ -78,3 +78,72 @@ above them in the timetable.**
 - **Nearest call can keep someone from home all evening, with no warning.** With one car, and eight
   residents who keep visiting between floors 1 and 2, Ada arrives at 6:20 and reaches floor 8 at
   11:59. Her bedtime was 7:00.
+
+## 2027-01-08, of a4233c2
+
+A second look at the same code, in Chromium, where the review above didn't go. I saw four more bugs,
+numbered on from its four. Bug 6 is the one that people are most likely to meet.
+
+### What I tried
+
+- The live sound, on a real-time audio clock. Supper in C kept exact time through midnight, a drag
+  and 70 seconds in a hidden tab, and was silent after Pause. Nothing clipped, live or saved, with
+  24 residents, three cars and every floor at one pitch.
+- Storage that's full, blocked, or full with a damaged save, against edits, links, Rename, "Keep
+  mine", "Open anyway" and a second tab. I filled it with a key of my own. The page alone would need
+  well over 2,000 kept evenings of 24 residents with no visits.
+- Double clicks and taps. None answered "Delete it", even where that appears under the pointer.
+- Space and Ctrl+Z in fields, menus and dialogs, a resident's form through Undo, sliders pushed past
+  their limits, and scrolling by touch from the sliders, the timetable, the ruler and the score.
+- Widths of 320, 720 and 910 pixels, high contrast, and a menu of 60 kept evenings.
+- Not tried: a real phone (touch was emulated), another browser, or a real sound card.
+
+### Bugs
+
+**5. A tab that once failed to save wipes out an evening that another tab has saved since.**
+
+- Input: with storage full, press "Move someone in" in tab A, which says that it couldn't save. In
+  tab B, delete two kept evenings to make room. There, open Night owls, split it, choose three cars
+  and move someone in, all of which is saved. Go back to A, and change People per car.
+- Right: B's evening is kept, or the page asks first. It was saved, there's room for it, and it's
+  the only copy. README.md's limits give up only the edit that couldn't be saved.
+- Seen: both tabs have A's evening, with no notice in either. B's isn't under Evenings or anywhere
+  in storage, and B's Undo is disabled. It came back only when I opened another evening in A,
+  without reloading.
+
+**6. On a phone, scrolling past a resident's form changes their plans.**
+
+- Input: in Supper in C, 390 pixels wide, pick Ada. Swipe straight up to scroll, with the finger
+  landing on the middle of "Goes to bed".
+- Right: the page scrolls, and her bedtime stays at 11:40. A swipe that starts on an arrival, a visit
+  or a movement's start changes nothing.
+- Seen: the page scrolls, and her bedtime becomes 9:51 and is saved. "Comes home" does the same. The
+  form has two sliders in each of several rows, so they're easy to land on.
+
+**7. Once the notice of full storage is dismissed, later edits are lost without a word.**
+
+- Input: with storage full and only Ada in the house, move someone in, and dismiss the notice. Move
+  someone else in, and split the evening. Then delete a kept evening to make room, and reload.
+- Right: README.md says "While storage is full, the page says that an edit couldn't be saved", so
+  the later edits get a notice too. And once there's room, either they're saved or the page says
+  that they still aren't.
+- Seen: no notice after the first. The reload brings back Ada alone, though storage has room by
+  then. Making room saves nothing if the notice is left up either, but then it does stay up.
+
+**8. Delete can promise that the open evening will be kept again, and then it isn't.**
+
+- Input: press Surprise me in tab A. Open tab B, press Surprise me there, and then open the first
+  surprise from Evenings. In A, delete that kept evening. The question says "It stays open, and is
+  kept again if you open another." Say yes, and press Surprise me in A.
+- Right: it's under Evenings again, as the question and README.md both say.
+- Seen: there are no kept evenings.
+
+### For the owner to decide
+
+- **A second Save audio is dropped while the first is at work.** Press it in Supper in C, open Empty
+  house, and press it again. The button looks busy, and one file comes, which isn't the open
+  evening. A busy house took 19 seconds, which is time enough to edit and ask again.
+- **The beat stumbles while a large house is edited.** With 24 residents of eight visits each,
+  dragging a bedtime during play put 22 of 46 gaps between beats out of time. They ran from 34 to
+  328 ms, where a beat is 167. With the processor slowed fourfold, as on a cheap phone, one gap in
+  ten was out in Supper in C with no editing. The tempo held overall.
