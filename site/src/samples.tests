@@ -33,6 +33,9 @@ pub fn with_cars(cars: CarCount, take house: House) -> House {
 
 pub fn cars_of(house: House) -> List<Int> { house.movements.all.map(it => Int(it.settings.cars)) }
 
+// She lives on floor 3, arrives at 7:00 and goes to bed at 11:00.
+pub fn ada_alone() -> House { House([Resident(0, 3, Schedule { times: [60, 300] })]) }
+
 // Ada lives on floor 3, which is E4. She visits Bruno on floor 5, which is G4, and is still there
 // when he goes to bed. The one car stops at these minutes:
 //
