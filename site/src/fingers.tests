@@ -4,14 +4,14 @@ import test_tabs { BrowserTab, css, open_blank_tab }
 import ./clock { Minute }
 import ./house { House }
 import ./pages { saved_house }
-import ./samples { ada_alone }
+import ./samples { ada_alone, from_minute }
 
 with test_tabs
 
-fn open_on_phone(house: House) -> BrowserTab {
+fn open_on_phone(house: House, height: Int = 800) -> BrowserTab {
   tab = open_blank_tab()
   tab.add_touch_screen()
-  tab.resize(390, 800)
+  tab.resize(390, height)
   tab.store(:local, "house", json.encode(house))
   tab.visit("/")
   tab
@@ -53,6 +53,26 @@ fn drag(tab: BrowserTab, lane: Lane, from: Int, to: Int) {
   tab.finger_up()
 }
 
+fn split_at_seven(house: House) -> House {
+  from_minute(house, 60, _ => {})
+}
+
+// The ruler, Ada's row and her form are all in sight at once.
+fn open_everything() -> BrowserTab {
+  tab = open_on_phone(split_at_seven(ada_alone()), height: 2500)
+  tab.tap("Ada")
+  tab
+}
+
+// Where the lane's first handle is, or the slider's thumb.
+fn Lane.minute(self, house: House) -> Minute {
+  match self {
+    :ruler => house.movements.all[1].start
+    :row | :slider("Comes home") => house.residents[0].schedule.arrival()
+    :slider(_) => house.residents[0].schedule.bedtime()
+  }
+}
+
 fn times(tab: BrowserTab) -> List<Minute> { saved_house(tab).residents[0].schedule.times }
 
 test "a drag is a step of Undo apart from the name that was typed before it" {
@@ -65,4 +85,76 @@ test "a drag is a step of Undo apart from the name that was typed before it" {
   expect tab.value("Name") == "Adaline" and times(tab) == [60, 300]
   tab.click("Undo")
   expect saved_house(tab) == ada_alone() and tab.is_disabled("Undo")
+}
+
+type Edit = typing | keys(Text) | finger(Lane) | mouse(Lane) | tap_on_slider | button
+
+const edits: List<Edit> = [
+  :typing,
+  :keys("Goes to bed"),
+  :keys("Start of movement 2"),
+  :finger(:ruler),
+  :finger(:row),
+  :finger(:slider("Goes to bed")),
+  :mouse(:row),
+  :mouse(:slider("Goes to bed")),
+  :tap_on_slider,
+  :button,
+]
+
+// Most of these make several changes on the way.
+fn make(tab: BrowserTab, change: Edit) {
+  house = saved_house(tab)
+  match change {
+    :typing => tab.type("Name", if house.residents[0].name == "Al" { "Bo" } else { "Al" })
+    :keys(target) => for _ in 0..2 { tab.press_in(target, "left") }
+    :finger(lane) => drag(tab, lane, lane.minute(house), elsewhere(lane.minute(house)))
+    :mouse(lane) => {
+      (from, to) = (lane.minute(house), elsewhere(lane.minute(house)))
+      tab.point_at(lane.target(), lane.x_of(tab, from), lane_y)
+      tab.pointer_down()
+      for minute in [(from + to) / 2, to] {
+        tab.point_at(lane.target(), lane.x_of(tab, minute), lane_y)
+      }
+
+      tab.pointer_up()
+    }
+    :tap_on_slider => {
+      lane = Lane.slider("Goes to bed")
+      land(tab, lane, elsewhere(lane.minute(house)))
+      tab.finger_up()
+    }
+    :button => tab.tap("People per car: {house.capacity % 6 + 1}")
+  }
+}
+
+// An hour or so away, in the same half of the evening.
+fn elsewhere(minute: Minute) -> Int {
+  minute / 180 * 180 + if minute % 180 < 90 { 140 } else { 50 }
+}
+
+// Over all of this test's runs, each edit comes directly after each.
+test "every edit is one step of Undo, whichever came before it" {
+  set_time_limit(120s)
+  at = each(0..edits.size)
+  var order: List<Edit> = [edits[at]]
+
+  // More of the same keys would carry on the same edit.
+  if edits[at] is not :typing | :keys(_) { order.push(edits[at]) }
+  for later in edits[at + 1..] { order.extend([later, edits[at]]) }
+
+  tab = open_everything()
+  var earlier = List<House>()
+  for change in order {
+    earlier.push(saved_house(tab))
+    make(tab, change)
+    expect saved_house(tab) != earlier.last()
+  }
+
+  for house in reverse earlier {
+    tab.click("Undo")
+    expect saved_house(tab) == house
+  }
+
+  expect tab.is_disabled("Undo")
 }
