@@ -38,10 +38,12 @@ sooner, but then people would change cars, which they never do now.
 - **Copy link** shares the evening, and **Save audio** makes a WAV file, which takes several seconds,
   or half a minute for the busiest house.
 
+**Undo** goes back 200 steps, and lasts until a reload, or a change in another tab. Each drag is a
+step of its own, as is a tap on a slider, the typing of a name, or a run of keys on one slider.
+
 The browser saves each change. When you open another evening, the one that you were working on is
-kept in the **Evenings** menu. Undo lasts until a reload, or a change in another tab.
-If there's no room to keep it, the page asks first. "Keep mine" or Escape leaves it open, and after
-"Open anyway" only Undo brings it back.
+kept in the **Evenings** menu. If there's no room to keep it, the page asks first. "Keep mine" or
+Escape leaves it open, and after "Open anyway" only Undo brings it back.
 
 **Kept evenings** renames and deletes them, and neither changes the open evening or another entry.
 

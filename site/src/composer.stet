@@ -29,8 +29,12 @@ live other_tabs = storage.watch("house", on.outside_change: note_other_tab())
 
 var history = History<House>.new(max_steps: 200)
 
-// The house as it was when a drag or a burst of typing began, for as long as that goes on.
-var before_gesture: House? = none
+// A run of changes that's one step of Undo. It lasts until it's ended, or until any other change.
+pub type Gesture = drag | typing(ResidentId) | keys_on_time(ResidentId, Size) | keys_on_start(Size)
+
+data OpenStep { gesture: Gesture, before: House }
+
+var open_step: OpenStep? = none
 
 pub live house = @store.value
 pub live has_saved = @store.found is not none
@@ -38,7 +42,7 @@ pub live earlier_evenings = @shelf_store.value
 pub live shafts = @house.shafts()
 pub live scenes = play_out(@house)
 pub live notes = write_score(@house, @scenes)
-pub live can_undo = @history.can_undo() or (@before_gesture is some(before) and before != @house)
+pub live can_undo = @history.can_undo() or (@open_step is some(step) and step.before != @house)
 pub live can_redo = @history.can_redo()
 
 task report_damaged_house {
@@ -117,17 +121,28 @@ fn change_shelf(make_change: fn(edit List<Kept>)) -> Bool {
 
 // Makes a change as one step of Undo.
 pub fn change(make_change: fn(edit House)) {
-  end_gesture()
-  adjust(make_change)
-  end_gesture()
+  changed = after(make_change) else return
+  close_step()
+  @history.record(@house)
+  @store.set(changed)
 }
 
-// Makes a change as part of a gesture, all of which is one step of Undo.
-pub fn adjust(make_change: fn(edit House)) {
-  if @before_gesture is none { @before_gesture = @house }
+// Makes a change as part of a gesture.
+pub fn adjust(gesture: Gesture, make_change: fn(edit House)) {
+  changed = after(make_change) else return
+  if @open_step?.gesture != gesture {
+    close_step()
+    @open_step = OpenStep { gesture, before: @house }
+  }
+
+  @store.set(changed)
+}
+
+// This is none if the house would be just as it is.
+fn after(make_change: fn(edit House)) -> House? {
   var changed = copy @house
   make_change(edit changed)
-  @store.set(changed)
+  if changed == @house { none } else { changed }
 }
 
 // Changes the movement that this minute is in.
@@ -141,22 +156,27 @@ pub fn change_resident(id: ResidentId, make_change: fn(edit Resident)) {
   change(it => it.change_resident(id, make_change))
 }
 
-pub fn adjust_resident(id: ResidentId, make_change: fn(edit Resident)) {
-  adjust(it => it.change_resident(id, make_change))
+pub fn adjust_resident(gesture: Gesture, id: ResidentId, make_change: fn(edit Resident)) {
+  adjust(gesture, it => it.change_resident(id, make_change))
 }
 
-pub fn end_gesture() {
-  if @before_gesture.take() is some(before) and before != @house { @history.record(before) }
+// Another gesture may have taken over by now, and that one goes on.
+pub fn end(gesture: Gesture) {
+  if @open_step?.gesture == gesture { close_step() }
+}
+
+fn close_step() {
+  if @open_step.take() is some(step) and step.before != @house { @history.record(step.before) }
 }
 
 pub fn step_back() {
-  end_gesture()
+  close_step()
   var earlier = copy @house
   if @history.undo(edit earlier) { @store.set(earlier) }
 }
 
 pub fn step_forward() {
-  end_gesture()
+  close_step()
   var later = copy @house
   if @history.redo(edit later) { @store.set(later) }
 }
@@ -164,7 +184,7 @@ pub fn step_forward() {
 // Otherwise Undo would erase what was done in another tab.
 fn forget_history() {
   @history.clear()
-  @before_gesture = none
+  @open_step = none
 }
 
 fn note_other_tab() {

@@ -73,12 +73,12 @@ view Name(resident: Resident) {
 
   fn rename(name: Str) {
     @typed = name
-    composer.adjust_resident(resident.id, it => it.rename(name))
+    composer.adjust_resident(:typing(resident.id), resident.id, it => it.rename(name))
   }
 
   fn finish() {
     @typed = none
-    composer.end_gesture()
+    composer.end(:typing(resident.id))
   }
 
   <label>
@@ -123,6 +123,17 @@ view FloorChoice(label: Str, floor: Apartment, except: Apartment? = none, on.cho
 // `at` is a position in the schedule's times.
 view Time(label: Str, resident: Resident, at: Size) {
   live minute = resident.schedule.times[at]
+  var is_held = false
+
+  fn move(wanted: Int) {
+    gesture: composer.Gesture = if @is_held { :drag } else { :keys_on_time(resident.id, at) }
+    composer.adjust_resident(gesture, resident.id, it => it.schedule.move_time(at, wanted))
+  }
+
+  fn let_go() {
+    @is_held = false
+    composer.end(:drag)
+  }
 
   <label>
     <span>"{label} " <b>{clock_time(@minute)}</b></span>
@@ -133,9 +144,11 @@ view Time(label: Str, resident: Resident, at: Size) {
       min="0"
       max={last_minute}
       value={@minute}
-      on.input={composer.adjust_resident(resident.id, it => it.schedule.move_time(at, value))}
-      on.pointerup={composer.end_gesture()}
-      on.blur={composer.end_gesture()}
+      on.input={move(value)}
+      on.pointerdown={@is_held = true}
+      on.pointerup={let_go()}
+      on.pointercancel={let_go()}
+      on.blur={composer.end(:keys_on_time(resident.id, at))}
     />
   </label>
 }

@@ -29,7 +29,6 @@ pub view Ruler() {
       return
     }
 
-    composer.end_gesture()
     @held = Held { at, start: @movements.all[at].start, pressed_at: minute }
     @as_dragged = @movements
   }
@@ -37,7 +36,7 @@ pub view Ruler() {
   // If something else has changed the movements, such as Undo, that stands and the drag is over.
   fn put(at: Size, start: Int) {
     if @movements != @as_dragged { return let_go() }
-    composer.adjust(house => house.movements.move_start(at, start))
+    composer.adjust(:drag, house => house.movements.move_start(at, start))
     @as_dragged = @movements
   }
 
@@ -50,7 +49,7 @@ pub view Ruler() {
   fn let_go() {
     @held = none
     @pressed = none
-    composer.end_gesture()
+    composer.end(:drag)
   }
 
   fn cancel() {
@@ -91,7 +90,8 @@ view Handle(at: Size) {
     if event.alt or event.ctrl or event.meta { return }
     shift = shift_for(event.key) else return
     event.prevent_default()
-    composer.adjust(house => house.movements.move_start(at, house.movements.all[at].start + shift))
+    wanted = @movements.all[at].start + shift
+    composer.adjust(:keys_on_start(at), house => house.movements.move_start(at, wanted))
   }
 
   start = @movements.all.get(at)?.start else return
@@ -109,7 +109,7 @@ view Handle(at: Size) {
     data-tip="Drag to move this start"
     style.left="{percent(start)}%"
     on.keydown={nudge(event)}
-    on.blur={composer.end_gesture()}
+    on.blur={composer.end(:keys_on_start(at))}
   >
     "{at + 1}"
   </span>

@@ -110,7 +110,7 @@ view Track(resident: Resident, troubles: List<Mishap>) {
   // If something else has changed the resident, such as Undo, that stands and the drag is over.
   fn put(moved: Resident) {
     if not composer.house.residents.has(@as_dragged) { return let_go() }
-    composer.adjust_resident(moved.id, it => it = copy moved)
+    composer.adjust_resident(:drag, moved.id, it => it = copy moved)
     @as_dragged = moved
   }
 
@@ -120,7 +120,7 @@ view Track(resident: Resident, troubles: List<Mishap>) {
 
   fn let_go() {
     @held = none
-    composer.end_gesture()
+    composer.end(:drag)
   }
 
   fn cancel() {
