@@ -2,8 +2,9 @@
 import json
 import test_tabs { BrowserTab, css, open_blank_tab }
 import ./clock { Minute }
+import ./examples { Example }
 import ./house { House }
-import ./pages { saved_house }
+import ./pages { saved_house, shown_house }
 import ./samples { ada_alone, from_minute }
 
 with test_tabs
@@ -157,4 +158,41 @@ test "every edit is one step of Undo, whichever came before it" {
   }
 
   expect tab.is_disabled("Undo")
+}
+
+fn clock(tab: BrowserTab) -> Text { tab.texts(css(".clock")).join("") }
+
+fn first_visits(label: Str) -> Text { css("[aria-label='Visit 1'] [aria-label='{label}']") }
+
+// Lands `across` the target's width, and goes through these distances from there. The page has to
+// scroll.
+fn swipe(tab: BrowserTab, target: Str, across: F64, path: [(F64, F64)]) {
+  // This leaves room above the target for the finger, and below it for the page.
+  tab.hover(target)
+  tab.scroll_by(target, 0.0, tab.bounding_box(target).y - 700.0)
+
+  x = across * tab.bounding_box(target).width
+  tab.finger_down(target, x, lane_y)
+  top = tab.bounding_box(target).y
+  for (right, down) in path { tab.finger_move(target, x + right, lane_y + down) }
+  tab.finger_up()
+  expect tab.bounding_box(target).y != top
+}
+
+test "swiping up from a slider scrolls the page, and changes nothing" {
+  set_time_limit(120s)
+  tab = open_on_phone(Example.supper.house())
+  for target in ["People per car: 2", "Undo", "Ada"] { tab.tap(target) }
+  for slider in [
+    "Goes to bed", "Comes home", first_visits("Sets off"), first_visits("Heads home"), "Time",
+  ] {
+    swipe(tab, slider, 0.5, [(0.0, -80.0)])
+  }
+
+  expect times(tab) == [0, 122, 158, 176, 226, 340]
+  expect clock(tab) == "6:36 pm" and tab.is_disabled("Undo")
+  expect tab.value("Goes to bed") == "340" and tab.value("Time") == "36"
+  tab.click("Redo")
+  tab.reload()
+  expect shown_house(tab) == House { ..Example.supper.house(), capacity: 2 }
 }
