@@ -196,3 +196,58 @@ test "swiping up from a slider scrolls the page, and changes nothing" {
   tab.reload()
   expect shown_house(tab) == House { ..Example.supper.house(), capacity: 2 }
 }
+
+type Swipe = straight | slanting | wobbly
+
+table path_of(swipe: Swipe) -> List<(F64, F64)> {
+  :straight => [(0.0, -80.0)]
+  :slanting => [(50.0, -80.0)]
+  :wobbly   => [(3.0, 0.0), (3.0, -40.0), (-60.0, -80.0)]
+}
+
+test "a scroll leaves everything as it was, wherever it starts and however it wanders" {
+  set_time_limit(120s)
+  path = path_of(Swipe.all[each(0..Swipe.all.size)])
+  var house = split_at_seven(ada_alone())
+  house.change_resident(0, it => it.visit_a_neighbor())
+  tab = open_on_phone(house)
+  for target in ["People per car: 2", "Undo", "Ada"] { tab.tap(target) }
+
+  // The page never writes the space, so this shows even a change that was put back.
+  marked = "{json.encode(house)} "
+  tab.store(:local, "house", marked, is_heard: false)
+
+  // Any slider that's added to the page has to be tried here too.
+  sliders = ["Time", "Comes home", "Goes to bed", "Sets off", "Heads home"]
+  expect tab.count(css("input[type=range]")) == sliders.size
+
+  // The first spot is on the start and the arrival, and the second is on the visit.
+  for target in sliders.map(it => copy it)
+      + [Lane.ruler.target(), Lane.row.target(), css(".sheet")] {
+    for across in [0.17, 0.5] {
+      swipe(tab, target, across, path)
+      expect tab.stored(:local, "house") == marked and clock(tab) == "6:36 pm"
+    }
+  }
+
+  expect sliders.map(it => tab.value(it)) == ["36", "60", "300", "157", "202"]
+  expect tab.is_disabled("Undo") and tab.is_enabled("Redo")
+}
+
+test "a tap or a sideways drag sets a slider, and each is one step of Undo" {
+  tab = open_on_phone(ada_alone())
+  for target in ["Ada", "Goes to bed"] { tab.tap(target) }
+  tapped = times(tab)
+  expect 179 <= tapped[1] <= 180
+  land(tab, :slider("Goes to bed"), 180)
+  slide(tab, :slider("Goes to bed"), 240)
+  expect times(tab) == [60, 240] and tab.value("Goes to bed") == "240"
+  tab.finger_up()
+  for earlier in [tapped, [60, 300]] {
+    tab.click("Undo")
+    expect times(tab) == earlier
+  }
+
+  drag(tab, :slider("Time"), 20, 330)
+  expect clock(tab) == "11:30 pm"
+}
