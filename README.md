@@ -58,6 +58,12 @@ If the saved evening or the kept ones can't be read, a notice says so until it's
 then has Supper in C, or no kept evenings. When it next saves them, it copies the damaged text to
 `house.unread` or `shelf.unread` in the browser's storage.
 
+### By touch
+
+- A touch that becomes a scroll leaves the plans, the clock, Undo and Redo as it found them. A tap or
+  a sideways drag sets a slider.
+- A drag that's interrupted, as by a phone call, is put back.
+
 ## Movements
 
 An evening has one to eight movements, end to end from six to midnight, each at least 15 minutes
@@ -244,9 +250,9 @@ It's all in site/src.
 | What a person composes | house, movement, resident, schedule, pitch, floors, clock, examples, surprise, shelf |
 | What follows from it | dispatch, place, scene, evening, music, score, mishaps, sameness |
 | Sound | synth, speaker, recording, wav |
-| State | composer, player, selection |
+| State | composer, player, selection, hand |
 | Geometry | layout, grip |
-| Views | app, toolbar, organizer, sharing, transport, stage, strip, ruler, building, staff, tuner, dispatcher, timetable, planner, whereabouts, note_list |
+| Views | app, toolbar, organizer, sharing, transport, slider, stage, strip, ruler, building, staff, tuner, dispatcher, timetable, planner, whereabouts, note_list |
 
 The page uses Stet's look, icons, data table, undo, menus, dialog, toasts, tooltips and shortcuts.
 It leaves out these parts, which might seem to fit:

@@ -1,11 +1,12 @@
 // The form for one resident. It can do all that dragging can, with a keyboard.
 import icons { Icon }
-import ./clock { Minute, clock_time, last_minute }
-import ./composer
+import ./clock { Minute, clock_time, whole_evening }
+import ./composer { Gesture }
 import ./floors { Apartment, top_floor }
 import ./resident { Resident }
 import ./schedule { Visit, start_of_visit }
 import ./selection
+import ./slider { Slider }
 import ./whereabouts { Whereabouts }
 
 pub view Planner(resident: Resident) {
@@ -123,32 +124,23 @@ view FloorChoice(label: Str, floor: Apartment, except: Apartment? = none, on.cho
 // `at` is a position in the schedule's times.
 view Time(label: Str, resident: Resident, at: Size) {
   live minute = resident.schedule.times[at]
-  var is_held = false
+  live keys = Gesture.keys_on_time(resident.id, at)
 
-  fn move(wanted: Int) {
-    gesture: composer.Gesture = if @is_held { :drag } else { :keys_on_time(resident.id, at) }
+  fn move(gesture: Gesture, wanted: Minute) {
     composer.adjust_resident(gesture, resident.id, it => it.schedule.move_time(at, wanted))
-  }
-
-  fn let_go() {
-    @is_held = false
-    composer.end(:drag)
   }
 
   <label>
     <span>"{label} " <b>{clock_time(@minute)}</b></span>
-    <input
-      type="range"
+    <Slider
+      class="slider"
       aria-label={label}
       aria-valuetext={clock_time(@minute)}
-      min="0"
-      max={last_minute}
-      value={@minute}
-      on.input={move(value)}
-      on.pointerdown={@is_held = true}
-      on.pointerup={let_go()}
-      on.pointercancel={let_go()}
-      on.blur={composer.end(:keys_on_time(resident.id, at))}
+      minute={@minute}
+      span={whole_evening}
+      on.drag={move(:drag, value)}
+      on.step={move(@keys, value)}
+      on.blur={composer.end(@keys)}
     />
   </label>
 }

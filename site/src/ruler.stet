@@ -1,6 +1,7 @@
 // The whole evening to scale, with a handle on the start of each later movement.
 import ./clock { Minute, clock_time, evening_minutes, last_minute }
 import ./composer
+import ./hand { handle_slack, hold }
 import ./player
 
 // How far from a handle a press may be, in pixels. The nearest handle takes it.
@@ -17,6 +18,7 @@ live movements = composer.house.movements
 pub view Ruler() {
   var held: Held? = none
   var as_dragged = @movements
+  live pointer = hold(handle_slack, on.drag: drag(value), on.cancel: cancel(), on.release: let_go())
 
   // A press away from the handles counts once it's let go, since a finger may be scrolling.
   var pressed: Minute? = none
@@ -31,6 +33,7 @@ pub view Ruler() {
 
     @held = Held { at, start: @movements.all[at].start, pressed_at: minute }
     @as_dragged = @movements
+    @pointer.begin(event)
   }
 
   // If something else has changed the movements, such as Undo, that stands and the drag is over.
@@ -46,11 +49,7 @@ pub view Ruler() {
     }
   }
 
-  fn let_go() {
-    @held = none
-    @pressed = none
-    composer.end(:drag)
-  }
+  fn let_go() { @held = none }
 
   fn cancel() {
     if @held is some(held) { put(held.at, held.start) }
@@ -68,12 +67,15 @@ pub view Ruler() {
     class="ruler"
     class.dragging={@held is not none}
     on.pointerdown={press(event)}
-    on.pointermove={drag(event)}
+    on.pointermove={@pointer.move(event)}
     on.pointerup={
-      if @pressed is some(minute) { player.go_to_movement(@movements.position_at(minute)) }
-      let_go()
+      if @pressed.take() is some(minute) { player.go_to_movement(@movements.position_at(minute)) }
+      @pointer.lift(event)
     }
-    on.pointercancel={cancel()}
+    on.pointercancel={
+      @pressed = none
+      @pointer.cancel()
+    }
   >
     <span
       class="current"

@@ -3,6 +3,7 @@ import icons { Icon }
 import ./clock { Minute, clock_time, evening_minutes }
 import ./composer
 import ./grip { Grip, grip_at }
+import ./hand { handle_slack, hold }
 import ./layout { minute_at, minutes_in, score_width, time_x }
 import ./mishaps { Mishap, mishaps }
 import ./planner { Planner }
@@ -98,6 +99,7 @@ view Row(resident: Resident, troubles: List<Mishap>) {
 view Track(resident: Resident, troubles: List<Mishap>) {
   var held: Grip? = none
   var as_dragged = resident
+  live pointer = hold(handle_slack, on.drag: drag(value), on.cancel: cancel(), on.release: let_go())
 
   fn press(event: PointerEvent) {
     if event.button != 0 { return }
@@ -105,6 +107,7 @@ view Track(resident: Resident, troubles: List<Mishap>) {
       minutes_in(player.passage, reach / event.width).round().to_int_clamped(0, evening_minutes)
     @held = grip_at(resident, minute_under(event), minutes_in_reach, player.passage)
     @as_dragged = resident
+    if @held is not none { @pointer.begin(event) }
   }
 
   // If something else has changed the resident, such as Undo, that stands and the drag is over.
@@ -118,10 +121,7 @@ view Track(resident: Resident, troubles: List<Mishap>) {
     if @held is some(grip) { put(grip.dragged_to(minute_under(event))) }
   }
 
-  fn let_go() {
-    @held = none
-    composer.end(:drag)
-  }
+  fn let_go() { @held = none }
 
   fn cancel() {
     if @held is some(grip) { put(grip.resident) }
@@ -140,9 +140,9 @@ view Track(resident: Resident, troubles: List<Mishap>) {
     class.dragging={@held is not none}
     data-resident={resident.name}
     on.pointerdown={press(event)}
-    on.pointermove={drag(event)}
-    on.pointerup={let_go()}
-    on.pointercancel={cancel()}
+    on.pointermove={@pointer.move(event)}
+    on.pointerup={@pointer.lift(event)}
+    on.pointercancel={@pointer.cancel()}
   >
     <Plans resident={resident} troubles={troubles}/>
     <span class="now" style.left="{percent(player.minute)}%"></span>

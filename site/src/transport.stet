@@ -3,6 +3,7 @@ import icons { Icon }
 import ./clock { clock_time }
 import ./place { Place }
 import ./player
+import ./slider { Slider }
 
 pub view Transport() {
   live time = "{clock_time(player.minute)} pm"
@@ -29,15 +30,14 @@ pub view Transport() {
         <p class="census muted">{census(player.scene.places)}</p>
       </div>
     </div>
-    <input
+    <Slider
       class="scrubber"
-      type="range"
       aria-label="Time"
       aria-valuetext={@time}
-      min={player.passage.from}
-      max={player.passage.until - 1}
-      value={player.minute}
-      on.input={player.seek(value)}
+      minute={player.minute}
+      span={player.passage}
+      on.drag={player.seek(value)}
+      on.step={player.seek(value)}
     />
   </div>
 }
