@@ -251,3 +251,25 @@ test "a tap or a sideways drag sets a slider, and each is one step of Undo" {
   drag(tab, :slider("Time"), 20, 330)
   expect clock(tab) == "11:30 pm"
 }
+
+test "a second finger doesn't throw a start or an arrival" {
+  set_time_limit(120s)
+  tab = open_on_phone(split_at_seven(ada_alone()))
+  for (lane, far_end, to) in [(Lane.ruler, 330, 120), (:row, 300, 150)] {
+    before = saved_house(tab)
+    land(tab, lane, 60)
+    land(tab, lane, far_end, finger: 2)
+    slide(tab, lane, far_end + 3, finger: 2)
+    tab.finger_up(finger: 2)
+    expect saved_house(tab) == before and clock(tab) == "6:36 pm"
+    slide(tab, lane, to)
+    tab.finger_up()
+    expect lane.minute(saved_house(tab)) == to
+  }
+
+  expect times(tab) == [150, 300]
+  tab.click("Undo")
+  expect saved_house(tab) == from_minute(ada_alone(), 120, _ => {})
+  tab.click("Undo")
+  expect saved_house(tab) == split_at_seven(ada_alone()) and tab.is_disabled("Undo")
+}
