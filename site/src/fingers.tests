@@ -59,8 +59,8 @@ fn split_at_seven(house: House) -> House {
 }
 
 // The ruler, Ada's row and her form are all in sight at once.
-fn open_everything() -> BrowserTab {
-  tab = open_on_phone(split_at_seven(ada_alone()), height: 2500)
+fn open_everything(house: House = ada_alone()) -> BrowserTab {
+  tab = open_on_phone(split_at_seven(house), height: 2500)
   tab.tap("Ada")
   tab
 }
@@ -272,4 +272,69 @@ test "a second finger doesn't throw a start or an arrival" {
   expect saved_house(tab) == from_minute(ada_alone(), 120, _ => {})
   tab.click("Undo")
   expect saved_house(tab) == split_at_seven(ada_alone()) and tab.is_disabled("Undo")
+}
+
+// Other fingers tap before the drag has moved, wander in the middle of it, and outlast it.
+test "a drag goes just as it would alone, wherever other fingers land" {
+  set_time_limit(120s)
+  lane = each(Lane.ruler, :row, :slider("Comes home"))
+  var couple = ada_alone()
+  couple.move_in()
+  tab = open_everything(house: couple)
+  house = saved_house(tab)
+  drag(tab, lane, 60, 150)
+  alone = saved_house(tab)
+  tab.click("Undo")
+
+  for (target, across) in [
+    (Lane.ruler.target(), 0.3),
+    (Lane.ruler.target(), 0.9),
+    (Lane.row.target(), 0.82),
+    (css("li:last-child .track"), 0.95),
+    (css("li:last-child .name"), 0.5),
+    ("Comes home", 0.7),
+    ("Goes to bed", 0.5),
+  ] {
+    x = across * tab.bounding_box(target).width
+    land(tab, lane, 60)
+    tab.finger_down(target, x, lane_y, finger: 2)
+    tab.finger_up(finger: 2)
+    expect saved_house(tab) == house
+
+    slide(tab, lane, 120)
+    tab.finger_down(target, x, lane_y, finger: 2)
+    tab.finger_move(target, x - 20.0, lane_y - 40.0, finger: 2)
+    tab.finger_up(finger: 2)
+    expect lane.minute(saved_house(tab)) == 120
+
+    tab.finger_down(target, x, lane_y, finger: 2)
+    slide(tab, lane, 150)
+    tab.finger_up()
+    tab.finger_move(target, x - 30.0, lane_y, finger: 2)
+    tab.finger_up(finger: 2)
+    expect saved_house(tab) == alone and clock(tab) == "6:36 pm" and tab.value("Name") == "Ada"
+
+    tab.click("Undo")
+    expect saved_house(tab) == house and tab.is_disabled("Undo")
+  }
+}
+
+test "a finger that rests on nothing neither stops a drag nor moves the clock" {
+  (resting, lane) = each((Lane.ruler, Lane.ruler), (:ruler, :row), (:row, :row))
+  tab = open_everything()
+  land(tab, resting, 200, finger: 2)
+  drag(tab, lane, 60, 150)
+  tab.finger_up(finger: 2)
+  expect lane.minute(saved_house(tab)) == 150 and clock(tab) == "6:36 pm"
+}
+
+test "a drag whose row has gone doesn't hold up the next" {
+  tab = open_everything()
+  lane = each(Lane.row, :slider("Comes home"))
+  land(tab, lane, 60)
+  slide(tab, lane, 150)
+  tab.store(:local, "house", json.encode(split_at_seven(House([]))))
+  tab.finger_up()
+  drag(tab, :ruler, 60, 120)
+  expect Lane.ruler.minute(saved_house(tab)) == 120
 }
