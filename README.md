@@ -62,6 +62,8 @@ then has Supper in C, or no kept evenings. When it next saves them, it copies th
 
 - A touch that becomes a scroll leaves the plans, the clock, Undo and Redo as it found them. A tap or
   a sideways drag sets a slider.
+- A drag follows only the finger that began it, until that lifts. Meanwhile other fingers do nothing
+  on the ruler, the timetable's rows or the sliders.
 - A drag that's interrupted, as by a phone call, is put back.
 
 ## Movements

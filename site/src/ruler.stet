@@ -24,7 +24,7 @@ pub view Ruler() {
   var pressed: Minute? = none
 
   fn press(event: PointerEvent) {
-    if event.button != 0 or @held is not none { return }
+    if not hand.may_press(event) { return }
     minute = minute_under(event)
     at = handle_near(minute, event.width) else {
       @pressed = minute
@@ -56,6 +56,13 @@ pub view Ruler() {
     let_go()
   }
 
+  // A finger that's resting here when another takes hold of something isn't a press.
+  task forget_press {
+    run while hand.holder is not none
+
+    @pressed = none
+  }
+
   task cancel_on_escape {
     run while @held is not none
 
@@ -74,7 +81,7 @@ pub view Ruler() {
     }
     on.pointercancel={
       @pressed = none
-      @pointer.cancel()
+      @pointer.cancel(event)
     }
   >
     <span

@@ -12,12 +12,12 @@ pub view Slider(minute: Minute, span: Span, on.drag: Minute, on.step: Minute, ..
   var is_touched = false
   live pointer = hold(
     tap_radius,
-    on.drag: if @is_touched { on.drag(minute_under(span, value)) },
+    on.drag: if value.touch or @is_touched { on.drag(minute_under(span, value)) },
     on.cancel: on.drag(@before_drag),
   )
 
   fn press(event: PointerEvent) {
-    if event.button != 0 { return }
+    if not hand.may_press(event) { return }
     @before_drag = minute
     @pointer.begin(event)
   }
@@ -39,7 +39,7 @@ pub view Slider(minute: Minute, span: Span, on.drag: Minute, on.step: Minute, ..
     on.pointerdown={press(event)}
     on.pointermove={@pointer.move(event)}
     on.pointerup={@pointer.lift(event)}
-    on.pointercancel={@pointer.cancel()}
+    on.pointercancel={@pointer.cancel(event)}
     ...
   />
 }

@@ -102,7 +102,7 @@ view Track(resident: Resident, troubles: List<Mishap>) {
   live pointer = hold(handle_slack, on.drag: drag(value), on.cancel: cancel(), on.release: let_go())
 
   fn press(event: PointerEvent) {
-    if event.button != 0 { return }
+    if not hand.may_press(event) { return }
     minutes_in_reach =
       minutes_in(player.passage, reach / event.width).round().to_int_clamped(0, evening_minutes)
     @held = grip_at(resident, minute_under(event), minutes_in_reach, player.passage)
@@ -142,7 +142,7 @@ view Track(resident: Resident, troubles: List<Mishap>) {
     on.pointerdown={press(event)}
     on.pointermove={@pointer.move(event)}
     on.pointerup={@pointer.lift(event)}
-    on.pointercancel={@pointer.cancel()}
+    on.pointercancel={@pointer.cancel(event)}
   >
     <Plans resident={resident} troubles={troubles}/>
     <span class="now" style.left="{percent(player.minute)}%"></span>
