@@ -1,8 +1,8 @@
 // Edits that can't be saved. test/full-storage.mjs tries a real browser's storage.
-import test_tabs { BrowserTab }
+import test_tabs { BrowserTab, css, wait }
 import ./house { House }
-import ./pages { open_house, shown_house, split_at }
-import ./samples { ada_alone, two_cars, two_neighbors }
+import ./pages { open_house, saved_house, shown_house, split_at }
+import ./samples { ada_alone, from_minute, two_cars, two_neighbors }
 
 with test_tabs
 
@@ -34,4 +34,64 @@ test "each edit that isn't saved brings the notice back, until a deletion makes 
   house = shown_house(tab)
   expect names(house) == ["Ada", "Bruno", "Cleo"]
   expect house.movements.all.map(it => it.start) == [0, 120]
+}
+
+type Edit = button | typing | slider | list | undo | redo | opening
+
+// Each of these changes the open evening, which has to have a resident.
+fn make(tab: BrowserTab, change: Edit) {
+  house = shown_house(tab)
+  resident = house.residents[0]
+  if change is :typing | :slider and tab.count(css(".planner")) == 0 { tab.click(resident.name) }
+  match change {
+    :button => tab.click("People per car: {house.capacity % 6 + 1}")
+    :typing => tab.paste("Name", "x")
+    :slider => tab.type("Goes to bed", "{resident.schedule.bedtime() - 1}")
+    :list =>
+      tab.type("Lobby pitch", if house.settings_at(0).pitches[0] == 48 { "D3" } else { "C3" })
+    :undo => {
+      if tab.is_disabled("Undo") { make(tab, :button) }
+      tab.click("Undo")
+    }
+    :redo => {
+      if tab.is_disabled("Redo") { make(tab, :undo) }
+      tab.click("Redo")
+    }
+    :opening => {
+      tab.click("Evenings")
+      tab.click(if house.residents.size == 5 { "Suite in three keys" } else { "Night owls" })
+      if tab.is_visible("Open anyway") { tab.click("Open anyway") }
+    }
+  }
+}
+
+// Any other toast has gone by then.
+fn dismiss(tab: BrowserTab) {
+  wait(10s)
+  tab.click("Dismiss")
+}
+
+type Room = none_made | by_deleting | elsewhere
+
+test "after any edit, the open evening is saved or there's one notice that it isn't" {
+  set_time_limit(120s)
+  (room, dismisses) = (Room.all[each(0..Room.all.size)], each(true, false))
+  kept = List.filled_by(Edit.all.size, at => from_minute(two_cars(), 15 * at, _ => {}))
+  tab = open_house(ada_alone(), kept: kept)
+  for at, change in Edit.all {
+    tab.set_storage_full(true)
+    make(tab, change)
+    expect notices(tab) == if saved_house(tab) == shown_house(tab) { 0 } else { 1 }
+    if dismisses and notices(tab) == 1 { dismiss(tab) }
+    if room == :none_made { continue }
+
+    tab.set_storage_full(false)
+    if room == :elsewhere {
+      make(tab, change)
+    } else {
+      delete_kept(tab, "Your evening {at + 1}, with 3 residents")
+    }
+
+    expect saved_house(tab) == shown_house(tab) and notices(tab) == 0
+  }
 }
