@@ -45,6 +45,11 @@ The browser saves each change. When you open another evening, the one that you w
 kept in the **Evenings** menu. If there's no room to keep it, the page asks first. "Keep mine" or
 Escape leaves it open, and after "Open anyway" only Undo brings it back.
 
+Each edit that can't be saved brings up a notice, even if the last was dismissed, and there's never
+more than one. Deleting a kept evening in that tab saves the open one at once if it now fits, and
+takes the notice away. Room that's made elsewhere is used at the next edit, or by the notice's "Try
+again".
+
 **Kept evenings** renames and deletes them, and neither changes the open evening or another entry.
 
 - A name is trimmed and cut to 40 characters, where an accented letter or a flag counts as one. A
@@ -157,7 +162,7 @@ Residents and people per car belong to the whole evening.
 
 - A window's sound may trail its picture by up to a quarter of a second.
 - A browser that's killed may lose its last minute of changes.
-- While storage is full, the page says that an edit couldn't be saved, and a reload loses it.
+- A reload loses an edit that couldn't be saved.
 - A browser that can't say whether a pitch list is open (it lacks CSS's `:open`) keeps a focused one
   with its movement until it's left, changed or pressed again.
 - A tab that's still running the page from before movements sees only an evening's first, and drops

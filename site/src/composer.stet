@@ -13,7 +13,7 @@ import ./resident { Resident, ResidentId }
 import ./score { write_score }
 import ./shelf { Kept }
 
-live store = storage.slot("house", Example.supper.house(), on.outside_change: forget_history())
+live store = storage.slot("house", Example.supper.house(), shows_notice: false, on.outside_change: forget_history())
 
 // The person's earlier evenings, oldest first. Only change_shelf saves them.
 live shelf_store = storage.slot("shelf", List<Kept>())
@@ -26,6 +26,9 @@ var as_opened: House? = none
 // save writes over that. This is the latest house that it has ignored.
 var saved_elsewhere: House? = none
 live other_tabs = storage.watch("house", on.outside_change: note_other_tab())
+
+// The slot's own notice wouldn't come back once it had been dismissed.
+var shows_unsaved_notice = false
 
 var history = History<House>.new(max_steps: 200)
 
@@ -55,6 +58,27 @@ task report_damaged_shelf {
   run while @shelf_store.is_unreadable
 
   toasts.show("Your kept evenings couldn’t be read.", kind: :error, duration: 0s)
+}
+
+// Only a toast that has a button goes away with the task that shows it.
+task report_unsaved_edit {
+  run while @shows_unsaved_notice
+
+  while @shows_unsaved_notice and await toasts.show_with_button(
+    "Your changes couldn't be saved on this device.",
+    "Try again",
+    kind: :error,
+    duration: 0s,
+  ) {
+    save(@house)
+  }
+
+  @shows_unsaved_notice = false
+}
+
+fn save(changed: House) {
+  @store.set(changed)
+  @shows_unsaved_notice = @store.has_failed
 }
 
 // Undo lasts only until a reload, so this puts the person's own evening on the shelf first, or else
@@ -100,7 +124,11 @@ pub fn rename_kept(which: House, name: Str) -> Bool {
   change_shelf(kept => shelf.rename(edit kept, which, name))
 }
 
-pub fn delete_kept(which: House) -> Bool { change_shelf(kept => shelf.delete(edit kept, which)) }
+pub fn delete_kept(which: House) -> Bool {
+  if not change_shelf(kept => shelf.delete(edit kept, which)) { return false }
+  if @store.has_failed { save(@house) }
+  true
+}
 
 // Returns false, and changes nothing, if that can't be saved. The slot's own `change` would go on
 // showing what it had failed to save, as if that were kept.
@@ -124,7 +152,7 @@ pub fn change(make_change: fn(edit House)) {
   changed = after(make_change) else return
   close_step()
   @history.record(@house)
-  @store.set(changed)
+  save(changed)
 }
 
 // Makes a change as part of a gesture.
@@ -135,7 +163,7 @@ pub fn adjust(gesture: Gesture, make_change: fn(edit House)) {
     @open_step = OpenStep { gesture, before: @house }
   }
 
-  @store.set(changed)
+  save(changed)
 }
 
 // This is none if the house would be just as it is.
@@ -172,13 +200,13 @@ fn close_step() {
 pub fn step_back() {
   close_step()
   var earlier = copy @house
-  if @history.undo(edit earlier) { @store.set(earlier) }
+  if @history.undo(edit earlier) { save(earlier) }
 }
 
 pub fn step_forward() {
   close_step()
   var later = copy @house
-  if @history.redo(edit later) { @store.set(later) }
+  if @history.redo(edit later) { save(later) }
 }
 
 // Otherwise Undo would erase what was done in another tab.

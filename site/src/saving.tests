@@ -95,3 +95,14 @@ test "after any edit, the open evening is saved or there's one notice that it is
     expect saved_house(tab) == shown_house(tab) and notices(tab) == 0
   }
 }
+
+test "Try again saves the open evening if there's room, and otherwise leaves the notice" {
+  tab = open_house(ada_alone())
+  tab.set_storage_full(true)
+  for target in ["Move someone in", "Try again"] { tab.click(target) }
+  expect notices(tab) == 1 and saved_house(tab) == ada_alone()
+  tab.set_storage_full(false)
+  wait(1s)
+  tab.click("Try again")
+  expect notices(tab) == 0 and names(saved_house(tab)) == ["Ada", "Bruno"]
+}
