@@ -1,7 +1,7 @@
 // Edits that can't be saved. test/full-storage.mjs tries a real browser's storage.
-import test_tabs { BrowserTab, css, wait }
+import test_tabs { BrowserTab, css, open_tab, wait }
 import ./house { House }
-import ./pages { open_house, saved_house, shown_house, split_at }
+import ./pages { evenings_on_offer, kept_labels, open_house, saved_house, shown_house, split_at }
 import ./samples { ada_alone, from_minute, two_cars, two_neighbors }
 
 with test_tabs
@@ -105,4 +105,25 @@ test "Try again saves the open evening if there's room, and otherwise leaves the
   wait(1s)
   tab.click("Try again")
   expect notices(tab) == 0 and names(saved_house(tab)) == ["Ada", "Bruno"]
+}
+
+// The first tab couldn't save Bruno. The second has since saved Night owls with a sixth resident.
+fn tabs_that_differ() -> (BrowserTab, BrowserTab) {
+  (tab, other) = (open_house(ada_alone()), open_tab("/"))
+  tab.set_storage_full(true)
+  tab.click("Move someone in")
+  tab.set_storage_full(false)
+  for target in ["Evenings", "Night owls", "Move someone in"] { other.click(target) }
+  (tab, other)
+}
+
+test "an edit first keeps the evening that another tab has saved" {
+  (tab, other) = tabs_that_differ()
+  owls = saved_house(other)
+  tab.click("People per car: 2")
+  expect names(saved_house(tab)) == ["Ada", "Bruno"] and saved_house(tab).capacity == 2
+  offered: List<Text> = ["Your evening 1, with 1 resident", "Your evening 2, with 6 residents"]
+  expect kept_labels(tab) == offered and kept_labels(other) == offered and notices(tab) == 0
+  tab.reload()
+  expect evenings_on_offer(tab) == [ada_alone(), owls]
 }
