@@ -58,22 +58,37 @@ export async function openSite(site, prelude) {
     { stdio: ["ignore", "ignore", "ignore", "pipe", "pipe"] },
   )
   const { send, next } = connect(chromium)
-  const { targetId } = await send("Target.createTarget", { url: "about:blank" })
-  const { sessionId } = await send("Target.attachToTarget", { targetId, flatten: true })
-  await send("Page.enable", {}, sessionId)
-  await send("Page.addScriptToEvaluateOnNewDocument", { source: prelude }, sessionId)
 
-  return {
-    // Loads the page afresh, runs `steps` inside it, and returns what they return.
-    async run(steps) {
-      const loaded = next("Page.loadEventFired")
-      await send("Page.navigate", { url: `http://127.0.0.1:${server.address().port}/` }, sessionId)
-      await loaded
-      const call = { expression: `(${steps})()`, awaitPromise: true, returnByValue: true }
+  async function openTab() {
+    const { targetId } = await send("Target.createTarget", { url: "about:blank" })
+    const { sessionId } = await send("Target.attachToTarget", { targetId, flatten: true })
+    await send("Page.enable", {}, sessionId)
+    await send("Page.addScriptToEvaluateOnNewDocument", { source: prelude }, sessionId)
+
+    // Runs `steps` inside the page as it is, and returns what they return.
+    async function resume(steps, ...values) {
+      await send("Page.bringToFront", {}, sessionId)
+      const expression = `(${steps})(...${JSON.stringify(values)})`
+      const call = { expression, awaitPromise: true, returnByValue: true }
       const { result, exceptionDetails } = await send("Runtime.evaluate", call, sessionId)
       if (exceptionDetails) throw new Error(result.description)
       return result.value
-    },
+    }
+
+    // The same, but it first loads the page afresh.
+    async function run(steps, ...values) {
+      const loaded = next("Page.loadEventFired")
+      await send("Page.navigate", { url: `http://127.0.0.1:${server.address().port}/` }, sessionId)
+      await loaded
+      return resume(steps, ...values)
+    }
+
+    return { run, resume, close: () => send("Target.closeTarget", { targetId }) }
+  }
+
+  return {
+    run: (await openTab()).run,
+    openTab,
 
     async close() {
       send("Browser.close")

@@ -1,8 +1,12 @@
 // Edits that can't be saved. test/full-storage.mjs tries a real browser's storage.
+import json
+import random
 import test_tabs { BrowserTab, css, open_tab, wait }
+import ./examples { Example }
 import ./house { House }
 import ./pages { evenings_on_offer, kept_labels, open_house, saved_house, shown_house, split_at }
 import ./samples { ada_alone, from_minute, two_cars, two_neighbors }
+import ./shelf { Kept }
 
 with test_tabs
 
@@ -126,4 +130,55 @@ test "an edit first keeps the evening that another tab has saved" {
   expect kept_labels(tab) == offered and kept_labels(other) == offered and notices(tab) == 0
   tab.reload()
   expect evenings_on_offer(tab) == [ada_alone(), owls]
+}
+
+// Whether a new tab could open this evening.
+fn survives(tab: BrowserTab, house: House) -> Bool {
+  kept = json.decode<List<Kept>>(tab.stored(:local, "shelf") else "[]")
+  house == saved_house(tab)
+    or kept.any(it => it.house == house)
+    or Example.all.any(it => it.house() == house)
+}
+
+// The seeds are listed, since a run takes seconds.
+test "two tabs replace only what they've shown, and tell of every edit that isn't saved" {
+  set_time_limit(120s)
+  var rng = random.new(each(0..6))
+  tabs = [open_house(ada_alone()), open_tab("/")]
+  var shown: List<List<House>> = [[], []]
+  for _ in 0..12 {
+    (which, change) = (rng.below(2), Edit.all[rng.below(Edit.all.size)])
+    tab = tabs[which]
+    tab.set_storage_full(rng.chance(0.4))
+    shown[which].push(shown_house(tab))
+    before = saved_house(tab)
+    make(tab, change)
+    expect shown[which].has(before) or survives(tab, before)
+    shown[which].push(shown_house(tab))
+    expect shown[which].last() == saved_house(tab) or notices(tab) == 1
+  }
+}
+
+test "no kind of edit wipes out a save that its tab has missed, as a frozen one does" {
+  set_time_limit(120s)
+  tab = open_house(ada_alone())
+  for at, change in Edit.all {
+    missed = from_minute(two_cars(), 15 * at, _ => {})
+    tab.store(:local, "house", json.encode(missed), is_heard: false)
+    make(tab, change)
+    expect saved_house(tab) == shown_house(tab) and survives(tab, missed)
+  }
+}
+
+test "neither Open anyway nor a deletion gives up an evening that only another tab has shown" {
+  (tab, other) = tabs_that_differ()
+  owls = saved_house(other)
+  if each(false, true) {
+    tab.set_storage_full(true)
+    for target in ["Surprise me", "Open anyway"] { tab.click(target) }
+    tab.set_storage_full(false)
+  }
+
+  delete_kept(tab, "Your evening 1, with 1 resident")
+  expect saved_house(tab) == shown_house(tab) and survives(tab, owls)
 }
