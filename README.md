@@ -50,6 +50,11 @@ more than one. Deleting a kept evening in that tab saves the open one at once if
 takes the notice away. Room that's made elsewhere is used at the next edit, or by the notice's "Try
 again".
 
+Tabs show each other's changes, except that one with an unsaved edit stays with its own evening. An
+edit never wipes out an evening that another tab has saved and this one hasn't shown. That's first
+kept under Evenings, unless it's an unchanged example. If there's no room to keep it, it stays the
+saved evening, even after "Open anyway", and the edit isn't saved.
+
 **Kept evenings** renames and deletes them, and neither changes the open evening or another entry.
 
 - A name is trimmed and cut to 40 characters, where an accented letter or a flag counts as one. A

@@ -13,7 +13,12 @@ import ./resident { Resident, ResidentId }
 import ./score { write_score }
 import ./shelf { Kept }
 
-live store = storage.slot("house", Example.supper.house(), shows_notice: false, on.outside_change: forget_history())
+live store = storage.slot(
+  "house",
+  Example.supper.house(),
+  shows_notice: false,
+  on.outside_change: if @unsaved is none { forget_history() },
+)
 
 // The person's earlier evenings, oldest first. Only change_shelf saves them.
 live shelf_store = storage.slot("shelf", List<Kept>())
@@ -22,13 +27,12 @@ live shelf_store = storage.slot("shelf", List<Kept>())
 // none for one from the shelf, which is the person's own work, and may be deleted from there.
 var as_opened: House? = none
 
-// While `store` holds a change that it couldn't save, it ignores what other tabs save, and its next
-// save writes over that. This is the latest house that it has ignored.
-var saved_elsewhere: House? = none
-live other_tabs = storage.watch("house", on.outside_change: note_other_tab())
+// The open evening, while that can't be saved. The tab then stops following the others, so `base`
+// is the last saved evening that it has shown.
+data Unsaved { house: House, base: House }
 
-// The slot's own notice wouldn't come back once it had been dismissed.
-var shows_unsaved_notice = false
+var unsaved: Unsaved? = none
+live base = @unsaved?.base else @store.value
 
 var history = History<House>.new(max_steps: 200)
 
@@ -39,7 +43,7 @@ data OpenStep { gesture: Gesture, before: House }
 
 var open_step: OpenStep? = none
 
-pub live house = @store.value
+pub live house = @unsaved?.house else @store.value
 pub live has_saved = @store.found is not none
 pub live earlier_evenings = @shelf_store.value
 pub live shafts = @house.shafts()
@@ -60,26 +64,45 @@ task report_damaged_shelf {
   toasts.show("Your kept evenings couldn’t be read.", kind: :error, duration: 0s)
 }
 
-// Only a toast that has a button goes away with the task that shows it.
-task report_unsaved_edit {
-  run while @shows_unsaved_notice
+// The slot's own notice wouldn't come back once it had been dismissed. This one has a button, since
+// only such a toast goes away when its action is stopped.
+action report_unsaved_edit() {
+  skip if running
 
-  while @shows_unsaved_notice and await toasts.show_with_button(
-    "Your changes couldn't be saved on this device.",
-    "Try again",
-    kind: :error,
-    duration: 0s,
-  ) {
+  while @unsaved is not none
+      and await toasts.show_with_button(
+        "Your changes couldn't be saved on this device.",
+        "Try again",
+        kind: :error,
+        duration: 0s,
+      ) {
     save(@house)
   }
-
-  @shows_unsaved_notice = false
 }
 
+// Shows this house, and saves it if there's room both for it and for what it would replace.
 fn save(changed: House) {
+  @unsaved = Unsaved { house: changed, base: @base }
+  if not keep_work_of_other_tabs() { return report_unsaved_edit() }
   @store.set(changed)
-  @shows_unsaved_notice = @store.has_failed
+  if @store.has_failed { return report_unsaved_edit() }
+  @unsaved = none
+  report_unsaved_edit.stop()
 }
+
+fn keep_work_of_other_tabs() -> Bool {
+  theirs = work_of_other_tabs() else return true
+  keep([theirs])
+}
+
+// The saved evening, if it's someone's own and this tab hasn't shown it. This asks the storage
+// itself, since a tab that was frozen has missed the news too.
+fn work_of_other_tabs() -> House? {
+  saved = try json.try_decode<House>(try Storage.get(:local, "house"))
+  if saved == @base or saved == @house or is_example(saved) { none } else { saved }
+}
+
+fn is_example(house: House) -> Bool { Example.all.any(example => example.house() == house) }
 
 // Undo lasts only until a reload, so this puts the person's own evening on the shelf first, or else
 // asks whether it may be lost. Returns false if they'd rather keep it open.
@@ -104,16 +127,16 @@ pub fn open(other: House) -> Bool {
   }
 
   @as_opened = if shelf.position_of(@earlier_evenings, other) is none { other } else { none }
-  @saved_elsewhere = none
   change(it => it = copy other)
   true
 }
 
 // The person's own evenings that opening another would replace.
 fn work_at_stake() -> List<House> {
-  var houses: List<House> = [@house]
-  if @saved_elsewhere is some(ignored) { houses.push(ignored) }
-  houses.filter(it => it != @as_opened and not Example.all.any(example => example.house() == it))
+  var houses = List<House>()
+  if @house != @as_opened and not is_example(@house) { houses.push(@house) }
+  if work_of_other_tabs() is some(theirs) { houses.push(theirs) }
+  houses
 }
 
 fn keep(houses: [House]) -> Bool {
@@ -126,7 +149,7 @@ pub fn rename_kept(which: House, name: Str) -> Bool {
 
 pub fn delete_kept(which: House) -> Bool {
   if not change_shelf(kept => shelf.delete(edit kept, which)) { return false }
-  if @store.has_failed { save(@house) }
+  if @unsaved is not none { save(@house) }
   true
 }
 
@@ -213,10 +236,4 @@ pub fn step_forward() {
 fn forget_history() {
   @history.clear()
   @open_step = none
-}
-
-fn note_other_tab() {
-  if not @store.has_failed { return }
-  text = Storage.get(:local, "house") else return
-  @saved_elsewhere = json.try_decode<House>(text)
 }
