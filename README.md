@@ -13,12 +13,6 @@ It's written in Stet, whose pages are experimental, and has only been tried in C
     stet test --scripts # also tries the built page's sound, colors and storage
     stet release        # writes site/dist, to be served at the top of a site
 
-## Open question
-
-Should a car that a movement leaves out still fetch people who had already sent for it? It does
-today, so it may chime well into a solo (see "Their cars"). Sending them to another car would park it
-sooner, but then people would change cars, which they never do now.
-
 ## Using it
 
 - Press **Play**, or Space while no control has the focus. Drag along the score to move the clock.
@@ -104,8 +98,9 @@ Residents and people per car belong to the whole evening.
 - People choose among the cars of the minute in which they call. Nobody changes cars because one has
   come in or been left out.
 - A car that a movement leaves out takes no new calls, but **first finishes those that it has**, so
-  that nobody is stranded. It serves its riders and whoever had already sent for it, under each
-  minute's policy, and chimes as usual. So a solo that follows a busy movement may not begin as one.
+  that nobody is stranded. It serves its riders and still fetches those who had sent for it, under
+  each minute's policy, and chimes as usual. So a solo that follows a busy movement may not begin as
+  one.
 - A car that's left out and has no calls is **parked**. It never moves or sounds, nobody sends for
   it, and it keeps its floor and heading until a movement uses it.
 - The house always shows as many shafts as the evening's largest number of cars, even while looping.
@@ -151,7 +146,8 @@ Residents and people per car belong to the whole evening.
   who gets home after their bedtime is home and awake for one minute, and lights the window for it.
 - Only an apartment's own residents light its window. A guest waits at a dark door.
 - Lit windows with the same pitch make one louder note.
-- If someone moves to a floor that they visit, they visit their old floor instead.
+- If someone moves to a floor that they visit, they visit their old floor instead. Changes of floor
+  in a row, in one open form, alter the visits as a single move would.
 - At midnight the evening starts over, wherever people have got to.
 
 ### Ties
@@ -162,18 +158,27 @@ Residents and people per car belong to the whole evening.
 - **Between cars.** Of several cars whose queue someone could join, or of all the cars if there's no
   such queue, they take the one with the fewest people waiting for it or riding in it, and then the
   one with the lowest number. People who call in the same minute choose in the timetable's order.
+  Someone who steps out of a car in the minute of a call still counts as its rider for callers above
+  them in the timetable, and not for those below.
 
 ## Limits
 
+- Nearest call can delay someone for hours with no warning.
+- Save audio ignores presses while it's working.
+- Editing a large house can make the beat stumble.
 - A window's sound may trail its picture by up to a quarter of a second.
 - A browser that's killed may lose its last minute of changes.
 - A reload loses an edit that couldn't be saved.
+- One damaged kept evening hides them all.
+- With storage quite full, deleting a very small evening from an old list can fail.
+- With two tabs, a deleted open surprise may not be kept again.
+- While there's no room to keep another tab's evening, each edit tries again. With storage full of
+  kept evenings that takes about a third of a second, so a drag is jerky.
 - A browser that can't say whether a pitch list is open (it lacks CSS's `:open`) keeps a focused one
   with its movement until it's left, changed or pressed again.
-- A tab that's still running the page from before movements sees only an evening's first, and drops
-  the others from whatever it saves or keeps.
-- A tab that's still running the page from before each movement had its own cars gives them all the
-  first one's number, also in whatever it saves or keeps.
+- A tab with an older page strips every kept evening, and the one that it saves. A page from before
+  movements drops all but the first, and one from before each had its own cars gives them all the
+  first one's number. Of two kept evenings that become alike, Rename and Delete take the first.
 - If the browser suspends the sound, as for a phone call, the evening goes on. Of the beats that are
   missed, only the first still rings when the sound comes back.
 
@@ -217,12 +222,17 @@ removes at most one entry, and that a renaming changes at most one name. Every o
 house, number and name (shelf.stet). The page deletes only after a yes to a question (app.stet).
 
 It isn't proved that the entry is the one that you chose. If two have the same house, as a tab with
-an older page can leave them, the first is renamed or deleted (REVIEWS.md, bug 2).
+an older page can leave them, the first is renamed or deleted.
 
 ## What's only tested
 
 - **That opening an evening never loses one's own without asking,** with storage full or not, and
   with other tabs open. test/full-storage.mjs fills a real browser's storage.
+- **That an edit never wipes out another tab's evening, and that each one that isn't saved gets a
+  notice.** Two tabs make drawn edits while storage fills and empties, and test/two-tabs.mjs tries a
+  real browser's storage.
+- **That a scroll or a stray finger changes nothing, and that each drag is its own step of Undo.**
+  The touches are Chromium's emulated ones, and no test uses a real phone.
 - **That the kept evenings are saved,** and that a deletion goes to the one that was asked about,
   where no two have the same house.
 - **The saved sound.** The tests measure recordings for each car's chime, a passing note, each
@@ -243,9 +253,8 @@ an older page can leave them, the first is renamed or deleted (REVIEWS.md, bug 2
   the doors open, and a window has to be silent a quarter of a second after it goes dark, and a beat
   after Pause. It also tries a new pitch, a loop and a phone call. The clock and the call are
   simulated, and no test uses a real sound card.
-- Which of a minute's cars people choose (see REVIEWS.md, bug 1), how a policy breaks a tie, and that
-  people arrive. Where they don't, the timetable names each missed visit, and whoever isn't home at
-  midnight.
+- Which of a minute's cars people choose, how a policy breaks a tie, and that people arrive.
+  Where they don't, the timetable names each missed visit, and whoever isn't home at midnight.
 - Each note's story in words, and that whoever a car stops for is among those who get on.
 - What the house, the strip, the score, the timetable and the list of notes show, including parked
   cars, routes and breaks in bands, which visits are marked, and that the controls change the right
@@ -278,3 +287,4 @@ It leaves out these parts, which might seem to fit:
   less than one. Starts can also be closer than a finger is wide, so the ruler picks the nearest.
 - widgets/tabs for the strip, whose movements have no panels, and follow the clock.
 - widgets/combobox, since a pitch is picked from a short, ordered list.
+- The storage slot's own notice of a failed save, which doesn't come back once it's dismissed.

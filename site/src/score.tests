@@ -160,3 +160,12 @@ test "chimes and passing notes take the settings of the minute in which they sou
   expect notes_of(house, :passing).map(it => "{clock_time(it.from)} {pitch_name(it.pitch)}")
     == ["7:05 E♭4", "7:06 F4", "7:07 G4", "7:08 A4", "7:09 B4"]
 }
+
+test "someone who steps out still counts as a rider only for callers above them" {
+  ada = Resident(0, 2, Schedule { times: [10, 300] })
+  bruno = Resident(1, 8, Schedule { times: [0, 300] })
+  above = notes_of(House([ada, bruno]), :chime).filter(note => note.cause == 0)
+  below = notes_of(House([bruno, ada]), :chime).filter(note => note.cause == 1)
+  expect above.map(note => note.from) == [11, 14] and above.all(note => note.car == 1)
+  expect below.map(note => note.from) == [19, 22] and below.all(note => note.car == 0)
+}

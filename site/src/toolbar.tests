@@ -101,3 +101,13 @@ test "there's no notice on a first visit, or if all that's saved can be read" {
 
   expect tab.count(css(".toast")) == 0
 }
+
+test "Undo goes back 200 steps" {
+  set_time_limit(120s)
+  tab = open_house(House([]))
+  for step in 0..=200 { tab.click("People per car: {1 + step % 3}") }
+  for _ in 0..199 { tab.press("ctrl+z") }
+  expect saved_house(tab).capacity == 2
+  tab.click("Undo")
+  expect saved_house(tab).capacity == 1 and tab.is_disabled("Undo")
+}
