@@ -252,6 +252,20 @@ test "a tap or a sideways drag sets a slider, and each is one step of Undo" {
   expect clock(tab) == "11:30 pm"
 }
 
+test "a slider's drag that's interrupted is put back" {
+  tab = open_everything()
+  for slider in [Lane.slider("Time"), :slider("Goes to bed")] {
+    land(tab, slider, 100)
+    slide(tab, slider, 200)
+    expect tab.value(slider.target()) == "200"
+    tab.cancel_touch()
+  }
+
+  expect clock(tab) == "6:36 pm" and times(tab) == [60, 300] and tab.is_disabled("Undo")
+  tab.press_in("Goes to bed", "left")
+  expect times(tab) == [60, 299]
+}
+
 test "a second finger doesn't throw a start or an arrival" {
   set_time_limit(120s)
   tab = open_on_phone(split_at_seven(ada_alone()))
