@@ -3,6 +3,8 @@
 // have room to replace an evening and none to keep it.
 import assert from "node:assert/strict"
 import { after, test } from "node:test"
+import { setTimeout as sleep } from "node:timers/promises"
+import { isDeepStrictEqual } from "node:util"
 import { openSite } from "./chromium.mjs"
 
 const site = await openSite(process.env.SITE, "")
@@ -30,21 +32,24 @@ function fillStorage() {
   }
 }
 
-// Presses these buttons, and says what the tab then shows and has stored.
 async function press(...labels) {
-  const all = selector => [...document.querySelectorAll(selector)]
-  const settle = () => new Promise(done => setTimeout(() => requestAnimationFrame(done), 200))
-  await settle()
+  const find = label => [...document.querySelectorAll("button, [role=menuitem]")]
+    .find(it => [it.textContent, it.ariaLabel].includes(label))
+  const pause = () => new Promise(done => setTimeout(done, 100))
   for (const label of labels) {
-    const button = all("button, [role=menuitem]").find(it => [it.textContent, it.ariaLabel].includes(label))
-    if (!button) throw new Error(`There's no "${label}".`)
-    button.click()
-    await settle()
+    for (let tries = 0; tries < 200 && !find(label); tries++) await pause()
+    if (!find(label)) throw new Error(`There's no "${label}".`)
+    find(label).click()
+    await pause()
   }
+}
 
+// Each evening goes by its number of residents.
+function look() {
+  const toasts = [...document.querySelectorAll(".toast")]
   return {
-    shown: all(".timetable .name").length,
-    notices: all(".toast").filter(it => it.textContent.includes("couldn't be saved")).length,
+    shown: document.querySelectorAll(".timetable .name").length,
+    notices: toasts.filter(it => it.textContent.includes("couldn't be saved")).length,
     saved: JSON.parse(localStorage.getItem("house")).residents.length,
     kept: JSON.parse(localStorage.getItem("shelf")).map(it => it.residents.length),
   }
@@ -56,9 +61,18 @@ async function setUp(context, keptCount) {
   context.after(() => tab.close())
   await tab.run(saveEvenings, keptCount)
   await tab.run(fillStorage)
-  const { shown, notices, saved } = await tab.resume(press, "Move someone in")
-  assert.deepEqual({ shown, notices, saved }, { shown: 2, notices: 1, saved: 1 })
+  await tab.resume(press, "Move someone in")
+  await comesTo(tab, { shown: 2, notices: 1, saved: 1, kept: Array(keptCount).fill(24) })
   return tab
+}
+
+// One tab's saves take a moment to reach another.
+async function comesTo(tab, expected) {
+  for (let tries = 0; tries < 200; tries++) {
+    if (isDeepStrictEqual(await tab.resume(look), expected)) return
+    await sleep(100)
+  }
+  assert.deepEqual(await tab.resume(look), expected)
 }
 
 const deleting = ["Delete", "Delete it"]
@@ -75,30 +89,37 @@ async function saveOwls(context) {
 test("an edit first keeps the evening that another tab has saved", async context => {
   const tab = await setUp(context, 3)
   const other = await saveOwls(context)
-  const expected = { shown: 2, notices: 0, saved: 2, kept: [24, 1, 6] }
-  assert.deepEqual(await tab.resume(press, "People per car: 2"), expected)
-  assert.deepEqual(await other.resume(press), expected)
+  await comesTo(tab, { shown: 2, notices: 1, saved: 6, kept: [24, 1] })
+  await tab.resume(press, "People per car: 2")
+  for (const it of [tab, other]) await comesTo(it, { shown: 2, notices: 0, saved: 2, kept: [24, 1, 6] })
 })
 
 test("an evening that there's no room to keep stays the saved one", async context => {
   const tab = await setUp(context, 3)
   const other = await saveOwls(context)
-  await other.resume(fillStorage)
   const stored = { saved: 6, kept: [24, 1] }
-  const edited = await tab.resume(press, "Dismiss", "People per car: 2")
-  assert.deepEqual(edited, { shown: 2, notices: 1, ...stored })
-  assert.deepEqual(await other.resume(press), { shown: 6, notices: 0, ...stored })
-  assert.deepEqual(await other.run(press), { shown: 6, notices: 0, ...stored })
+  await tab.resume(press, "Dismiss")
+  await comesTo(tab, { shown: 2, notices: 0, ...stored })
+  await tab.resume(fillStorage)
+  await tab.resume(press, "People per car: 2")
+  await comesTo(tab, { shown: 2, notices: 1, ...stored })
+  await comesTo(other, { shown: 6, notices: 0, ...stored })
+  await other.run(press)
+  await comesTo(other, { shown: 6, notices: 0, ...stored })
 
-  const freed = await tab.resume(press, "Kept evenings", ...deleting)
-  assert.deepEqual(freed, { shown: 2, notices: 0, saved: 2, kept: [1, 6] })
+  await tab.resume(press, "Kept evenings", ...deleting)
+  await comesTo(tab, { shown: 2, notices: 0, saved: 2, kept: [1, 6] })
 })
 
 test("deleting a kept evening saves the edits that there was no room for", async context => {
   const tab = await setUp(context, 2)
-  assert.equal((await tab.resume(press, "Dismiss")).notices, 0)
-  assert.equal((await tab.resume(press, "Move someone in", "Split here")).notices, 1)
+  await tab.resume(press, "Dismiss")
+  await comesTo(tab, { shown: 2, notices: 0, saved: 1, kept: [24, 24] })
+  await tab.resume(press, "Move someone in", "Split here")
+  await comesTo(tab, { shown: 3, notices: 1, saved: 1, kept: [24, 24] })
+  await tab.resume(press, "Kept evenings", ...deleting)
   const expected = { shown: 3, notices: 0, saved: 3, kept: [24] }
-  assert.deepEqual(await tab.resume(press, "Kept evenings", ...deleting), expected)
-  assert.deepEqual(await tab.run(press), expected)
+  await comesTo(tab, expected)
+  await tab.run(press)
+  await comesTo(tab, expected)
 })
