@@ -352,3 +352,11 @@ test "a drag whose row has gone doesn't hold up the next" {
   drag(tab, :ruler, 60, 120)
   expect Lane.ruler.minute(saved_house(tab)) == 120
 }
+
+test "a finger sets what a slider stands for now, after a new visit or in a loop" {
+  tab = open_everything()
+  for target in ["Add a visit", "Loop this movement"] { tab.tap(target) }
+  drag(tab, :slider("Goes to bed"), 300, 250)
+  drag(tab, :slider("Time"), 100, 359)
+  expect times(tab) == [60, 157, 202, 250] and clock(tab) == "6:59 pm"
+}
