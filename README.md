@@ -164,6 +164,8 @@ Residents and people per car belong to the whole evening.
 ## Limits
 
 - Nearest call can delay someone for hours with no warning.
+- A very long unbroken name, which only a hand-made link or save can give, makes the page wider than
+  a phone.
 - Save audio ignores presses while it's working.
 - Editing a large house can make the beat stumble.
 - A window's sound may trail its picture by up to a quarter of a second.
