@@ -1,8 +1,9 @@
-import codec
 import json
 import random
-import test_tabs { BrowserTab, open_tab, role }
-import ./pages { Listener, evenings_on_offer, open_house, saved_house, shown_house }
+import test_tabs { BrowserTab, open_tab }
+import ./pages {
+  Listener, evenings_on_offer, kept_labels, link_to, open_house, saved_house, shown_house,
+}
 import ./samples { two_cars, two_neighbors, with_cars }
 import ./speaker { Speaker }
 
@@ -23,7 +24,7 @@ fn open_with_one_kept() -> BrowserTab {
 
 // Returns the tab that it was opened in.
 fn open_another(tab: BrowserTab, opening: Opening) -> BrowserTab {
-  link = "/#{codec.base64_url(json.encode(two_cars()))}"
+  link = link_to(two_cars())
   match opening {
     :example => {
       tab.click("Evenings")
@@ -73,8 +74,7 @@ test "an evening is kept once, and browsing keeps nothing more" {
     tab.click(label)
   }
 
-  tab.click("Evenings")
-  expect tab.texts(role(:menuitem))[Example.all.size..] == ["Your evening 1, with 2 residents"]
+  expect kept_labels(tab) == ["Your evening 1, with 2 residents"]
 }
 
 test "an evening that full storage can't keep outlasts Surprise me, an edit and a reload" {

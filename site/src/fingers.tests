@@ -5,7 +5,7 @@ import ./clock { Minute }
 import ./examples { Example }
 import ./house { House }
 import ./pages { saved_house, shown_house }
-import ./samples { ada_alone, from_minute }
+import ./samples { ada_alone, with_split }
 
 with test_tabs
 
@@ -54,13 +54,9 @@ fn drag(tab: BrowserTab, lane: Lane, from: Int, to: Int) {
   tab.finger_up()
 }
 
-fn split_at_seven(house: House) -> House {
-  from_minute(house, 60, _ => {})
-}
-
 // The ruler, Ada's row and her form are all in sight at once.
 fn open_everything(house: House = ada_alone()) -> BrowserTab {
-  tab = open_on_phone(split_at_seven(house), height: 2500)
+  tab = open_on_phone(with_split(60, house), height: 2500)
   tab.tap("Ada")
   tab
 }
@@ -208,7 +204,7 @@ table path_of(swipe: Swipe) -> List<(F64, F64)> {
 test "a scroll leaves everything as it was, wherever it starts and however it wanders" {
   set_time_limit(120s)
   path = path_of(Swipe.all[each(0..Swipe.all.size)])
-  var house = split_at_seven(ada_alone())
+  var house = with_split(60, ada_alone())
   house.change_resident(0, it => it.visit_a_neighbor())
   tab = open_on_phone(house)
   for target in ["People per car: 2", "Undo", "Ada"] { tab.tap(target) }
@@ -268,7 +264,7 @@ test "a slider's drag that's interrupted is put back" {
 
 test "a second finger doesn't throw a start or an arrival" {
   set_time_limit(120s)
-  tab = open_on_phone(split_at_seven(ada_alone()))
+  tab = open_on_phone(with_split(60, ada_alone()))
   for (lane, far_end, to) in [(Lane.ruler, 330, 120), (:row, 300, 150)] {
     before = saved_house(tab)
     land(tab, lane, 60)
@@ -283,9 +279,9 @@ test "a second finger doesn't throw a start or an arrival" {
 
   expect times(tab) == [150, 300]
   tab.click("Undo")
-  expect saved_house(tab) == from_minute(ada_alone(), 120, _ => {})
+  expect saved_house(tab) == with_split(120, ada_alone())
   tab.click("Undo")
-  expect saved_house(tab) == split_at_seven(ada_alone()) and tab.is_disabled("Undo")
+  expect saved_house(tab) == with_split(60, ada_alone()) and tab.is_disabled("Undo")
 }
 
 // Other fingers tap before the drag has moved, wander in the middle of it, and outlast it.
@@ -347,7 +343,7 @@ test "a drag whose row has gone doesn't hold up the next" {
   lane = each(Lane.row, :slider("Comes home"))
   land(tab, lane, 60)
   slide(tab, lane, 150)
-  tab.store(:local, "house", json.encode(split_at_seven(House([]))))
+  tab.store(:local, "house", json.encode(with_split(60, House([]))))
   tab.finger_up()
   drag(tab, :ruler, 60, 120)
   expect Lane.ruler.minute(saved_house(tab)) == 120

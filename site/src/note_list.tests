@@ -1,14 +1,13 @@
 import test_tabs { css }
 import ./house { House }
-import ./pages { open_house }
+import ./pages { has_tally, open_house }
 import ./samples { two_cars, two_neighbors }
 
 with test_tabs
 
 test "the list has every note, and can find one resident's" {
   tab = open_house(two_neighbors())
-  expect tab.has_text(css(".tally"), "has 8 chimes")
-    and tab.has_text(css(".tally"), "and 3 held notes")
+  expect has_tally(tab, 8, 3)
   tab.click("Show the list")
   expect tab.count(css("tbody tr")) == 11
   tab.type(css("input[type=search]"), "Bruno")
@@ -41,5 +40,5 @@ test "the list names the cause and the company of each kind of note, in each car
 test "an empty house has no notes" {
   tab = open_house(House([]))
   tab.click("Show the list")
-  expect tab.has_text(css(".tally"), "has 0 chimes") and tab.count(css("td", text: "chime")) == 0
+  expect has_tally(tab, 0, 0) and tab.count(css("td", text: "chime")) == 0
 }

@@ -1,7 +1,7 @@
 // Helpers for page tests.
 import codec
 import json
-import test_tabs { BrowserTab, css, open_blank_tab, role }
+import test_tabs { BrowserTab, css, open_blank_tab, open_tab, role }
 import ./examples { Example }
 import ./house { House }
 import ./music { Beat }
@@ -30,14 +30,29 @@ pub fn saved_house(tab: BrowserTab) -> House {
   json.decode<House>(tab.stored(:local, "house") else panic("no house has been saved"))
 }
 
-// The house that's open, whether or not it could be saved.
-pub fn shown_house(tab: BrowserTab) -> House {
+// What follows the `#` of a link that holds this JSON. The tests don't leave that to sharing.stet,
+// so that they would notice if links changed.
+pub fn fragment_with(text: Str) -> Text { codec.base64_url(text) }
+
+pub fn link_with(text: Str) -> Text { "/#{fragment_with(text)}" }
+
+pub fn link_to(house: House) -> Text { link_with(json.encode(house)) }
+
+fn copy_fragment(tab: BrowserTab) -> Text {
   tab.click("Copy link")
   link = tab.copied() else panic("nothing was copied")
-  fragment = link.cut('#').1 else panic("the link has no house")
-  json.decode<House>(
-    codec.from_base64_exact(fragment, codec.base64_url_safe) else panic("the link is damaged")
-  )
+  link.cut('#').1 else panic("the link has no house")
+}
+
+// Copies this tab's link, and follows it in another browser.
+pub fn share_with_friend(tab: BrowserTab) -> BrowserTab {
+  open_tab("/#{copy_fragment(tab)}", browser: "friend")
+}
+
+// The house that's open, whether or not it could be saved.
+pub fn shown_house(tab: BrowserTab) -> House {
+  bytes = codec.from_base64_exact(copy_fragment(tab), codec.base64_url_safe)
+  json.decode<House>(bytes else panic("the link is damaged"))
 }
 
 // What the Evenings menu has after the examples.
@@ -92,5 +107,5 @@ pub fn loop_seven_to_eight() -> BrowserTab {
 // Whether the list of notes counts this many.
 pub fn has_tally(tab: BrowserTab, chimes: Int, held: Int) -> Bool {
   tab.has_text(css(".tally"), "has {chimes} chimes")
-    and tab.has_text(css(".tally"), "and {held} held")
+    and tab.has_text(css(".tally"), "and {held} held notes")
 }

@@ -1,8 +1,8 @@
-import codec
-import json
 import test_tabs { css, open_tab, wait }
 import ./evening { play_out }
-import ./pages { Listener, attribute, loop_seven_to_eight, movements, open_house, press_movement }
+import ./pages {
+  Listener, attribute, link_to, loop_seven_to_eight, movements, open_house, press_movement,
+}
 import ./pitch { pitch_name }
 import ./samples { duet_solo_duet, eight_movements, two_cars, two_neighbors, under }
 import ./speaker { Speaker }
@@ -106,7 +106,7 @@ test "looping isn't undone, shared with another tab or saved" {
 test "opening another evening turns looping off" {
   tab = loop_seven_to_eight()
   labels: List<Text> = each(["Surprise me"], ["Evenings", "Night owls"], ["Open it"])
-  if labels == ["Open it"] { tab.visit("/#{codec.base64_url(json.encode(two_cars()))}") }
+  if labels == ["Open it"] { tab.visit(link_to(two_cars())) }
   for label in labels { tab.click(label) }
   expect not tab.is_checked(loop_switch)
 }

@@ -9,9 +9,15 @@ import ./pitch { Tuning }
 import ./resident { Resident }
 import ./schedule { Schedule }
 
-// Changes the movement that starts at this minute, and first makes one if there's none.
-pub fn from_minute(take house: House, start: Minute, change: fn(edit Settings)) -> House {
+// The house, with a movement that starts at this minute.
+pub fn with_split(start: Minute, take house: House) -> House {
   expect house.movements.split(start) is none | some(:starts_here)
+  house
+}
+
+// Changes the movement that starts at this minute, and first makes one if there's none.
+pub fn from_minute(original: House, start: Minute, change: fn(edit Settings)) -> House {
+  var house = with_split(start, original)
   var settings = copy house.settings_at(start)
   change(edit settings)
   house.movements.set(start, settings)

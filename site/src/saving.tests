@@ -5,7 +5,7 @@ import test_tabs { BrowserTab, css, open_tab, wait }
 import ./examples { Example }
 import ./house { House }
 import ./pages { evenings_on_offer, kept_labels, open_house, saved_house, shown_house, split_at }
-import ./samples { ada_alone, from_minute, two_cars, two_neighbors }
+import ./samples { ada_alone, two_cars, two_neighbors, with_split }
 import ./shelf { Kept }
 
 with test_tabs
@@ -80,7 +80,7 @@ type Room = none_made | by_deleting | elsewhere
 test "after any edit, the open evening is saved or there's one notice that it isn't" {
   set_time_limit(120s)
   (room, dismisses) = (Room.all[each(0..Room.all.size)], each(true, false))
-  kept = List.filled_by(Edit.all.size, at => from_minute(two_cars(), 15 * at, _ => {}))
+  kept = List.filled_by(Edit.all.size, at => with_split(15 * at, two_cars()))
   tab = open_house(ada_alone(), kept: kept)
   for at, change in Edit.all {
     tab.set_storage_full(true)
@@ -163,7 +163,7 @@ test "no kind of edit wipes out a save that its tab has missed, as a frozen one 
   set_time_limit(120s)
   tab = open_house(ada_alone())
   for at, change in Edit.all {
-    missed = from_minute(two_cars(), 15 * at, _ => {})
+    missed = with_split(15 * at, two_cars())
     tab.store(:local, "house", json.encode(missed), is_heard: false)
     make(tab, change)
     expect saved_house(tab) == shown_house(tab) and survives(tab, missed)

@@ -1,7 +1,10 @@
 import test_tabs { css, open_blank_tab, open_tab }
 import ./examples { Example }
 import ./movement { Movements, Settings }
-import ./pages { evenings_on_offer, has_tally, initials, open_house, saved_house }
+import ./pages {
+  evenings_on_offer, fragment_with, has_tally, initials, link_with, open_house, saved_house,
+  share_with_friend,
+}
 import ./samples { cars_of, change_of_key, duet_solo_duet, two_neighbors, unruly_house }
 import ./surprise { surprise_house }
 
@@ -13,14 +16,12 @@ test "a link brings back the same house" (seed: Int, name: Text) {
 
 test "a link can't bring a blank name or a huge one" {
   name = each("", "x".repeat(5000))
-  expect from_fragment(codec.base64_url(json.encode(two_neighbors()).replace("Ada", name))) is none
+  expect from_fragment(fragment_with(json.encode(two_neighbors()).replace("Ada", name))) is none
 }
 
 test "a friend who opens the link gets the evening" with test_tabs {
   tab = open_house(two_neighbors())
-  tab.click("Copy link")
-  link = tab.copied() else panic("nothing was copied")
-  friend = open_tab("/#{link.cut('#').1 else ""}", browser: "friend")
+  friend = share_with_friend(tab)
   expect initials(friend) == "AABBAAAA" and friend.address() == "/"
 }
 
@@ -48,7 +49,7 @@ test "a link that was cut short changes nothing" with test_tabs {
 const old_owls = `{"pitches":[52,57,60,64,65,69,71,72,76],"residents":[{"id":0,"name":"Ada","home":3,"schedule":{"times":[0,70,120,230,280,350],"hosts":[6,8]}},{"id":1,"name":"Bruno","home":6,"schedule":{"times":[22,150,200,300,326,344],"hosts":[1,3]}},{"id":2,"name":"Cleo","home":1,"schedule":{"times":[46,90,120,246,280,355],"hosts":[6,8]}},{"id":3,"name":"Dev","home":8,"schedule":{"times":[100,164,210,320],"hosts":[1]}},{"id":4,"name":"Esme","home":4,"schedule":{"times":[130,180,200,260,290,310],"hosts":[3,8]}}],"policy":"nearest","cars":1,"capacity":4,"rings_in_passing":true}`
 
 test "an old link opens as one movement, which is still written in the same way" {
-  house = from_fragment(codec.base64_url(old_owls)) else panic("the link wasn't read")
+  house = from_fragment(fragment_with(old_owls)) else panic("the link wasn't read")
   expect house.movements
     == Movements(Settings(:hirajoshi, policy: :nearest, rings_in_passing: true, cars: 1))
   expect house == Example.owls.house() and json.encode(house) == old_owls
@@ -59,7 +60,7 @@ test "a link brings its movements, unless one of them is too short" with test_ta
   expect house.movements.split(135) is none
   tab = open_tab("/#{to_fragment(house)}")
   expect saved_house(tab) == house
-  tab.visit("/#{codec.base64_url(json.encode(house).replace(`"start":135`, `"start":130`))}")
+  tab.visit(link_with(json.encode(house).replace(`"start":135`, `"start":130`)))
   expect tab.is_visible("That link is damaged, so it wasn’t opened.") and saved_house(tab) == house
 }
 
@@ -70,7 +71,7 @@ const old_rooftop = `{"pitches":[50,57,62,65,67,69,72,74,77],"residents":[{"id":
 
 test "a link with one number of cars opens as it did, and is written in the same way"
     with test_tabs {
-  tab = open_tab("/#{codec.base64_url(old_suite)}")
+  tab = open_tab(link_with(old_suite))
   expect has_tally(tab, 62, 38) and saved_house(tab) == Example.suite.house()
   expect cars_of(saved_house(tab)) == [1, 1, 1] and tab.stored(:local, "house") == old_suite
 }
@@ -99,7 +100,7 @@ test "a link that gives a movement no cars, or four, is damaged" with test_tabs 
   (first, second) = (`"cars":2`, `"cars":1`)
   damaged = json.encode(duet_solo_duet()).replace(each(first, second), `"cars":` + each("0", "4"))
   tab = open_house(two_neighbors())
-  tab.visit("/#{codec.base64_url(damaged)}")
+  tab.visit(link_with(damaged))
   expect tab.is_visible("That link is damaged, so it wasn’t opened.")
   expect saved_house(tab) == two_neighbors()
 }

@@ -1,7 +1,7 @@
 import test_tabs { BrowserTab, css }
 import ./clock { Minute }
 import ./house { House }
-import ./pages { attribute, initials, loop_seven_to_eight, open_house, press_movement }
+import ./pages { attribute, has_tally, initials, loop_seven_to_eight, open_house, press_movement }
 import ./samples {
   busy_duet_then_solo, change_of_key, duet_solo_duet, from_minute, one_at_a_time, solo_then_trio,
   two_cars, two_neighbors, with_cars,
@@ -108,7 +108,7 @@ test "a looped movement fills the score, with just its own notes" {
   expect attribute(tab, "[data-tip='6:05 to 7:40 · Ada is home']", "d") == "M 10 300 H 490"
   route = attribute(tab, ".route", "points")
   expect route.starts_with("10,216 22,260 ") and route.ends_with(" 718,392")
-  expect tab.has_text(css(".tally"), "has 8 chimes") and tab.has_text(css(".tally"), "and 4 held")
+  expect has_tally(tab, 8, 4)
   tab.click("Loop this movement")
   expect initials(tab) == "AABBCCDD"
     and tab.texts(css(".hour")) == [6, 7, 8, 9, 10, 11].map(it => "{it} pm")

@@ -1,11 +1,10 @@
-import codec
-import json
 import test_tabs { BrowserTab, css, open_tab }
 import ./evening { play_out }
 import ./examples { Example }
 import ./music { Beat, beats_of }
 import ./pages {
-  evenings_on_offer, movements, open_house, press_movement, saved_house, shown_house, split_at,
+  evenings_on_offer, has_tally, link_to, movements, open_house, press_movement, saved_house,
+  share_with_friend, shown_house, split_at,
 }
 import ./samples { change_of_key, duet_solo_duet, eight_movements, with_cars }
 
@@ -16,8 +15,7 @@ test "splitting the supper changes no note, and each split is one step of Undo" 
   split_at(tab, [120, 240])
   expect movements(tab)
     == ["1 · 6:00", "2 · 8:00", "3 · 10:00"].map(it => "{it} Sweep Major scale 2 cars")
-  expect tab.has_text(css(".tally"), "has 103 chimes")
-    and tab.has_text(css(".tally"), "and 22 held")
+  expect has_tally(tab, 103, 22)
   tab.click("Undo")
   expect movements(tab).size == 2
   tab.click("Undo")
@@ -48,7 +46,7 @@ test "any movement but the first can be joined to the one before" {
   tab.type("Time", "180")
   tab.click("Join to previous")
   expect movements(tab) == ["1 · 6:00 Sweep Major scale 1 car"]
-  expect tab.has_text(css(".tally"), "and 3 held") and tab.texts(css(".clock")) == ["9:00 pm"]
+  expect has_tally(tab, 8, 3) and tab.texts(css(".clock")) == ["9:00 pm"]
   tab.click("Undo")
   expect saved_house(tab) == change_of_key() and tab.is_disabled("Undo")
 }
@@ -82,13 +80,13 @@ test "a join keeps the earlier movement's cars, until Undo" {
 
 // sharing.tests shows that this is the very link that the page used to write.
 test "three cars for the suite's last movement change nothing earlier, and a split copies them" {
-  tab = open_tab("/#{codec.base64_url(json.encode(Example.suite.house()))}")
+  tab = open_tab(link_to(Example.suite.house()))
   expect cars(tab) == "1 car, 1 car, 1 car"
   solo = music(tab)
   tab.type("Time", "270")
   tab.click("Cars: 3")
   trio = music(tab)
-  expect cars(tab) == "1 car, 1 car, 3 cars" and tab.has_text(css(".tally"), "has 65 chimes")
+  expect cars(tab) == "1 car, 1 car, 3 cars" and has_tally(tab, 65, 38)
   expect trio[..240] == solo[..240]
   split_at(tab, [300])
   expect cars(tab) == "1 car, 1 car, 3 cars, 3 cars" and music(tab) == trio
@@ -100,10 +98,7 @@ test "each movement's cars outlast a reload, are in the link, and are kept" {
   tab.click("Cars: 1")
   tab.reload()
   expect cars(tab) == "2 cars, 1 car, 2 cars"
-
-  tab.click("Copy link")
-  link = tab.copied() else panic("nothing was copied")
-  expect cars(open_tab("/#{link.cut('#').1 else ""}", browser: "friend")) == "2 cars, 1 car, 2 cars"
+  expect cars(share_with_friend(tab)) == "2 cars, 1 car, 2 cars"
 
   tab.click("Surprise me")
   tab.reload()

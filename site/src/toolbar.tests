@@ -1,7 +1,6 @@
-import codec
 import json
 import test_tabs { css, open_blank_tab, open_tab, wait }
-import ./pages { open_house, saved_house, shown_house }
+import ./pages { link_to, open_house, saved_house, shown_house }
 import ./samples { two_neighbors, under, with_cars }
 
 with test_tabs
@@ -88,7 +87,7 @@ test "damage is reported though a link replaces it at once, or it comes while th
   tab = open_house(two_neighbors())
   tab.store(:local, "house", "?")
   expect tab.is_visible(house_notice)
-  linked = open_tab("/#{codec.base64_url(json.encode(two_neighbors()))}")
+  linked = open_tab(link_to(two_neighbors()))
   expect linked.is_visible(house_notice) and saved_house(linked) == two_neighbors()
 }
 
