@@ -1,82 +1,20 @@
 // What fingers do on a phone, wherever they land.
 import json
-import test_tabs { BrowserTab, css, open_blank_tab }
-import ./clock { Minute }
+import test_tabs { BrowserTab, css }
+import ./edits { Edit, make }
 import ./examples { Example }
 import ./house { House }
-import ./pages { saved_house, shown_house }
+import ./lanes { Lane, drag_finger, land, lane_y, slide }
+import ./pages { clock_face, open_everything, open_on_phone, saved_house, shown_house, times }
 import ./samples { ada_alone, with_split }
 
 with test_tabs
-
-fn open_on_phone(house: House, height: Int = 800) -> BrowserTab {
-  tab = open_blank_tab()
-  tab.add_touch_screen()
-  tab.resize(390, height)
-  tab.store(:local, "house", json.encode(house))
-  tab.visit("/")
-  tab
-}
-
-// Somewhere that a time can be dragged along. The row is the timetable's first.
-type Lane = ruler | row | slider(Text)
-
-fn Lane.target(self) -> Text {
-  match self {
-    :ruler => css(".ruler")
-    :row => css("li:first-child .track")
-    :slider(label) => label
-  }
-}
-
-fn Lane.x_of(self, tab: BrowserTab, minute: Int) -> F64 {
-  width = tab.bounding_box(@target()).width
-  match self {
-    :ruler => width * F64(minute) / 360.0
-    :row => width * F64(10 + 2 * minute) / 740.0
-    :slider(_) => 8.0 + (width - 16.0) * F64(minute) / 359.0
-  }
-}
-
-const lane_y = 12.0
-
-fn land(tab: BrowserTab, lane: Lane, minute: Int, finger: Int = 1) {
-  tab.finger_down(lane.target(), lane.x_of(tab, minute), lane_y, finger: finger)
-}
-
-fn slide(tab: BrowserTab, lane: Lane, minute: Int, finger: Int = 1) {
-  tab.finger_move(lane.target(), lane.x_of(tab, minute), lane_y, finger: finger)
-}
-
-fn drag(tab: BrowserTab, lane: Lane, from: Int, to: Int) {
-  land(tab, lane, from)
-  slide(tab, lane, to)
-  tab.finger_up()
-}
-
-// The ruler, Ada's row and her form are all in sight at once.
-fn open_everything(house: House = ada_alone()) -> BrowserTab {
-  tab = open_on_phone(with_split(60, house), height: 2500)
-  tab.tap("Ada")
-  tab
-}
-
-// Where the lane's first handle is, or the slider's thumb.
-fn Lane.minute(self, house: House) -> Minute {
-  match self {
-    :ruler => house.movements.all[1].start
-    :row | :slider("Comes home") => house.residents[0].schedule.arrival()
-    :slider(_) => house.residents[0].schedule.bedtime()
-  }
-}
-
-fn times(tab: BrowserTab) -> List<Minute> { saved_house(tab).residents[0].schedule.times }
 
 test "a drag is a step of Undo apart from the name that was typed before it" {
   tab = open_on_phone(ada_alone())
   for target in ["Ada", "Name"] { tab.tap(target) }
   for letter in ["end", "l", "i", "n", "e"] { tab.press(letter) }
-  drag(tab, :row, 60, 135)
+  drag_finger(tab, :row, 60, 135)
   expect times(tab) == [135, 300]
   tab.click("Undo")
   expect tab.value("Name") == "Adaline" and times(tab) == [60, 300]
@@ -84,9 +22,7 @@ test "a drag is a step of Undo apart from the name that was typed before it" {
   expect saved_house(tab) == ada_alone() and tab.is_disabled("Undo")
 }
 
-type Edit = typing | keys(Text) | finger(Lane) | mouse(Lane) | tap_on_slider | button
-
-const edits: List<Edit> = [
+const gestures: List<Edit> = [
   :typing,
   :keys("Goes to bed"),
   :keys("Start of movement 2"),
@@ -96,55 +32,24 @@ const edits: List<Edit> = [
   :mouse(:row),
   :mouse(:slider("Goes to bed")),
   :tap_on_slider,
-  :button,
+  :tap,
 ]
-
-// Most of these make several changes on the way.
-fn make(tab: BrowserTab, change: Edit) {
-  house = saved_house(tab)
-  match change {
-    :typing => tab.type("Name", if house.residents[0].name == "Al" { "Bo" } else { "Al" })
-    :keys(target) => for _ in 0..2 { tab.press_in(target, "left") }
-    :finger(lane) => drag(tab, lane, lane.minute(house), elsewhere(lane.minute(house)))
-    :mouse(lane) => {
-      (from, to) = (lane.minute(house), elsewhere(lane.minute(house)))
-      tab.point_at(lane.target(), lane.x_of(tab, from), lane_y)
-      tab.pointer_down()
-      for minute in [(from + to) / 2, to] {
-        tab.point_at(lane.target(), lane.x_of(tab, minute), lane_y)
-      }
-
-      tab.pointer_up()
-    }
-    :tap_on_slider => {
-      lane = Lane.slider("Goes to bed")
-      land(tab, lane, elsewhere(lane.minute(house)))
-      tab.finger_up()
-    }
-    :button => tab.tap("People per car: {house.capacity % 6 + 1}")
-  }
-}
-
-// An hour or so away, in the same half of the evening.
-fn elsewhere(minute: Minute) -> Int {
-  minute / 180 * 180 + if minute % 180 < 90 { 140 } else { 50 }
-}
 
 // Over all of this test's runs, each edit comes directly after each.
 test "every edit is one step of Undo, whichever came before it" {
   set_time_limit(120s)
-  at = each(0..edits.size)
-  var order: List<Edit> = [edits[at]]
+  at = each(0..gestures.size)
+  var order: List<Edit> = [gestures[at]]
 
   // More of the same keys would carry on the same edit.
-  if edits[at] is not :typing | :keys(_) { order.push(edits[at]) }
-  for later in edits[at + 1..] { order.extend([later, edits[at]]) }
+  if gestures[at] is not :typing | :keys(_) { order.push(gestures[at]) }
+  for later in gestures[at + 1..] { order.extend([later, gestures[at]]) }
 
   tab = open_everything()
   var earlier = List<House>()
   for change in order {
     earlier.push(saved_house(tab))
-    make(tab, change)
+    make(tab, change, saved_house(tab))
     expect saved_house(tab) != earlier.last()
   }
 
@@ -155,8 +60,6 @@ test "every edit is one step of Undo, whichever came before it" {
 
   expect tab.is_disabled("Undo")
 }
-
-fn clock(tab: BrowserTab) -> Text { tab.texts(css(".clock")).join("") }
 
 fn first_visits(label: Str) -> Text { css("[aria-label='Visit 1'] [aria-label='{label}']") }
 
@@ -186,7 +89,7 @@ test "swiping up from a slider scrolls the page, and changes nothing" {
   }
 
   expect times(tab) == [0, 122, 158, 176, 226, 340]
-  expect clock(tab) == "6:36 pm" and tab.is_disabled("Undo")
+  expect clock_face(tab) == "6:36 pm" and tab.is_disabled("Undo")
   expect tab.value("Goes to bed") == "340" and tab.value("Time") == "36"
   tab.click("Redo")
   tab.reload()
@@ -222,7 +125,7 @@ test "a scroll leaves everything as it was, wherever it starts and however it wa
       + [Lane.ruler.target(), Lane.row.target(), css(".sheet")] {
     for across in [0.17, 0.5] {
       swipe(tab, target, across, path)
-      expect tab.stored(:local, "house") == marked and clock(tab) == "6:36 pm"
+      expect tab.stored(:local, "house") == marked and clock_face(tab) == "6:36 pm"
     }
   }
 
@@ -244,8 +147,8 @@ test "a tap or a sideways drag sets a slider, and each is one step of Undo" {
     expect times(tab) == earlier
   }
 
-  drag(tab, :slider("Time"), 20, 330)
-  expect clock(tab) == "11:30 pm"
+  drag_finger(tab, :slider("Time"), 20, 330)
+  expect clock_face(tab) == "11:30 pm"
 }
 
 test "a slider's drag that's interrupted is put back" {
@@ -257,7 +160,7 @@ test "a slider's drag that's interrupted is put back" {
     tab.cancel_touch()
   }
 
-  expect clock(tab) == "6:36 pm" and times(tab) == [60, 300] and tab.is_disabled("Undo")
+  expect clock_face(tab) == "6:36 pm" and times(tab) == [60, 300] and tab.is_disabled("Undo")
   tab.press_in("Goes to bed", "left")
   expect times(tab) == [60, 299]
 }
@@ -271,7 +174,7 @@ test "a second finger doesn't throw a start or an arrival" {
     land(tab, lane, far_end, finger: 2)
     slide(tab, lane, far_end + 3, finger: 2)
     tab.finger_up(finger: 2)
-    expect saved_house(tab) == before and clock(tab) == "6:36 pm"
+    expect saved_house(tab) == before and clock_face(tab) == "6:36 pm"
     slide(tab, lane, to)
     tab.finger_up()
     expect lane.minute(saved_house(tab)) == to
@@ -292,7 +195,7 @@ test "a drag goes just as it would alone, wherever other fingers land" {
   couple.move_in()
   tab = open_everything(house: couple)
   house = saved_house(tab)
-  drag(tab, lane, 60, 150)
+  drag_finger(tab, lane, 60, 150)
   alone = saved_house(tab)
   tab.click("Undo")
 
@@ -322,7 +225,7 @@ test "a drag goes just as it would alone, wherever other fingers land" {
     tab.finger_up()
     tab.finger_move(target, x - 30.0, lane_y, finger: 2)
     tab.finger_up(finger: 2)
-    expect saved_house(tab) == alone and clock(tab) == "6:36 pm" and tab.value("Name") == "Ada"
+    expect saved_house(tab) == alone and clock_face(tab) == "6:36 pm" and tab.value("Name") == "Ada"
 
     tab.click("Undo")
     expect saved_house(tab) == house and tab.is_disabled("Undo")
@@ -333,9 +236,9 @@ test "a finger that rests on nothing neither stops a drag nor moves the clock" {
   (resting, lane) = each((Lane.ruler, Lane.ruler), (:ruler, :row), (:row, :row))
   tab = open_everything()
   land(tab, resting, 200, finger: 2)
-  drag(tab, lane, 60, 150)
+  drag_finger(tab, lane, 60, 150)
   tab.finger_up(finger: 2)
-  expect lane.minute(saved_house(tab)) == 150 and clock(tab) == "6:36 pm"
+  expect lane.minute(saved_house(tab)) == 150 and clock_face(tab) == "6:36 pm"
 }
 
 test "a drag whose row has gone doesn't hold up the next" {
@@ -345,14 +248,14 @@ test "a drag whose row has gone doesn't hold up the next" {
   slide(tab, lane, 150)
   tab.store(:local, "house", json.encode(with_split(60, House([]))))
   tab.finger_up()
-  drag(tab, :ruler, 60, 120)
+  drag_finger(tab, :ruler, 60, 120)
   expect Lane.ruler.minute(saved_house(tab)) == 120
 }
 
 test "a finger sets what a slider stands for now, after a new visit or in a loop" {
   tab = open_everything()
   for target in ["Add a visit", "Loop this movement"] { tab.tap(target) }
-  drag(tab, :slider("Goes to bed"), 300, 250)
-  drag(tab, :slider("Time"), 100, 359)
-  expect times(tab) == [60, 157, 202, 250] and clock(tab) == "6:59 pm"
+  drag_finger(tab, :slider("Goes to bed"), 300, 250)
+  drag_finger(tab, :slider("Time"), 100, 359)
+  expect times(tab) == [60, 157, 202, 250] and clock_face(tab) == "6:59 pm"
 }

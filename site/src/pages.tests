@@ -2,10 +2,11 @@
 import codec
 import json
 import test_tabs { BrowserTab, css, open_blank_tab, open_tab, role }
+import ./clock { Minute }
 import ./examples { Example }
 import ./house { House }
 import ./music { Beat }
-import ./samples { change_of_key }
+import ./samples { ada_alone, change_of_key, with_split }
 import ./speaker { Speaker }
 
 // A speaker that makes no sound, and whose calls a test can read. `pace` is how many seconds its
@@ -26,9 +27,30 @@ pub fn open_house(house: House, kept: [House] = []) -> BrowserTab {
   tab
 }
 
+pub fn open_on_phone(house: House, height: Int = 800) -> BrowserTab {
+  tab = open_blank_tab()
+  tab.add_touch_screen()
+  tab.resize(390, height)
+  tab.store(:local, "house", json.encode(house))
+  tab.visit("/")
+  tab
+}
+
+// Splits the house at 7:00. The ruler, Ada's row and her form are then all in sight on a phone.
+pub fn open_everything(house: House = ada_alone()) -> BrowserTab {
+  tab = open_on_phone(with_split(60, house), height: 2500)
+  tab.tap("Ada")
+  tab
+}
+
 pub fn saved_house(tab: BrowserTab) -> House {
   json.decode<House>(tab.stored(:local, "house") else panic("no house has been saved"))
 }
+
+// The times of the first resident's saved schedule.
+pub fn times(tab: BrowserTab) -> List<Minute> { saved_house(tab).residents[0].schedule.times }
+
+pub fn clock_face(tab: BrowserTab) -> Text { tab.texts(css(".clock")).join("") }
 
 // What follows the `#` of a link that holds this JSON. The tests don't leave that to sharing.stet,
 // so that they would notice if links changed.

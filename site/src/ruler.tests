@@ -1,23 +1,12 @@
 import json
 import test_tabs { BrowserTab, css, open_tab }
+import ./lanes { Lane, drag_finger, land, point, pull, slide }
 import ./pages { open_house, saved_house, split_at }
 import ./samples { change_of_key, eight_movements, two_neighbors }
 
 with test_tabs
 
 const third = "Start of movement 3"
-
-fn ruler() -> Text { css(".ruler") }
-
-fn x_of(tab: BrowserTab, minute: Int) -> F64 {
-  tab.bounding_box(ruler()).width * F64(minute) / 360.0
-}
-
-fn pull(tab: BrowserTab, from: Int, to: Int) {
-  tab.point_at(ruler(), x_of(tab, from), 16.0)
-  tab.pointer_down()
-  for minute in [(from + to) / 2, to] { tab.point_at(ruler(), x_of(tab, minute), 16.0) }
-}
 
 fn starts(tab: BrowserTab) -> List<Minute> { saved_house(tab).movements.all.map(it => it.start) }
 
@@ -29,7 +18,7 @@ fn supper_in_three() -> BrowserTab {
 
 test "a start that's dragged far to the left stops at the limit, and one Undo puts it back" {
   tab = supper_in_three()
-  pull(tab, 240, 10)
+  pull(tab, :ruler, 240, 10)
   tab.pointer_up()
   expect tab.texts(css(".movement b")) == ["1 · 6:00", "2 · 8:00", "3 · 8:15"]
   tab.click("Undo")
@@ -45,7 +34,7 @@ test "the keys move a start, and a run of them is a step of Undo apart from a dr
     expect tab.attribute(third, "aria-valuetext") == time
   }
 
-  pull(tab, 152, 203)
+  pull(tab, :ruler, 152, 203)
   tab.pointer_up()
   for start in [200, 149, 240] {
     expect starts(tab) == [0, 120, start]
@@ -56,23 +45,18 @@ test "the keys move a start, and a run of them is a step of Undo apart from a dr
 test "on a phone, a finger takes the nearest of several crowded starts" {
   tab = open_house(eight_movements())
   tab.resize(360, 800)
-  for (from, to) in [(105, 300), (93, 203)] {
-    tab.finger_down(ruler(), x_of(tab, from), 16.0)
-    tab.finger_move(ruler(), x_of(tab, to), 16.0)
-    tab.finger_up()
-  }
-
+  for (from, to) in [(105, 300), (93, 203)] { drag_finger(tab, :ruler, from, to) }
   expect starts(tab) == [0, 15, 30, 45, 60, 75, 200, 300]
 }
 
 test "Escape or an interrupted touch puts a start back" {
   tab = open_house(change_of_key())
-  pull(tab, 120, 200)
+  pull(tab, :ruler, 120, 200)
   expect starts(tab) == [0, 200]
   tab.press("escape")
   tab.pointer_up()
-  tab.finger_down(ruler(), x_of(tab, 120), 16.0)
-  tab.finger_move(ruler(), x_of(tab, 60), 16.0)
+  land(tab, :ruler, 120)
+  slide(tab, :ruler, 60)
   expect starts(tab) == [0, 60]
   tab.cancel_touch()
   expect tab.texts(css(".clock")) == ["6:36 pm"]
@@ -81,7 +65,7 @@ test "Escape or an interrupted touch puts a start back" {
 
 test "a drag is over once Undo or another tab has changed the movements" {
   tab = supper_in_three()
-  pull(tab, 240, 240)
+  pull(tab, :ruler, 240, 240)
   if each(false, true) {
     tab.press("ctrl+z")
   } else {
@@ -89,22 +73,22 @@ test "a drag is over once Undo or another tab has changed the movements" {
   }
 
   changed = saved_house(tab)
-  tab.point_at(ruler(), x_of(tab, 300), 16.0)
+  point(tab, :ruler, 300)
   tab.pointer_up()
   expect starts(tab).size < 3 and saved_house(tab) == changed
 }
 
 test "pressing a movement's stretch of the ruler moves the clock to its start" {
   tab = open_house(change_of_key())
-  pull(tab, 300, 300)
+  pull(tab, :ruler, 300, 300)
   tab.pointer_up()
   expect tab.texts(css(".clock")) == ["8:00 pm"] and tab.is_disabled("Undo")
 }
 
 test "scrolling the page from the ruler moves nothing" {
   tab = open_house(change_of_key())
-  tab.finger_down(ruler(), x_of(tab, 300), 16.0)
-  tab.finger_move(ruler(), x_of(tab, 300), -80.0)
+  land(tab, :ruler, 300)
+  tab.finger_move(Lane.ruler.target(), Lane.ruler.x_of(tab, 300), -80.0)
   tab.finger_up()
   expect tab.texts(css(".clock")) == ["6:36 pm"]
 }

@@ -1,7 +1,8 @@
 // Edits that can't be saved. test/full-storage.mjs tries a real browser's storage.
 import json
 import random
-import test_tabs { BrowserTab, css, open_tab, wait }
+import test_tabs { BrowserTab, open_tab, wait }
+import ./edits { make, ways_to_save }
 import ./examples { Example }
 import ./house { House }
 import ./pages { evenings_on_offer, kept_labels, open_house, saved_house, shown_house, split_at }
@@ -40,35 +41,6 @@ test "each edit that isn't saved brings the notice back, until a deletion makes 
   expect house.movements.all.map(it => it.start) == [0, 120]
 }
 
-type Edit = button | typing | slider | list | undo | redo | opening
-
-// Each of these changes the open evening, which has to have a resident.
-fn make(tab: BrowserTab, change: Edit) {
-  house = shown_house(tab)
-  resident = house.residents[0]
-  if change is :typing | :slider and tab.count(css(".planner")) == 0 { tab.click(resident.name) }
-  match change {
-    :button => tab.click("People per car: {house.capacity % 6 + 1}")
-    :typing => tab.paste("Name", "x")
-    :slider => tab.type("Goes to bed", "{resident.schedule.bedtime() - 1}")
-    :list =>
-      tab.type("Lobby pitch", if house.settings_at(0).pitches[0] == 48 { "D3" } else { "C3" })
-    :undo => {
-      if tab.is_disabled("Undo") { make(tab, :button) }
-      tab.click("Undo")
-    }
-    :redo => {
-      if tab.is_disabled("Redo") { make(tab, :undo) }
-      tab.click("Redo")
-    }
-    :opening => {
-      tab.click("Evenings")
-      tab.click(if house.residents.size == 5 { "Suite in three keys" } else { "Night owls" })
-      if tab.is_visible("Open anyway") { tab.click("Open anyway") }
-    }
-  }
-}
-
 // Any other toast has gone by then.
 fn dismiss(tab: BrowserTab) {
   wait(10s)
@@ -80,18 +52,18 @@ type Room = none_made | by_deleting | elsewhere
 test "after any edit, the open evening is saved or there's one notice that it isn't" {
   set_time_limit(120s)
   (room, dismisses) = (Room.all[each(0..Room.all.size)], each(true, false))
-  kept = List.filled_by(Edit.all.size, at => with_split(15 * at, two_cars()))
+  kept = List.filled_by(ways_to_save.size, at => with_split(15 * at, two_cars()))
   tab = open_house(ada_alone(), kept: kept)
-  for at, change in Edit.all {
+  for at, change in ways_to_save {
     tab.set_storage_full(true)
-    make(tab, change)
+    make(tab, change, shown_house(tab))
     expect notices(tab) == if saved_house(tab) == shown_house(tab) { 0 } else { 1 }
     if dismisses and notices(tab) == 1 { dismiss(tab) }
     if room == :none_made { continue }
 
     tab.set_storage_full(false)
     if room == :elsewhere {
-      make(tab, change)
+      make(tab, change, shown_house(tab))
     } else {
       delete_kept(tab, "Your evening {at + 1}, with 3 residents")
     }
@@ -147,12 +119,12 @@ test "two tabs replace only what they've shown, and tell of every edit that isn'
   tabs = [open_house(ada_alone()), open_tab("/")]
   var shown: List<List<House>> = [[], []]
   for _ in 0..12 {
-    (which, change) = (rng.below(2), Edit.all[rng.below(Edit.all.size)])
+    (which, change) = (rng.below(2), ways_to_save[rng.below(ways_to_save.size)])
     tab = tabs[which]
     tab.set_storage_full(rng.chance(0.4))
     shown[which].push(shown_house(tab))
     before = saved_house(tab)
-    make(tab, change)
+    make(tab, change, shown_house(tab))
     expect shown[which].has(before) or survives(tab, before)
     shown[which].push(shown_house(tab))
     expect shown[which].last() == saved_house(tab) or notices(tab) == 1
@@ -162,10 +134,10 @@ test "two tabs replace only what they've shown, and tell of every edit that isn'
 test "no kind of edit wipes out a save that its tab has missed, as a frozen one does" {
   set_time_limit(120s)
   tab = open_house(ada_alone())
-  for at, change in Edit.all {
+  for at, change in ways_to_save {
     missed = with_split(15 * at, two_cars())
     tab.store(:local, "house", json.encode(missed), is_heard: false)
-    make(tab, change)
+    make(tab, change, shown_house(tab))
     expect saved_house(tab) == shown_house(tab) and survives(tab, missed)
   }
 }

@@ -2,32 +2,19 @@ import json
 import test_tabs { BrowserTab, css, wait }
 import ./evening { play_out }
 import ./house { House }
-import ./pages { attribute, open_house, saved_house, split_at }
+import ./lanes { Lane, land, point, pull, slide }
+import ./pages { attribute, open_house, saved_house, split_at, times }
 import ./samples { full_house, two_neighbors }
 import ./schedule { Schedule }
 
 with test_tabs
 
-fn ada() -> Text { css(".track[data-resident=Ada]") }
-
-fn x_of(tab: BrowserTab, minute: Int) -> F64 {
-  tab.bounding_box(ada()).width * F64(10 + 2 * minute) / 740.0
-}
-
-fn pull(tab: BrowserTab, from: Int, to: Int) {
-  tab.point_at(ada(), x_of(tab, from), 14.0)
-  tab.pointer_down()
-  for minute in [(from + to) / 2, to] { tab.point_at(ada(), x_of(tab, minute), 14.0) }
-}
-
-fn times(tab: BrowserTab) -> List<Minute> { saved_house(tab).residents[0].schedule.times }
-
 test "dragging moves a time or a whole visit, and each drag is one step of Undo" {
   tab = open_house(two_neighbors())
-  pull(tab, 302, 252)
+  pull(tab, :row, 302, 252)
   tab.pointer_up()
   expect times(tab) == [10, 60, 100, 250]
-  pull(tab, 80, 130)
+  pull(tab, :row, 80, 130)
   tab.pointer_up()
   expect attribute(tab, ".visit", "data-tip") == "Visits floor 5 from 7:50 to 8:30"
   tab.click("Undo")
@@ -36,27 +23,27 @@ test "dragging moves a time or a whole visit, and each drag is one step of Undo"
 
 test "an arrival can't be dragged past a visit, and bare track can't be dragged at all" {
   tab = open_house(two_neighbors())
-  pull(tab, 10, 200)
+  pull(tab, :row, 10, 200)
   tab.pointer_up()
-  pull(tab, 200, 250)
+  pull(tab, :row, 200, 250)
   tab.pointer_up()
   expect times(tab) == [55, 60, 100, 300]
 }
 
 test "Escape puts back what was being dragged" {
   tab = open_house(two_neighbors())
-  pull(tab, 300, 200)
+  pull(tab, :row, 300, 200)
   expect times(tab) == [10, 60, 100, 200]
   tab.press("escape")
-  tab.point_at(ada(), x_of(tab, 150), 14.0)
+  point(tab, :row, 150)
   tab.pointer_up()
   expect saved_house(tab) == two_neighbors() and tab.is_disabled("Undo")
 }
 
 test "an interrupted touch puts it back too" {
   tab = open_house(two_neighbors())
-  tab.finger_down(ada(), x_of(tab, 300), 14.0)
-  tab.finger_move(ada(), x_of(tab, 200), 14.0)
+  land(tab, :row, 300)
+  slide(tab, :row, 200)
   expect times(tab) == [10, 60, 100, 200]
   tab.cancel_touch()
   expect saved_house(tab) == two_neighbors()
@@ -74,9 +61,9 @@ test "a full house can be rearranged while it plays" {
   set_time_limit(120s)
   tab = open_house(full_house())
   tab.click("Play")
-  pull(tab, 350, 358)
+  pull(tab, :row, 350, 358)
   for minute in 345..=355 {
-    tab.point_at(ada(), x_of(tab, minute), 14.0)
+    point(tab, :row, minute)
     wait(200ms)
   }
 
@@ -87,16 +74,17 @@ test "a full house can be rearranged while it plays" {
 test "an arrival is drawn at its minute" {
   tab = open_house(two_neighbors())
   arrival = tab.bounding_box(css("[data-resident=Bruno] .arrival"))
-  expect (arrival.x + arrival.width / 2.0 - tab.bounding_box(ada()).x - x_of(tab, 20)).abs() < 1.0
+  left = tab.bounding_box(Lane.row.target()).x
+  expect (arrival.x + arrival.width / 2.0 - left - Lane.row.x_of(tab, 20)).abs() < 1.0
 }
 
 test "a drag doesn't carry its resident into the evening that Undo brings back" {
   tab = open_house(two_neighbors())
   tab.click("Evenings")
   tab.click("Night owls")
-  pull(tab, 350, 350)
+  pull(tab, :row, 350, 350)
   tab.press("ctrl+z")
-  tab.point_at(ada(), x_of(tab, 345), 14.0)
+  point(tab, :row, 345)
   tab.pointer_up()
   expect saved_house(tab) == two_neighbors()
 }
@@ -109,7 +97,7 @@ test "whatever else changes a resident during a drag is kept, however the drag e
   tab.click("Ada")
   for floor in [2, 1] { tab.type("Lives on", "Floor {floor}") }
   tab.click("Undo")
-  pull(tab, 300, 300)
+  pull(tab, :row, 300, 300)
   before = saved_house(tab)
   match each(Interruption.undo, :redo, :other_tab) {
     :undo => tab.press("ctrl+z")
@@ -118,7 +106,7 @@ test "whatever else changes a resident during a drag is kept, however the drag e
   }
 
   changed = saved_house(tab)
-  if each(false, true) { tab.press("escape") } else { tab.point_at(ada(), x_of(tab, 250), 14.0) }
+  if each(false, true) { tab.press("escape") } else { point(tab, :row, 250) }
   tab.pointer_up()
   expect changed != before and saved_house(tab) == changed
 }
@@ -188,20 +176,20 @@ fn loop_an_hour(from: Int) -> BrowserTab {
 test "a looped movement fills the timetable, whose plans are dragged at that scale" {
   tab = loop_an_hour(70)
   visit = tab.bounding_box(css(".visit"))
-  expect (visit.x - tab.bounding_box(ada()).x - x_of(tab, 0)).abs() < 1.0
-  expect (visit.width - x_of(tab, 6 * 30) + x_of(tab, 0)).abs() < 1.0
+  expect (visit.x - tab.bounding_box(Lane.row.target()).x - Lane.row.x_of(tab, 0)).abs() < 1.0
+  expect (visit.width - Lane.row.x_of(tab, 6 * 30) + Lane.row.x_of(tab, 0)).abs() < 1.0
   expect attribute(tab, ".handle", "data-tip") == "Goes to bed at 7:30"
-  pull(tab, 6 * 30, 6 * 41)
+  pull(tab, :row, 6 * 30, 6 * 41)
   tab.pointer_up()
   expect times(tab) == [10, 60, 111, 300]
-  pull(tab, 6 * 20, 6 * 23)
+  pull(tab, :row, 6 * 20, 6 * 23)
   tab.pointer_up()
   expect times(tab) == [10, 63, 114, 300]
 }
 
 test "a time that's just outside the looped movement can't be taken hold of" {
   tab = loop_an_hour(101)
-  pull(tab, 0, 6 * 30)
+  pull(tab, :row, 0, 6 * 30)
   tab.pointer_up()
   expect times(tab) == [10, 60, 100, 300] and tab.count(css(".visit")) == 0
 }
