@@ -86,8 +86,10 @@ export async function openSite(site, prelude) {
     return { run, resume, close: () => send("Target.closeTarget", { targetId }) }
   }
 
+  const { run, resume } = await openTab()
   return {
-    run: (await openTab()).run,
+    run,
+    resume,
     openTab,
 
     async close() {
@@ -97,4 +99,25 @@ export async function openSite(site, prelude) {
       await rm(profile, { recursive: true, force: true, maxRetries: 10 })
     },
   }
+}
+
+// Presses the button or menu item that has each of these labels, as soon as there is one. This
+// runs in the page, and returns how long each press took to draw.
+export async function press(...labels) {
+  const find = label => [...document.querySelectorAll("button, [role=menuitem]")]
+    .find(it => [it.textContent, it.ariaLabel].includes(label))
+  const pause = () => new Promise(done => setTimeout(done, 100))
+  const drawn = () => new Promise(done => requestAnimationFrame(() => setTimeout(done)))
+  const times = []
+  for (const label of labels) {
+    for (let tries = 0; tries < 200 && !find(label); tries++) await pause()
+    const button = find(label)
+    if (!button) throw new Error(`There's no "${label}".`)
+    const start = performance.now()
+    button.click()
+    await drawn()
+    times.push(`${label} ${Math.round(performance.now() - start)} ms`)
+    await pause()
+  }
+  return times
 }

@@ -3,13 +3,13 @@
 // one takes a save that's smaller than the last, so deleting an evening can make room.
 import assert from "node:assert/strict"
 import { after, test } from "node:test"
-import { openSite } from "./chromium.mjs"
+import { openSite, press } from "./chromium.mjs"
 
 const site = await openSite(process.env.SITE, "")
 after(() => site.close())
 
 // This runs in the page, and returns how many evenings it has kept.
-function fillStorage() {
+function keepLargestEvenings() {
   const largestHouse = take => ({
     pitches: Array(9).fill(60),
     residents: Array.from({ length: 24 }, (_, id) => ({
@@ -40,26 +40,14 @@ function fillStorage() {
 }
 
 test("full storage asks first, and deleting evenings makes room to keep mine", async context => {
-  const count = await site.run(fillStorage)
-  const { times, kept } = await site.run(async () => {
-    const drawn = () => new Promise(done => requestAnimationFrame(() => setTimeout(done)))
-    const times = []
-    await drawn()
-    for (const label of [
-      "Surprise me", "Keep mine", "Kept evenings", "Delete", "Delete it", "Delete", "Delete it",
-      "Done", "Sweep", "Oldest call", "Surprise me",
-    ]) {
-      const button = [...document.querySelectorAll("button")].find(it => it.textContent === label)
-      if (!button) throw new Error(`There's no "${label}".`)
-      const start = performance.now()
-      button.click()
-      await drawn()
-      times.push(`${label} ${Math.round(performance.now() - start)} ms`)
-    }
-
-    const shelf = JSON.parse(localStorage.getItem("shelf"))
-    return { times, kept: shelf.map(it => it.residents[0].name.replaceAll("x", "")) }
-  })
+  const count = await site.run(keepLargestEvenings)
+  const times = await site.run(
+    press,
+    "Surprise me", "Keep mine", "Kept evenings", "Delete", "Delete it", "Delete", "Delete it",
+    "Done", "Sweep", "Oldest call", "Surprise me",
+  )
+  const kept = await site.resume(() => JSON.parse(localStorage.getItem("shelf"))
+    .map(it => it.residents[0].name.replaceAll("x", "")))
 
   context.diagnostic(`${count} evenings: ${times.join(", ")}`)
   assert.deepEqual(kept, [...Array.from({ length: count - 2 }, (_, at) => `${at + 2}`), "mine"])

@@ -5,7 +5,7 @@ import assert from "node:assert/strict"
 import { after, test } from "node:test"
 import { setTimeout as sleep } from "node:timers/promises"
 import { isDeepStrictEqual } from "node:util"
-import { openSite } from "./chromium.mjs"
+import { openSite, press } from "./chromium.mjs"
 
 const site = await openSite(process.env.SITE, "")
 after(() => site.close())
@@ -22,25 +22,14 @@ function saveEvenings(count) {
   localStorage.setItem("shelf", JSON.stringify(Array.from({ length: count }, (_, at) => large(at))))
 }
 
-function fillStorage() {
+// Uses up whatever room is left.
+function addFiller() {
   for (let size = 1 << 23; size > 0; size >>= 1) {
     try {
       localStorage.setItem("filler", (localStorage.getItem("filler") ?? "") + "x".repeat(size))
     } catch (error) {
       if (error.name !== "QuotaExceededError") throw error
     }
-  }
-}
-
-async function press(...labels) {
-  const find = label => [...document.querySelectorAll("button, [role=menuitem]")]
-    .find(it => [it.textContent, it.ariaLabel].includes(label))
-  const pause = () => new Promise(done => setTimeout(done, 100))
-  for (const label of labels) {
-    for (let tries = 0; tries < 200 && !find(label); tries++) await pause()
-    if (!find(label)) throw new Error(`There's no "${label}".`)
-    find(label).click()
-    await pause()
   }
 }
 
@@ -60,7 +49,7 @@ async function setUp(context, keptCount) {
   const tab = await site.openTab()
   context.after(() => tab.close())
   await tab.run(saveEvenings, keptCount)
-  await tab.run(fillStorage)
+  await tab.run(addFiller)
   await tab.resume(press, "Move someone in")
   await comesTo(tab, { shown: 2, notices: 1, saved: 1, kept: Array(keptCount).fill(24) })
   return tab
@@ -100,7 +89,7 @@ test("an evening that there's no room to keep stays the saved one", async contex
   const stored = { saved: 6, kept: [24, 1] }
   await tab.resume(press, "Dismiss")
   await comesTo(tab, { shown: 2, notices: 0, ...stored })
-  await tab.resume(fillStorage)
+  await tab.resume(addFiller)
   await tab.resume(press, "People per car: 2")
   await comesTo(tab, { shown: 2, notices: 1, ...stored })
   await comesTo(other, { shown: 6, notices: 0, ...stored })
