@@ -6,7 +6,7 @@ import ./clock { Minute }
 import ./examples { Example }
 import ./house { House }
 import ./music { Beat }
-import ./samples { ada_alone, change_of_key, with_split }
+import ./samples { ada_alone, change_of_key, two_cars, two_neighbors, with_split }
 import ./speaker { Speaker }
 
 // A speaker that makes no sound, and whose calls a test can read. `pace` is how many seconds its
@@ -130,4 +130,50 @@ pub fn loop_seven_to_eight() -> BrowserTab {
 pub fn has_tally(tab: BrowserTab, chimes: Int, held: Int) -> Bool {
   tab.has_text(css(".tally"), "has {chimes} chimes")
     and tab.has_text(css(".tally"), "and {held} held notes")
+}
+
+// How many notices say that an edit wasn't saved.
+pub fn notices(tab: BrowserTab) -> Int {
+  tab.screen().split_text("Your changes couldn't be saved on this device.").list().size - 1
+}
+
+pub fn delete_kept(tab: BrowserTab, label: Str) {
+  for target in ["Kept evenings", "Delete {label}", "Delete it", "Done"] { tab.click(target) }
+}
+
+pub type Opening = example | surprise | link | link_in_new_tab | kept
+
+// Opens another evening in that way, and returns the tab that it was opened in.
+pub fn open_another(tab: BrowserTab, opening: Opening) -> BrowserTab {
+  link = link_to(two_cars())
+  match opening {
+    :example => {
+      tab.click("Evenings")
+      tab.click("Night owls")
+    }
+    :surprise => tab.click("Surprise me")
+    :link => {
+      tab.visit(link)
+      tab.click("Open it")
+    }
+    :link_in_new_tab => {
+      other = open_tab(link)
+      other.click("Open it")
+      return other
+    }
+    :kept => {
+      tab.click("Evenings")
+      tab.click("Your evening 1, with 3 residents")
+    }
+  }
+
+  tab
+}
+
+// Presses Surprise me on two_neighbors, with no room to keep it.
+pub fn tab_that_asks() -> BrowserTab {
+  tab = open_house(two_neighbors())
+  tab.set_storage_full(true)
+  tab.click("Surprise me")
+  tab
 }

@@ -39,6 +39,8 @@ pub fn with_cars(cars: CarCount, take house: House) -> House {
 
 pub fn cars_of(house: House) -> List<Int> { house.movements.all.map(it => Int(it.settings.cars)) }
 
+pub fn names_in(house: House) -> List<Text> { house.residents.map(it => copy it.name) }
+
 // She lives on floor 3, arrives at 7:00 and goes to bed at 11:00.
 pub fn ada_alone() -> House { House([Resident(0, 3, Schedule { times: [60, 300] })]) }
 

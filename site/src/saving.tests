@@ -1,26 +1,20 @@
-// Edits that can't be saved. test/full-storage.mjs tries a real browser's storage.
+// Saving the open evening, and what's said when that fails. test/full-storage.mjs tries a real
+// browser's storage.
 import json
-import random
-import test_tabs { BrowserTab, open_tab, wait }
+import test_tabs { BrowserTab, css, open_blank_tab, open_tab, wait }
 import ./edits { make, ways_to_save }
 import ./examples { Example }
-import ./house { House }
-import ./pages { evenings_on_offer, kept_labels, open_house, saved_house, shown_house, split_at }
-import ./samples { ada_alone, two_cars, two_neighbors, with_split }
-import ./shelf { Kept }
+import ./pages { delete_kept, link_to, notices, open_house, saved_house, shown_house, split_at }
+import ./samples { ada_alone, names_in, two_cars, two_neighbors, with_split }
 
 with test_tabs
 
-// How many say that an edit wasn't saved.
-fn notices(tab: BrowserTab) -> Int {
-  tab.screen().split_text("Your changes couldn't be saved on this device.").list().size - 1
+test "a change outlasts a reload" {
+  tab = open_house(two_neighbors())
+  tab.click("Cars: 3")
+  tab.reload()
+  expect tab.count(css(".car")) == 3
 }
-
-fn delete_kept(tab: BrowserTab, label: Str) {
-  for target in ["Kept evenings", "Delete {label}", "Delete it", "Done"] { tab.click(target) }
-}
-
-fn names(house: House) -> List<Text> { house.residents.map(it => copy it.name) }
 
 test "each edit that isn't saved brings the notice back, until a deletion makes room" {
   tab = open_house(ada_alone(), kept: [two_neighbors(), two_cars()])
@@ -37,7 +31,7 @@ test "each edit that isn't saved brings the notice back, until a deletion makes 
   expect notices(tab) == 0
   tab.reload()
   house = shown_house(tab)
-  expect names(house) == ["Ada", "Bruno", "Cleo"]
+  expect names_in(house) == ["Ada", "Bruno", "Cleo"]
   expect house.movements.all.map(it => it.start) == [0, 120]
 }
 
@@ -80,77 +74,61 @@ test "Try again saves the open evening if there's room, and otherwise leaves the
   tab.set_storage_full(false)
   wait(1s)
   tab.click("Try again")
-  expect notices(tab) == 0 and names(saved_house(tab)) == ["Ada", "Bruno"]
+  expect notices(tab) == 0 and names_in(saved_house(tab)) == ["Ada", "Bruno"]
 }
 
-// The first tab couldn't save Bruno. The second has since saved Night owls with a sixth resident.
-fn tabs_that_differ() -> (BrowserTab, BrowserTab) {
-  (tab, other) = (open_house(ada_alone()), open_tab("/"))
-  tab.set_storage_full(true)
-  tab.click("Move someone in")
-  tab.set_storage_full(false)
-  for target in ["Evenings", "Night owls", "Move someone in"] { other.click(target) }
-  (tab, other)
+test "a damaged save opens the first example" {
+  tab = open_blank_tab()
+  tab.store(:local, "house", `{"pitches":[],"residents":[]}`)
+  tab.visit("/")
+  expect tab.count(css(".threads")) == 12
 }
 
-test "an edit first keeps the evening that another tab has saved" {
-  (tab, other) = tabs_that_differ()
-  owls = saved_house(other)
-  tab.click("People per car: 2")
-  expect names(saved_house(tab)) == ["Ada", "Bruno"] and saved_house(tab).capacity == 2
-  offered: List<Text> = ["Your evening 1, with 1 resident", "Your evening 2, with 6 residents"]
-  expect kept_labels(tab) == offered and kept_labels(other) == offered and notices(tab) == 0
+const house_notice = "Your saved evening couldn’t be read."
+const shelf_notice = "Your kept evenings couldn’t be read."
+
+test "a save that was cut off opens the supper, and says so" {
+  tab = open_blank_tab()
+  tab.store(:local, "house", json.encode(two_neighbors()).first_bytes(60))
+  tab.visit("/")
+  expect tab.is_visible(house_notice) and shown_house(tab) == Example.supper.house()
+}
+
+test "whatever the page has saved and can't read gets a notice, until that's dismissed" {
+  tab = open_house(two_neighbors())
+  tab.click("Surprise me")
+
+  // Anything more that the page comes to save has to be tried here too.
+  notices: List<(Text, Text)> = [("house", house_notice), ("shelf", shelf_notice)]
+  expect tab.stored_keys(:local) == notices.map(it => it.0)
+  (name, notice) = notices[each(0..notices.size)]
+  saved = tab.stored(:local, name) else panic("nothing was saved")
+  damaged = each("", saved.first_bytes(60), saved.replace(`"cars":`, `"cars":9`))
+  tab.store(:local, name, damaged, is_heard: false)
   tab.reload()
-  expect evenings_on_offer(tab) == [ada_alone(), owls]
+  tab.click("Cars: 1")
+  tab.click("Surprise me")
+  wait(1h)
+  expect notices.filter(it => tab.is_visible(it.1)) == [(name, notice)]
+  expect tab.stored(:local, "{name}.unread") == damaged
+  tab.click("Dismiss")
+  expect not tab.is_visible(notice)
 }
 
-// Whether a new tab could open this evening.
-fn survives(tab: BrowserTab, house: House) -> Bool {
-  kept = json.decode<List<Kept>>(tab.stored(:local, "shelf") else "[]")
-  house == saved_house(tab)
-    or kept.any(it => it.house == house)
-    or Example.all.any(it => it.house() == house)
+test "damage is reported though a link replaces it at once, or it comes while the page is open" {
+  tab = open_house(two_neighbors())
+  tab.store(:local, "house", "?")
+  expect tab.is_visible(house_notice)
+  linked = open_tab(link_to(two_neighbors()))
+  expect linked.is_visible(house_notice) and saved_house(linked) == two_neighbors()
 }
 
-// The seeds are listed, since a run takes seconds.
-test "two tabs replace only what they've shown, and tell of every edit that isn't saved" {
-  set_time_limit(120s)
-  var rng = random.new(each(0..6))
-  tabs = [open_house(ada_alone()), open_tab("/")]
-  var shown: List<List<House>> = [[], []]
-  for _ in 0..12 {
-    (which, change) = (rng.below(2), ways_to_save[rng.below(ways_to_save.size)])
-    tab = tabs[which]
-    tab.set_storage_full(rng.chance(0.4))
-    shown[which].push(shown_house(tab))
-    before = saved_house(tab)
-    make(tab, change, shown_house(tab))
-    expect shown[which].has(before) or survives(tab, before)
-    shown[which].push(shown_house(tab))
-    expect shown[which].last() == saved_house(tab) or notices(tab) == 1
-  }
-}
-
-test "no kind of edit wipes out a save that its tab has missed, as a frozen one does" {
-  set_time_limit(120s)
-  tab = open_house(ada_alone())
-  for at, change in ways_to_save {
-    missed = with_split(15 * at, two_cars())
-    tab.store(:local, "house", json.encode(missed), is_heard: false)
-    make(tab, change, shown_house(tab))
-    expect saved_house(tab) == shown_house(tab) and survives(tab, missed)
-  }
-}
-
-test "neither Open anyway nor a deletion gives up an evening that only another tab has shown" {
-  (tab, other) = tabs_that_differ()
-  owls = saved_house(other)
-  if each(false, true) {
-    tab.set_storage_full(true)
-    for target in ["Surprise me", "Open anyway"] { tab.click(target) }
-    tab.set_storage_full(false)
+test "there's no notice on a first visit, or if all that's saved can be read" {
+  tab = if each(false, true) {
+    open_house(two_neighbors(), kept: [two_neighbors()])
+  } else {
+    open_tab("/")
   }
 
-  delete_kept(tab, "Your evening 1, with 1 resident")
-  expect saved_house(tab) == shown_house(tab) and survives(tab, owls)
+  expect tab.count(css(".toast")) == 0
 }

@@ -1,9 +1,12 @@
 import ./clock { clock_time }
 import ./evening { play_out }
+import ./house { Capacity }
+import ./movement { CarCount }
 import ./pitch { pitch_name }
 import ./resident { Resident }
-import ./samples { change_of_key, from_minute, two_neighbors, unruly_house }
+import ./samples { change_of_key, from_minute, two_neighbors, unruly_house, with_cars }
 import ./schedule { Schedule }
+import ./surprise { surprise_house }
 
 fn notes_of(house: House, voice: Voice) -> List<Note> {
   write_score(house, play_out(house)).filter(note => note.voice == voice)
@@ -114,6 +117,21 @@ test "each note's story is what its cause really did" (seed: Int) {
 
       expect note.story == "{name} rides car {car + 1} {ending}"
     }
+  }
+}
+
+test "whoever the score blames for a chime gets on or off there" (
+  seed: Int,
+  cars: CarCount,
+  capacity: Capacity,
+) {
+  house = House { ..with_cars(cars, surprise_house(seed)), capacity }
+  scenes = play_out(house)
+  for note in write_score(house, scenes).filter(it => it.voice == :chime) {
+    (before, after) =
+      (scenes[note.from - 1].places[note.cause], scenes[note.from].places[note.cause])
+    expect (before is :riding(_)) != (after is :riding(_))
+    expect after.floor(house.residents[note.cause].home) == note.floor
   }
 }
 

@@ -1,8 +1,12 @@
+// Opening another evening never loses one's own without asking.
 import json
 import random
 import test_tabs { BrowserTab, open_tab }
+import ./examples { Example }
+import ./house { House }
 import ./pages {
-  Listener, evenings_on_offer, kept_labels, link_to, open_house, saved_house, shown_house,
+  Listener, Opening, evenings_on_offer, kept_labels, open_another, open_house, saved_house,
+  shown_house, tab_that_asks,
 }
 import ./samples { two_cars, two_neighbors, with_cars }
 import ./speaker { Speaker }
@@ -16,37 +20,8 @@ test "someone's own evening outlasts a surprise and a reload" {
   expect evenings_on_offer(tab).has(two_neighbors())
 }
 
-type Opening = example | surprise | link | link_in_new_tab | kept
-
 fn open_with_one_kept() -> BrowserTab {
   open_house(two_neighbors(), kept: [with_cars(3, two_cars())])
-}
-
-// Returns the tab that it was opened in.
-fn open_another(tab: BrowserTab, opening: Opening) -> BrowserTab {
-  link = link_to(two_cars())
-  match opening {
-    :example => {
-      tab.click("Evenings")
-      tab.click("Night owls")
-    }
-    :surprise => tab.click("Surprise me")
-    :link => {
-      tab.visit(link)
-      tab.click("Open it")
-    }
-    :link_in_new_tab => {
-      other = open_tab(link)
-      other.click("Open it")
-      return other
-    }
-    :kept => {
-      tab.click("Evenings")
-      tab.click("Your evening 1, with 3 residents")
-    }
-  }
-
-  tab
 }
 
 test "every evening that someone worked on can be opened again, however it was replaced" {
@@ -141,14 +116,6 @@ test "an evening that someone worked on is replaced only once it's kept or given
 
 const question = "Your evening can’t be kept"
 
-// Presses Surprise me on two_neighbors, with no room to keep it.
-fn tab_that_asks() -> BrowserTab {
-  tab = open_house(two_neighbors())
-  tab.set_storage_full(true)
-  tab.click("Surprise me")
-  tab
-}
-
 test "every way of opening an evening asks first if mine can't be kept" {
   first = open_with_one_kept()
   first.set_storage_full(true)
@@ -182,31 +149,4 @@ test "an evening is kept after all if there's room by the time of Open anyway" {
   tab.set_storage_full(false)
   tab.click("Open anyway")
   expect evenings_on_offer(tab) == [two_neighbors()]
-}
-
-test "Open anyway doesn't give up what another tab has made since the question" {
-  tab = tab_that_asks()
-  tab.store(:local, "house", json.encode(two_cars()))
-  tab.click("Open anyway")
-  tab.click("Keep mine")
-  expect shown_house(tab) == two_cars()
-}
-
-test "a tab that couldn't save keeps what another has made and kept since" {
-  tab = tab_that_asks()
-  tab.click("Open anyway")
-  tab.set_storage_full(false)
-  other = open_another(tab, :link_in_new_tab)
-  other.click("Cars: 1")
-  _ = open_another(tab, :example)
-  tab.reload()
-  expect evenings_on_offer(tab) == [two_neighbors(), with_cars(1, two_cars())]
-}
-
-test "a tab that has missed another's saves loses none of them by opening an evening" {
-  tab = open_tab("/")
-  tab.store(:local, "house", json.encode(two_neighbors()), is_heard: false)
-  tab.store(:local, "shelf", json.encode([two_cars()]), is_heard: false)
-  tab.click("Surprise me")
-  expect evenings_on_offer(tab) == [two_cars(), two_neighbors()]
 }

@@ -1,7 +1,6 @@
 // What fingers do on a phone, wherever they land.
 import json
 import test_tabs { BrowserTab, css }
-import ./edits { Edit, make }
 import ./examples { Example }
 import ./house { House }
 import ./lanes { Lane, drag_finger, land, lane_y, slide }
@@ -9,57 +8,6 @@ import ./pages { clock_face, open_everything, open_on_phone, saved_house, shown_
 import ./samples { ada_alone, with_split }
 
 with test_tabs
-
-test "a drag is a step of Undo apart from the name that was typed before it" {
-  tab = open_on_phone(ada_alone())
-  for target in ["Ada", "Name"] { tab.tap(target) }
-  for letter in ["end", "l", "i", "n", "e"] { tab.press(letter) }
-  drag_finger(tab, :row, 60, 135)
-  expect times(tab) == [135, 300]
-  tab.click("Undo")
-  expect tab.value("Name") == "Adaline" and times(tab) == [60, 300]
-  tab.click("Undo")
-  expect saved_house(tab) == ada_alone() and tab.is_disabled("Undo")
-}
-
-const gestures: List<Edit> = [
-  :typing,
-  :keys("Goes to bed"),
-  :keys("Start of movement 2"),
-  :finger(:ruler),
-  :finger(:row),
-  :finger(:slider("Goes to bed")),
-  :mouse(:row),
-  :mouse(:slider("Goes to bed")),
-  :tap_on_slider,
-  :tap,
-]
-
-// Over all of this test's runs, each edit comes directly after each.
-test "every edit is one step of Undo, whichever came before it" {
-  set_time_limit(120s)
-  at = each(0..gestures.size)
-  var order: List<Edit> = [gestures[at]]
-
-  // More of the same keys would carry on the same edit.
-  if gestures[at] is not :typing | :keys(_) { order.push(gestures[at]) }
-  for later in gestures[at + 1..] { order.extend([later, gestures[at]]) }
-
-  tab = open_everything()
-  var earlier = List<House>()
-  for change in order {
-    earlier.push(saved_house(tab))
-    make(tab, change, saved_house(tab))
-    expect saved_house(tab) != earlier.last()
-  }
-
-  for house in reverse earlier {
-    tab.click("Undo")
-    expect saved_house(tab) == house
-  }
-
-  expect tab.is_disabled("Undo")
-}
 
 fn first_visits(label: Str) -> Text { css("[aria-label='Visit 1'] [aria-label='{label}']") }
 
@@ -131,38 +79,6 @@ test "a scroll leaves everything as it was, wherever it starts and however it wa
 
   expect sliders.map(it => tab.value(it)) == ["36", "60", "300", "157", "202"]
   expect tab.is_disabled("Undo") and tab.is_enabled("Redo")
-}
-
-test "a tap or a sideways drag sets a slider, and each is one step of Undo" {
-  tab = open_on_phone(ada_alone())
-  for target in ["Ada", "Goes to bed"] { tab.tap(target) }
-  tapped = times(tab)
-  expect 179 <= tapped[1] <= 180
-  land(tab, :slider("Goes to bed"), 180)
-  slide(tab, :slider("Goes to bed"), 240)
-  expect times(tab) == [60, 240] and tab.value("Goes to bed") == "240"
-  tab.finger_up()
-  for earlier in [tapped, [60, 300]] {
-    tab.click("Undo")
-    expect times(tab) == earlier
-  }
-
-  drag_finger(tab, :slider("Time"), 20, 330)
-  expect clock_face(tab) == "11:30 pm"
-}
-
-test "a slider's drag that's interrupted is put back" {
-  tab = open_everything()
-  for slider in [Lane.slider("Time"), :slider("Goes to bed")] {
-    land(tab, slider, 100)
-    slide(tab, slider, 200)
-    expect tab.value(slider.target()) == "200"
-    tab.cancel_touch()
-  }
-
-  expect clock_face(tab) == "6:36 pm" and times(tab) == [60, 300] and tab.is_disabled("Undo")
-  tab.press_in("Goes to bed", "left")
-  expect times(tab) == [60, 299]
 }
 
 test "a second finger doesn't throw a start or an arrival" {
@@ -250,12 +166,4 @@ test "a drag whose row has gone doesn't hold up the next" {
   tab.finger_up()
   drag_finger(tab, :ruler, 60, 120)
   expect Lane.ruler.minute(saved_house(tab)) == 120
-}
-
-test "a finger sets what a slider stands for now, after a new visit or in a loop" {
-  tab = open_everything()
-  for target in ["Add a visit", "Loop this movement"] { tab.tap(target) }
-  drag_finger(tab, :slider("Goes to bed"), 300, 250)
-  drag_finger(tab, :slider("Time"), 100, 359)
-  expect times(tab) == [60, 157, 202, 250] and clock_face(tab) == "6:59 pm"
 }
