@@ -83,13 +83,15 @@ export async function openSite(site, prelude) {
       return resume(steps, ...values)
     }
 
-    return { run, resume, close: () => send("Target.closeTarget", { targetId }) }
+    const mouse = event => send("Input.dispatchMouseEvent", event, sessionId)
+    return { run, resume, mouse, close: () => send("Target.closeTarget", { targetId }) }
   }
 
-  const { run, resume } = await openTab()
+  const { run, resume, mouse } = await openTab()
   return {
     run,
     resume,
+    mouse,
     openTab,
 
     async close() {

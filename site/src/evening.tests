@@ -184,6 +184,26 @@ test "a car that's left out finishes the calls that it has, and takes no more" (
   expect chimes(house).last() == "7:12 1 Esme"
 }
 
+test "a car that's left out serves its riders under each minute's policy, and then parks" {
+  arrivals: List<(Apartment, Minute)> = [(1, 57), (1, 57), (1, 57), (8, 57), (4, 57), (6, 57)]
+  duet = House { ..one_at_a_time(arrivals, 2), capacity: 3 }
+  solo = from_minute(duet, 60, it => it.cars = 1)
+  endings: List<(Policy, List<Text>, Minute)> = [
+    (:oldest, ["6:58 0 Dev", "7:07 8 Dev", "7:12 4 Esme", "7:15 6 Femi"], 76),
+    (:sweep, ["6:58 0 Dev", "7:03 4 Esme", "7:06 6 Femi", "7:09 8 Dev"], 70),
+  ]
+
+  for (policy, heard, parks_at) in endings {
+    house = under(policy, solo, from: 60)
+    expect chimes(house, car: 1) == heard
+    last_stop = stops(house, car: 1).last()
+    for minute, scene in play_out(house) {
+      expect scene.is_parked(house, minute, 1) == (minute >= parks_at)
+      if minute >= parks_at { expect scene.cars[1].floor == last_stop }
+    }
+  }
+}
+
 test "nobody joins the queue for a car that's left out, though it has room" {
   var house = House { ..one_at_a_time([(8, 55), (6, 59), (2, 60)], 2), capacity: 4 }
   expect play_out(house)[60].places[2].trip()?.car == 1

@@ -167,3 +167,29 @@ test "a drag whose row has gone doesn't hold up the next" {
   drag_finger(tab, :ruler, 60, 120)
   expect Lane.ruler.minute(saved_house(tab)) == 120
 }
+
+// Lands on 7:00, and goes too short a way to start a drag.
+fn nudge(tab: BrowserTab, lane: Lane) {
+  land(tab, lane, 60)
+  tab.finger_move(lane.target(), lane.x_of(tab, 60) + 3.0, lane_y)
+}
+
+test "a finger's nudge of a handle counts once it lifts, as a step of Undo" {
+  house = with_split(60, ada_alone())
+  tab = open_on_phone(house)
+  nudge(tab, :ruler)
+  expect saved_house(tab) == house
+  tab.finger_up()
+  later = with_split(63, ada_alone())
+  expect saved_house(tab) == later
+
+  nudge(tab, :row)
+  expect saved_house(tab) == later
+  tab.finger_up()
+  expect times(tab) == [64, 300]
+
+  for earlier in [later, house] {
+    tab.click("Undo")
+    expect saved_house(tab) == earlier
+  }
+}

@@ -92,3 +92,11 @@ test "every edit is one step of Undo, whichever came before it" {
 
   expect tab.is_disabled("Undo")
 }
+
+test "pressing what's already chosen is no step of Undo, and leaves Redo" {
+  tab = open_house(ada_alone())
+  for target in ["People per car: 2", "Undo", "Sweep", "People per car: 4"] { tab.click(target) }
+  expect tab.is_disabled("Undo")
+  tab.click("Redo")
+  expect saved_house(tab) == House { ..ada_alone(), capacity: 2 }
+}

@@ -1,7 +1,9 @@
 import test_tabs { css }
 import ./house { House }
-import ./pages { has_tally, open_house }
+import ./pages { attribute, has_tally, open_house }
+import ./resident { Resident }
 import ./samples { two_cars, two_neighbors }
+import ./schedule { Schedule }
 
 with test_tabs
 
@@ -41,4 +43,17 @@ test "an empty house has no notes" {
   tab = open_house(House([]))
   tab.click("Show the list")
   expect has_tally(tab, 0, 0) and tab.count(css("td", text: "chime")) == 0
+}
+
+test "a window that's lit only in the last minute has one time in the list, and two elsewhere" {
+  tab = open_house(House([Resident(0, 3, Schedule { times: [354, 359] })]))
+  for target in ["Ada", "Show the list"] { tab.click(target) }
+  expect tab.texts(css(".stays")) == ["Keeps the window lit: 11:59 to 12:00"]
+  expect attribute(tab, ".threads path", "data-tip") == "11:59 to 12:00 · Ada is home"
+  expect tab.texts(css("tbody tr")) == [
+    "11:55 F3 chime Ada Ada catches car 1 in the lobby",
+    "11:59 G4 chime Ada Ada rides car 1 home to floor 3",
+    "11:59 G4 window Ada Ada lights the window on floor 3",
+  ]
+  expect tab.count(css(".mishap")) == 0
 }

@@ -1,11 +1,11 @@
 // Opening another evening never loses one's own without asking.
 import json
 import random
-import test_tabs { BrowserTab, open_tab }
+import test_tabs { BrowserTab, css, open_tab }
 import ./examples { Example }
 import ./house { House }
 import ./pages {
-  Listener, Opening, evenings_on_offer, kept_labels, open_another, open_house, saved_house,
+  Listener, Opening, evenings_on_offer, kept_labels, link_to, open_another, open_house, saved_house,
   shown_house, tab_that_asks,
 }
 import ./samples { two_cars, two_neighbors, with_cars }
@@ -149,4 +149,15 @@ test "an evening is kept after all if there's room by the time of Open anyway" {
   tab.set_storage_full(false)
   tab.click("Open anyway")
   expect evenings_on_offer(tab) == [two_neighbors()]
+}
+
+test "choosing the open evening does nothing, but a link to it closes the form and ends the loop" {
+  tab = open_house(Example.owls.house())
+  for target in ["Ada", "Loop this movement", "Evenings", "Night owls"] { tab.click(target) }
+  expect tab.count(css(".planner")) == 1 and tab.is_checked("Loop this movement")
+  expect tab.count(css(".toast")) == 0 and tab.is_disabled("Undo")
+
+  tab.visit(link_to(Example.owls.house()))
+  expect tab.count(css(".planner")) == 0 and not tab.is_checked("Loop this movement")
+  expect tab.count(css(".toast, dialog")) == 0 and tab.is_disabled("Undo")
 }

@@ -4,7 +4,9 @@ import json
 import test_tabs { BrowserTab, css, open_blank_tab, open_tab, wait }
 import ./edits { make, ways_to_save }
 import ./examples { Example }
-import ./pages { delete_kept, link_to, notices, open_house, saved_house, shown_house, split_at }
+import ./pages {
+  delete_kept, link_to, link_with, notices, open_house, saved_house, shown_house, split_at,
+}
 import ./samples { ada_alone, names_in, two_cars, two_neighbors, with_split }
 
 with test_tabs
@@ -121,6 +123,14 @@ test "damage is reported though a link replaces it at once, or it comes while th
   expect tab.is_visible(house_notice)
   linked = open_tab(link_to(two_neighbors()))
   expect linked.is_visible(house_notice) and saved_house(linked) == two_neighbors()
+}
+
+test "if everything is damaged, there are three notices, with the link's on top" {
+  tab = open_blank_tab()
+  for name in ["house", "shelf"] { tab.store(:local, name, "?") }
+  tab.visit(link_with("?"))
+  expect tab.texts(css(".toast")).map(it => it.first_bytes(9))
+    == ["That link", "Your kept", "Your save"]
 }
 
 test "there's no notice on a first visit, or if all that's saved can be read" {

@@ -44,6 +44,14 @@ test "an edit first keeps the evening that another tab has saved" {
   expect evenings_on_offer(tab) == [ada_alone(), owls]
 }
 
+test "a tab with an unsaved edit keeps its Undo, which first keeps the other tab's evening" {
+  (tab, other) = tabs_that_differ()
+  expect names_in(shown_house(tab)) == ["Ada", "Bruno"] and notices(tab) == 1
+  tab.click("Undo")
+  expect shown_house(tab) == ada_alone() and shown_house(other) == ada_alone() and notices(tab) == 0
+  expect kept_labels(tab) == ["Your evening 1, with 1 resident", "Your evening 2, with 6 residents"]
+}
+
 // Whether a new tab could open this evening.
 fn survives(tab: BrowserTab, house: House) -> Bool {
   kept = json.decode<List<Kept>>(tab.stored(:local, "shelf") else "[]")
@@ -79,6 +87,18 @@ test "no kind of edit wipes out a save that its tab has missed, as a frozen one 
     tab.store(:local, "house", json.encode(missed), is_heard: false)
     make(tab, change, shown_house(tab))
     expect saved_house(tab) == shown_house(tab) and survives(tab, missed)
+  }
+}
+
+test "an edit that replaces a save that its tab has missed leaves that tab's Undo" {
+  tab = open_house(ada_alone())
+  tab.click("People per car: 2")
+  tab.store(:local, "house", each(json.encode(two_cars()), "?"), is_heard: false)
+  tab.set_storage_full(each(false, true))
+  tab.click("People per car: 3")
+  for capacity in [2, 4] {
+    tab.click("Undo")
+    expect shown_house(tab) == House { ..ada_alone(), capacity }
   }
 }
 
