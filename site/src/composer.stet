@@ -1,23 +1,24 @@
 // The house that's being worked on, and all that follows from it. Each change is saved at once.
 import json
 import storage
-import extra/undo { History }
 import widgets/dialog
 import widgets/toasts
 import ./clock { Minute }
 import ./evening { play_out }
 import ./examples { Example }
+import ./history { Gesture }
 import ./house { House }
 import ./movement { Settings }
 import ./resident { Resident, ResidentId }
 import ./score { write_score }
 import ./shelf { Kept }
 
+// Undo is forgotten when this tab shows another's change, which it would otherwise erase.
 live store = storage.slot(
   "house",
   Example.supper.house(),
   shows_notice: false,
-  on.outside_change: if @unsaved is none { forget_history() },
+  on.outside_change: if @unsaved is none { history.forget() },
 )
 
 // The person's earlier evenings, oldest first. Only change_shelf saves them.
@@ -34,23 +35,14 @@ data Unsaved { house: House, base: House }
 var unsaved: Unsaved? = none
 live base = @unsaved?.base else @store.value
 
-var history = History<House>.new(max_steps: 200)
-
-// A run of changes that's one step of Undo. It lasts until it's ended, or until any other change.
-pub type Gesture = drag | typing(ResidentId) | keys_on_time(ResidentId, Size) | keys_on_start(Size)
-
-data OpenStep { gesture: Gesture, before: House }
-
-var open_step: OpenStep? = none
-
 pub live house = @unsaved?.house else @store.value
 pub live has_saved = @store.found is not none
 pub live earlier_evenings = @shelf_store.value
 pub live shafts = @house.shafts()
 pub live scenes = play_out(@house)
 pub live notes = write_score(@house, @scenes)
-pub live can_undo = @history.can_undo() or (@open_step is some(step) and step.before != @house)
-pub live can_redo = @history.can_redo()
+pub live can_undo = history.can_undo(@house)
+pub live can_redo = history.can_redo()
 
 task report_damaged_house {
   run while @store.is_unreadable
@@ -173,19 +165,14 @@ fn change_shelf(make_change: fn(edit List<Kept>)) -> Bool {
 // Makes a change as one step of Undo.
 pub fn change(make_change: fn(edit House)) {
   changed = after(make_change) else return
-  close_step()
-  @history.record(@house)
+  history.add_step(@house)
   save(changed)
 }
 
 // Makes a change as part of a gesture.
 pub fn adjust(gesture: Gesture, make_change: fn(edit House)) {
   changed = after(make_change) else return
-  if @open_step?.gesture != gesture {
-    close_step()
-    @open_step = OpenStep { gesture, before: @house }
-  }
-
+  history.add_to_gesture(gesture, @house)
   save(changed)
 }
 
@@ -211,29 +198,12 @@ pub fn adjust_resident(gesture: Gesture, id: ResidentId, make_change: fn(edit Re
   adjust(gesture, it => it.change_resident(id, make_change))
 }
 
-// Another gesture may have taken over by now, and that one goes on.
-pub fn end(gesture: Gesture) {
-  if @open_step?.gesture == gesture { close_step() }
-}
-
-fn close_step() {
-  if @open_step.take() is some(step) and step.before != @house { @history.record(step.before) }
-}
+pub fn end(gesture: Gesture) { history.end_gesture(gesture, @house) }
 
 pub fn step_back() {
-  close_step()
-  var earlier = copy @house
-  if @history.undo(edit earlier) { save(earlier) }
+  if history.step_back(@house) is some(earlier) { save(earlier) }
 }
 
 pub fn step_forward() {
-  close_step()
-  var later = copy @house
-  if @history.redo(edit later) { save(later) }
-}
-
-// Otherwise Undo would erase what was done in another tab.
-fn forget_history() {
-  @history.clear()
-  @open_step = none
+  if history.step_forward(@house) is some(later) { save(later) }
 }

@@ -1,4 +1,3 @@
-// Undo and Redo.
 import test_tabs { css }
 import ./edits { Edit, make }
 import ./house { House }

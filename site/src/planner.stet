@@ -1,8 +1,9 @@
 // The form for one resident. It can do all that dragging can, with a keyboard.
 import icons { Icon }
 import ./clock { Minute, clock_time, whole_evening }
-import ./composer { Gesture }
+import ./composer
 import ./floors { Apartment, top_floor }
+import ./history { Gesture }
 import ./resident { Resident }
 import ./schedule { Visit, start_of_visit }
 import ./selection
