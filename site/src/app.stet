@@ -4,6 +4,7 @@ import widgets/toasts
 import widgets/tooltips
 import ./composer
 import ./dispatcher { Dispatcher }
+import ./keeper
 import ./note_list { NoteList }
 import ./player
 import ./sharing
@@ -17,7 +18,7 @@ import ./tuner { Tunings }
 with Speaker = WebAudio {}
 
 // Deleting an evening always asks first.
-claim before composer.delete_kept(_) { dialog.confirm returned true }
+claim before keeper.delete(_) { dialog.confirm returned true }
 
 type Shortcut = play | undo | redo
 

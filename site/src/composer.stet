@@ -8,10 +8,10 @@ import ./evening { play_out }
 import ./examples { Example }
 import ./history { Gesture }
 import ./house { House }
+import ./keeper
 import ./movement { Settings }
 import ./resident { Resident, ResidentId }
 import ./score { write_score }
-import ./shelf { Kept }
 
 // Undo is forgotten when this tab shows another's change, which it would otherwise erase.
 live store = storage.slot(
@@ -20,9 +20,6 @@ live store = storage.slot(
   shows_notice: false,
   on.outside_change: if @unsaved is none { history.forget() },
 )
-
-// The person's earlier evenings, oldest first. Only change_shelf saves them.
-live shelf_store = storage.slot("shelf", List<Kept>())
 
 // The house that was last opened, which isn't worth keeping unless it has been changed since. It's
 // none for one from the shelf, which is the person's own work, and may be deleted from there.
@@ -37,7 +34,6 @@ live base = @unsaved?.base else @store.value
 
 pub live house = @unsaved?.house else @store.value
 pub live has_saved = @store.found is not none
-pub live earlier_evenings = @shelf_store.value
 pub live shafts = @house.shafts()
 pub live scenes = play_out(@house)
 pub live notes = write_score(@house, @scenes)
@@ -51,7 +47,7 @@ task report_damaged_house {
 }
 
 task report_damaged_shelf {
-  run while @shelf_store.is_unreadable
+  run while keeper.is_unreadable
 
   toasts.show("Your kept evenings couldn’t be read.", kind: :error, duration: 0s)
 }
@@ -82,9 +78,14 @@ fn save(changed: House) {
   report_unsaved_edit.stop()
 }
 
+// For when room has been made.
+pub fn try_again() {
+  if @unsaved is not none { save(@house) }
+}
+
 fn keep_work_of_other_tabs() -> Bool {
   theirs = work_of_other_tabs() else return true
-  keep([theirs])
+  keeper.keep([theirs])
 }
 
 // The saved evening, if it's someone's own and this tab hasn't shown it. This asks the storage
@@ -105,7 +106,7 @@ pub fn open(other: House) -> Bool {
 
   // An answer covers only what was at stake when they were asked, which another tab may change.
   var given_up = List<House>()
-  while not keep(work_at_stake()) and work_at_stake() != given_up {
+  while not keeper.keep(work_at_stake()) and work_at_stake() != given_up {
     given_up = work_at_stake()
     is_agreed = await dialog.confirm(
       "Your evening can’t be kept",
@@ -118,7 +119,7 @@ pub fn open(other: House) -> Bool {
     if not is_agreed { return false }
   }
 
-  @as_opened = if shelf.position_of(@earlier_evenings, other) is none { other } else { none }
+  @as_opened = if keeper.has(other) { none } else { other }
   change(it => it = copy other)
   true
 }
@@ -129,37 +130,6 @@ fn work_at_stake() -> List<House> {
   if @house != @as_opened and not is_example(@house) { houses.push(@house) }
   if work_of_other_tabs() is some(theirs) { houses.push(theirs) }
   houses
-}
-
-fn keep(houses: [House]) -> Bool {
-  change_shelf(kept => for it in houses { shelf.keep(edit kept, it) })
-}
-
-pub fn rename_kept(which: House, name: Str) -> Bool {
-  change_shelf(kept => shelf.rename(edit kept, which, name))
-}
-
-pub fn delete_kept(which: House) -> Bool {
-  if not change_shelf(kept => shelf.delete(edit kept, which)) { return false }
-  if @unsaved is not none { save(@house) }
-  true
-}
-
-// Returns false, and changes nothing, if that can't be saved. The slot's own `change` would go on
-// showing what it had failed to save, as if that were kept.
-fn change_shelf(make_change: fn(edit List<Kept>)) -> Bool {
-  @shelf_store.read_again()
-  var changed = copy @shelf_store.value
-  make_change(edit changed)
-  if changed == @shelf_store.value { return true }
-
-  // As a slot does, this sets aside what it can't read before it writes over that.
-  if @shelf_store.is_unreadable
-      and not Storage.set(:local, "shelf.unread", Storage.get(:local, "shelf")) {
-    return false
-  }
-
-  Storage.set(:local, "shelf", json.encode(changed))
 }
 
 // Makes a change as one step of Undo.

@@ -4,6 +4,7 @@ import widgets/dialog
 import widgets/toasts
 import ./composer
 import ./house { House }
+import ./keeper
 import ./shelf { Kept, label_at, longest_name }
 
 pub view Organizer() {
@@ -16,12 +17,12 @@ pub view Organizer() {
     <dialog.Dialog aria-label="Rename or delete evenings" on.close={@is_open = false}>
       <div class="stack" tabindex="-1">
         <h2>"Rename or delete evenings"</h2>
-        if composer.earlier_evenings.is_empty() {
+        if keeper.shelf.is_empty() {
           <p class="empty">"An evening that you’ve worked on is kept when you open another."</p>
         } else {
           <ul class="list">
-            for at, kept in composer.earlier_evenings key kept.house {
-              <Entry kept={kept} label={label_at(composer.earlier_evenings, at)}/>
+            for at, kept in keeper.shelf key kept.house {
+              <Entry kept={kept} label={label_at(keeper.shelf, at)}/>
             }
           </ul>
         }
@@ -56,7 +57,7 @@ view Renamer(kept: Kept, label: Str, on.close) {
   var typed = kept.name else ""
 
   fn save() {
-    if composer.rename_kept(kept.house, @typed) { return on.close() }
+    if keeper.rename(kept.house, @typed) { return on.close() }
     toasts.show("The name couldn’t be saved, since this browser’s storage is full.", kind: :error)
   }
 
@@ -92,7 +93,9 @@ fn ask_to_delete(house: House, label: Str) {
     return
   }
 
-  if not composer.delete_kept(house) {
+  if keeper.delete(house) {
+    composer.try_again()
+  } else {
     toasts.show("The evening wasn’t deleted, since this browser couldn’t save that.", kind: :error)
   }
 }

@@ -1,6 +1,6 @@
-// The shelf is a list of the evenings that have been kept, oldest first. No two have the same
-// house, so an evening is found by its house, which another tab's changes can't give to a different
-// one.
+// The shelf is the list of the evenings that have been kept, oldest first. An evening is found by
+// its house, since another tab's changes can shift its position. `keep` never adds a house twice,
+// but a tab with an older page can leave two alike, and then the first is the one that's found.
 import format { Flat }
 import json { Json }
 import unicode

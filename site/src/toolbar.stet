@@ -5,6 +5,7 @@ import widgets/toasts
 import ./composer
 import ./examples { Example }
 import ./house { House }
+import ./keeper
 import ./organizer { Organizer }
 import ./player
 import ./recording { Record }
@@ -22,9 +23,9 @@ pub view Toolbar() {
           {example.label}
         </menus.MenuItem>
       }
-      for at, kept in composer.earlier_evenings key at {
-        <menus.MenuItem on.click={open(kept.house, phrase_at(composer.earlier_evenings, at))}>
-          {label_at(composer.earlier_evenings, at)}
+      for at, kept in keeper.shelf key at {
+        <menus.MenuItem on.click={open(kept.house, phrase_at(keeper.shelf, at))}>
+          {label_at(keeper.shelf, at)}
         </menus.MenuItem>
       }
     </menus.Menu>
