@@ -1,11 +1,10 @@
 // The house that's being worked on, and all that follows from it. Each change is saved at once.
 import json
 import storage
-import widgets/dialog
 import widgets/toasts
 import ./clock { Minute }
 import ./evening { play_out }
-import ./examples { Example }
+import ./examples { Example, is_example }
 import ./history { Gesture }
 import ./house { House }
 import ./keeper
@@ -20,10 +19,6 @@ live store = storage.slot(
   shows_notice: false,
   on.outside_change: if @unsaved is none { history.forget() },
 )
-
-// The house that was last opened, which isn't worth keeping unless it has been changed since. It's
-// none for one from the shelf, which is the person's own work, and may be deleted from there.
-var as_opened: House? = none
 
 // The open evening, while that can't be saved. The tab then stops following the others, so `base`
 // is the last saved evening that it has shown.
@@ -78,6 +73,9 @@ fn save(changed: House) {
   report_unsaved_edit.stop()
 }
 
+// Shows what another tab has saved, if this one has yet to hear of it.
+pub fn catch_up() { @store.read_again() }
+
 // For when room has been made.
 pub fn try_again() {
   if @unsaved is not none { save(@house) }
@@ -90,46 +88,9 @@ fn keep_work_of_other_tabs() -> Bool {
 
 // The saved evening, if it's someone's own and this tab hasn't shown it. This asks the storage
 // itself, since a tab that was frozen has missed the news too.
-fn work_of_other_tabs() -> House? {
+pub fn work_of_other_tabs() -> House? {
   saved = try json.try_decode<House>(try Storage.get(:local, "house"))
   if saved == @base or saved == @house or is_example(saved) { none } else { saved }
-}
-
-fn is_example(house: House) -> Bool { Example.all.any(example => example.house() == house) }
-
-// Undo lasts only until a reload, so this puts the person's own evening on the shelf first, or else
-// asks whether it may be lost. Returns false if they'd rather keep it open.
-pub fn open(other: House) -> Bool {
-  // Another tab may have saved an evening that this one has yet to hear of.
-  @store.read_again()
-  if other == @house { return true }
-
-  // An answer covers only what was at stake when they were asked, which another tab may change.
-  var given_up = List<House>()
-  while not keeper.keep(work_at_stake()) and work_at_stake() != given_up {
-    given_up = work_at_stake()
-    is_agreed = await dialog.confirm(
-      "Your evening can’t be kept",
-      detail: "This browser’s storage is full or turned off. If you open another evening, only Undo can bring yours back, and only until you reload.",
-      accept: "Open anyway",
-      decline: "Keep mine",
-      is_destructive: true,
-    )
-
-    if not is_agreed { return false }
-  }
-
-  @as_opened = if keeper.has(other) { none } else { other }
-  change(it => it = copy other)
-  true
-}
-
-// The person's own evenings that opening another would replace.
-fn work_at_stake() -> List<House> {
-  var houses = List<House>()
-  if @house != @as_opened and not is_example(@house) { houses.push(@house) }
-  if work_of_other_tabs() is some(theirs) { houses.push(theirs) }
-  houses
 }
 
 // Makes a change as one step of Undo.

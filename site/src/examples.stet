@@ -25,6 +25,8 @@ pub fn Example.house(self) -> House {
   }
 }
 
+pub fn is_example(house: House) -> Bool { Example.all.any(example => example.house() == house) }
+
 // A resident's floor, and then their schedule's times and hosts.
 type Row = (Apartment, List<Minute>, List<Apartment>)
 

@@ -1,9 +1,7 @@
-// Opening another evening never loses one's own without asking.
 import json
 import random
 import test_tabs { BrowserTab, css, open_tab }
 import ./examples { Example }
-import ./house { House }
 import ./pages {
   Listener, Opening, evenings_on_offer, kept_labels, link_to, open_another, open_house, saved_house,
   shown_house, tab_that_asks,

@@ -8,8 +8,7 @@ import widgets/dialog
 import widgets/toasts
 import ./composer
 import ./house { House }
-import ./player
-import ./selection
+import ./opening
 
 // A link's house, while the person decides whether to put their own aside for it.
 var offered: House? = none
@@ -51,9 +50,7 @@ action open(shared: House) {
   restart if running
 
   @offered = none
-  if not await composer.open(shared) { return }
-  selection.choose(none)
-  player.set_looping(false)
+  _ = await opening.open(shared)
 }
 
 pub view Offer() {

@@ -6,10 +6,9 @@ import ./composer
 import ./examples { Example }
 import ./house { House }
 import ./keeper
+import ./opening
 import ./organizer { Organizer }
-import ./player
 import ./recording { Record }
-import ./selection
 import ./sharing { Share }
 import ./shelf { label_at, phrase_at }
 import ./surprise { surprise_house }
@@ -61,8 +60,5 @@ action open(house: House, name: Text) {
   queue if running
 
   if house == composer.house { return }
-  if not await composer.open(house) { return }
-  selection.choose(none)
-  player.set_looping(false)
-  toasts.show("Opened {name}. Undo brings back the last one.")
+  if await opening.open(house) { toasts.show("Opened {name}. Undo brings back the last one.") }
 }
