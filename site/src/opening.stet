@@ -6,6 +6,7 @@ import ./examples { is_example }
 import ./house { House }
 import ./keeper
 import ./player
+import ./saving
 import ./selection
 
 // The surprise, link or example that was last opened, which isn't the person's own until they
@@ -15,7 +16,7 @@ var ready_made: House? = none
 
 // Returns false if they'd rather stay with theirs.
 pub fn open(other: House) -> Bool {
-  composer.catch_up()
+  saving.catch_up()
   if other != composer.house {
     if not await keep_or_give_up() { return false }
     @ready_made = if keeper.has(other) { none } else { other }
@@ -54,6 +55,6 @@ fn own_evenings() -> List<House> {
     houses.push(composer.house)
   }
 
-  if composer.work_of_other_tabs() is some(theirs) { houses.push(theirs) }
+  if saving.unseen_work(composer.house) is some(theirs) { houses.push(theirs) }
   houses
 }

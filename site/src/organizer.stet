@@ -5,6 +5,7 @@ import widgets/toasts
 import ./composer
 import ./house { House }
 import ./keeper
+import ./saving
 import ./shelf { Kept, label_at, longest_name }
 
 pub view Organizer() {
@@ -94,7 +95,7 @@ fn ask_to_delete(house: House, label: Str) {
   }
 
   if keeper.delete(house) {
-    composer.try_again()
+    saving.try_again()
   } else {
     toasts.show("The evening wasn’t deleted, since this browser couldn’t save that.", kind: :error)
   }

@@ -1,5 +1,4 @@
-// Saving the open evening, and what's said when that fails. test/full-storage.mjs tries a real
-// browser's storage.
+// test/full-storage.mjs tries a real browser's storage, and tabs.tests has several tabs at once.
 import json
 import test_tabs { BrowserTab, css, open_blank_tab, open_tab, wait }
 import ./edits { make, ways_to_save }

@@ -9,6 +9,7 @@ import widgets/toasts
 import ./composer
 import ./house { House }
 import ./opening
+import ./saving
 
 // A link's house, while the person decides whether to put their own aside for it.
 var offered: House? = none
@@ -37,7 +38,7 @@ task follow_link {
 
   if router.fragment().is_empty() { return }
   if from_fragment(router.fragment()) is some(shared) {
-    if composer.has_saved and shared != composer.house { @offered = shared } else { open(shared) }
+    if saving.has_saved and shared != composer.house { @offered = shared } else { open(shared) }
   } else {
     toasts.show("That link is damaged, so it wasn’t opened.", kind: :error)
   }
