@@ -1,21 +1,21 @@
 // The one pointer that has hold of something, and what it means by its moves. A finger may be about
 // to scroll the page, so it does nothing until it goes sideways or lifts.
+import ./clock { Minute }
 import ./composer
 
 // How far a finger can go before the browser decides whether it's scrolling, in pixels.
 pub const tap_radius = 16.0
 
-// A handle is nudged by less than that, so it starts sooner, and goes back if the page scrolls.
-pub const handle_slack = 4.0
-
 // That pointer's id, until it lifts.
-pub var holder: Int? = none
+var holder: Int? = none
 
 // Whether a press may take hold of something. A mouse whose release went unheard may press again.
-pub fn may_press(event: PointerEvent) -> Bool {
+fn may_press(event: PointerEvent) -> Bool {
   event.button == 0 and (@holder is none or @holder == event.id)
 }
 
+// Every drag is the same gesture to Undo, so this is what keeps one apart from the next. It ends
+// the step at a press as well as at a release, since the last release may have gone unheard.
 fn set_holder(id: Int?) {
   @holder = id
   composer.end(:drag)
@@ -23,15 +23,19 @@ fn set_holder(id: Int?) {
 
 data Press { id: Int, client_x: F64, client_y: F64, is_dragging: Bool }
 
-// Follows the pointer that's given to `begin`, and ignores all others. A finger has to go `slack`
+// Follows the pointer that takes hold of a T, and ignores all others. A finger has to go `slack`
 // pixels sideways to start a drag. `on.cancel` has to put back whatever `on.drag` has done.
-pub helper hold(slack: F64, on.drag: PointerEvent, on.cancel, on.release) {
-  var press: Press? = none
-  pub live is_held = @press is not none
+pub helper hold<T: Copy + Owned>(slack: F64, on.drag: PointerEvent, on.cancel: T) {
+  pub var held: T? = none
+  var began: Press? = none
 
-  pub fn begin(event: PointerEvent) {
+  // `found` is what's under the pointer, if anything.
+  pub fn press(event: PointerEvent, found: T?) {
+    if not may_press(event) { return }
+    @held = copy found
+    if found is none { return }
     set_holder(event.id)
-    @press = Press {
+    @began = Press {
       id: event.id,
       client_x: event.client_x,
       client_y: event.client_y,
@@ -40,45 +44,70 @@ pub helper hold(slack: F64, on.drag: PointerEvent, on.cancel, on.release) {
   }
 
   pub fn move(event: PointerEvent) {
-    began = press_of(event) else return
-    (across, down) = began.distance_to(event)
-    if not began.is_dragging and across <= max(slack, down) { return }
-    @press = Press { ..began, is_dragging: true }
+    own = press_of(event) else return
+    (across, down) = own.distance_to(event)
+    if not own.is_dragging and across <= max(slack, down) { return }
+    @began = Press { ..own, is_dragging: true }
     on.drag(event)
   }
 
   // A tap, or a drag too short to have started, counts now.
   pub fn lift(event: PointerEvent) {
-    began = press_of(event) else return
-    if not began.is_dragging and began.distance_to(event).1 < tap_radius { on.drag(event) }
+    own = press_of(event) else return
+    if not own.is_dragging and own.distance_to(event).1 < tap_radius { on.drag(event) }
     release()
   }
 
   pub fn cancel(event: PointerEvent) {
-    began = press_of(event) else return
-    if began.is_dragging { on.cancel() }
+    own = press_of(event) else return
+    if own.is_dragging and @held is some(it) { on.cancel(it) }
     release()
   }
 
+  // Even if it's left with nothing, the pointer keeps the others off until it lifts.
+  pub fn hold_instead(take other: T?) { @held = other }
+
   fn press_of(event: PointerEvent) -> Press? {
-    if @press?.id == event.id { @press } else { none }
+    if @began?.id == event.id { @began } else { none }
   }
 
   fn release() {
-    @press = none
+    (@began, @held) = (none, none)
     set_holder(none)
-    on.release()
   }
 
   // A view that has been removed never hears its pointer lift.
   task release_if_removed {
-    run while @is_held
+    run while @began is not none
 
-    on_exit(() => if @is_held { set_holder(none) })
-    await until not @is_held
+    on_exit(() => if @began is not none { set_holder(none) })
+    await until @began is none
   }
 }
 
 fn Press.distance_to(self, event: PointerEvent) -> (F64, F64) {
   ((event.client_x - @client_x).abs(), (event.client_y - @client_y).abs())
+}
+
+// A press on a minute that takes hold of nothing. It counts once it's let go, since a finger may be
+// scrolling.
+pub helper tap(on.tap: Minute) {
+  var pressed: Minute? = none
+
+  pub fn press(event: PointerEvent, minute: Minute) {
+    if may_press(event) { @pressed = minute }
+  }
+
+  pub fn lift() {
+    if @pressed.take() is some(minute) { on.tap(minute) }
+  }
+
+  pub fn cancel() { @pressed = none }
+
+  // A finger that's resting here when another takes hold of something isn't a tap.
+  task give_way {
+    run while @holder is not none
+
+    cancel()
+  }
 }

@@ -1,7 +1,9 @@
 // The whole evening to scale, with a handle on the start of each later movement.
 import ./clock { Minute, clock_time, evening_minutes, last_minute }
 import ./composer
-import ./hand { handle_slack, hold }
+import ./dragging { dragging }
+import ./grip { grip_on_start }
+import ./hand
 import ./player
 
 // How far from a handle a press may be, in pixels. The nearest handle takes it.
@@ -10,78 +12,30 @@ const reach = 22.0
 // How far Page Up and Page Down move a start, in minutes.
 const long_step = 15
 
-// A movement whose start is being dragged, and where that was when it was pressed.
-data Held { at: Size, start: Minute, pressed_at: Minute }
-
 live movements = composer.house.movements
 
 pub view Ruler() {
-  var held: Held? = none
-  var as_dragged = @movements
-  live pointer = hold(handle_slack, on.drag: drag(value), on.cancel: cancel(), on.release: let_go())
-
-  // A press away from the handles counts once it's let go, since a finger may be scrolling.
-  var pressed: Minute? = none
+  live drag = dragging(minute_under)
+  live tap = hand.tap(on.tap: player.go_to_movement(@movements.position_at(value)))
 
   fn press(event: PointerEvent) {
-    if not hand.may_press(event) { return }
     minute = minute_under(event)
-    at = handle_near(minute, event.width) else {
-      @pressed = minute
-      return
-    }
-
-    @held = Held { at, start: @movements.all[at].start, pressed_at: minute }
-    @as_dragged = @movements
-    @pointer.begin(event)
-  }
-
-  // If something else has changed the movements, such as Undo, that stands and the drag is over.
-  fn put(at: Size, start: Int) {
-    if @movements != @as_dragged { return let_go() }
-    composer.adjust(:drag, house => house.movements.move_start(at, start))
-    @as_dragged = @movements
-  }
-
-  fn drag(event: PointerEvent) {
-    if @held is some(held) {
-      put(held.at, held.start + minute_under(event) - held.pressed_at)
-    }
-  }
-
-  fn let_go() { @held = none }
-
-  fn cancel() {
-    if @held is some(held) { put(held.at, held.start) }
-    let_go()
-  }
-
-  // A finger that's resting here when another takes hold of something isn't a press.
-  task forget_press {
-    run while hand.holder is not none
-
-    @pressed = none
-  }
-
-  task cancel_on_escape {
-    run while @held is not none
-
-    await Window.wait_for_key("Escape")
-    cancel()
+    at = handle_near(minute, event.width) else return @tap.press(event, minute)
+    @drag.press(event, grip_on_start(@movements, at, minute))
   }
 
   <div
     class="ruler"
-    class.dragging={@held is not none}
+    class.dragging={@drag.is_on}
     on.pointerdown={press(event)}
-    on.pointermove={@pointer.move(event)}
+    on.pointermove={@drag.move(event)}
     on.pointerup={
-      if @pressed.take() is some(minute) { player.go_to_movement(@movements.position_at(minute)) }
-      @pointer.lift(event)
+      @tap.lift()
+      @drag.lift(event)
     }
     on.pointercancel={
-      @pressed = none
-      @pointer.cancel(event)
+      @tap.cancel()
+      @drag.cancel(event)
     }
   >
     <span

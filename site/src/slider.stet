@@ -8,23 +8,21 @@ const thumb_width = 16.0
 
 // `on.step` has the changes that no pointer makes, as by keys.
 pub view Slider(minute: Minute, span: Span, on.drag: Minute, on.step: Minute, ...input) {
-  var before_drag = minute
+  // Whether the screen is being touched here. The browser moves its own thumb for any touch, even
+  // one that holds nothing or has become a scroll, and its `input` doesn't say what moved it.
   var is_touched = false
-  live pointer = hold(
+
+  // This holds the minute from before the drag. `value.touch` covers a finger, even once another
+  // has lifted from here, and `is_touched` covers a pen that the browser treats as a touch.
+  live pointer = hold<Minute>(
     tap_radius,
     on.drag: if value.touch or @is_touched { on.drag(minute_under(span, value)) },
-    on.cancel: on.drag(@before_drag),
+    on.cancel: on.drag(value),
   )
-
-  fn press(event: PointerEvent) {
-    if not hand.may_press(event) { return }
-    @before_drag = minute
-    @pointer.begin(event)
-  }
 
   fn hear_browser(wanted: Minute) {
     if @is_touched { return }
-    if @pointer.is_held { on.drag(wanted) } else { on.step(wanted) }
+    if @pointer.held is none { on.step(wanted) } else { on.drag(wanted) }
   }
 
   <input
@@ -36,7 +34,7 @@ pub view Slider(minute: Minute, span: Span, on.drag: Minute, on.step: Minute, ..
     on.touchstart={@is_touched = true}
     on.touchend={@is_touched = false}
     on.touchcancel={@is_touched = false}
-    on.pointerdown={press(event)}
+    on.pointerdown={@pointer.press(event, minute)}
     on.pointermove={@pointer.move(event)}
     on.pointerup={@pointer.lift(event)}
     on.pointercancel={@pointer.cancel(event)}

@@ -2,8 +2,8 @@
 import icons { Icon }
 import ./clock { Minute, clock_time, evening_minutes }
 import ./composer
-import ./grip { Grip, grip_at }
-import ./hand { handle_slack, hold }
+import ./dragging { dragging }
+import ./grip { grip_on_plans }
 import ./layout { minute_at, minutes_in, score_width, time_x }
 import ./mishaps { Mishap, mishaps }
 import ./planner { Planner }
@@ -97,52 +97,25 @@ view Row(resident: Resident, troubles: List<Mishap>) {
 }
 
 view Track(resident: Resident, troubles: List<Mishap>) {
-  var held: Grip? = none
-  var as_dragged = resident
-  live pointer = hold(handle_slack, on.drag: drag(value), on.cancel: cancel(), on.release: let_go())
+  live drag = dragging(minute_under)
 
   fn press(event: PointerEvent) {
-    if not hand.may_press(event) { return }
     minutes_in_reach =
       minutes_in(player.passage, reach / event.width).round().to_int_clamped(0, evening_minutes)
-    @held = grip_at(resident, minute_under(event), minutes_in_reach, player.passage)
-    @as_dragged = resident
-    if @held is not none { @pointer.begin(event) }
-  }
-
-  // If something else has changed the resident, such as Undo, that stands and the drag is over.
-  fn put(moved: Resident) {
-    if not composer.house.residents.has(@as_dragged) { return let_go() }
-    composer.adjust_resident(:drag, moved.id, it => it = copy moved)
-    @as_dragged = moved
-  }
-
-  fn drag(event: PointerEvent) {
-    if @held is some(grip) { put(grip.dragged_to(minute_under(event))) }
-  }
-
-  fn let_go() { @held = none }
-
-  fn cancel() {
-    if @held is some(grip) { put(grip.resident) }
-    let_go()
-  }
-
-  task cancel_on_escape {
-    run while @held is not none
-
-    await Window.wait_for_key("Escape")
-    cancel()
+    @drag.press(
+      event,
+      grip_on_plans(resident, minute_under(event), minutes_in_reach, player.passage),
+    )
   }
 
   <div
     class="track"
-    class.dragging={@held is not none}
+    class.dragging={@drag.is_on}
     data-resident={resident.name}
     on.pointerdown={press(event)}
-    on.pointermove={@pointer.move(event)}
-    on.pointerup={@pointer.lift(event)}
-    on.pointercancel={@pointer.cancel(event)}
+    on.pointermove={@drag.move(event)}
+    on.pointerup={@drag.lift(event)}
+    on.pointercancel={@drag.cancel(event)}
   >
     <Plans resident={resident} troubles={troubles}/>
     <span class="now" style.left="{percent(player.minute)}%"></span>
