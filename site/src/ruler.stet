@@ -15,11 +15,11 @@ const long_step = 15
 live movements = composer.house.movements
 
 pub view Ruler() {
-  live drag = dragging(minute_under)
+  live drag = dragging(minute_on_ruler)
   live tap = hand.tap(on.tap: player.go_to_movement(@movements.position_at(value)))
 
   fn press(event: PointerEvent) {
-    minute = minute_under(event)
+    minute = minute_on_ruler(event)
     at = handle_near(minute, event.width) else return @tap.press(event, minute)
     @drag.press(event, grip_on_start(@movements, at, minute))
   }
@@ -40,10 +40,10 @@ pub view Ruler() {
   >
     <span
       class="current"
-      style.left="{percent(player.span.from)}%"
-      style.width="{percent(player.span.length())}%"
+      style.left="{percent_of_evening(player.span.from)}%"
+      style.width="{percent_of_evening(player.span.length())}%"
     ></span>
-    <span class="hand" style.left="{percent(player.minute)}%"></span>
+    <span class="clock-hand" style.left="{percent_of_evening(player.minute)}%"></span>
     for at in 1..@movements.all.size { <Handle at={at}/> }
   </div>
 }
@@ -70,7 +70,7 @@ view Handle(at: Size) {
     aria-valuenow={start}
     aria-valuetext={clock_time(start)}
     data-tip="Drag to move this start"
-    style.left="{percent(start)}%"
+    style.left="{percent_of_evening(start)}%"
     on.keydown={nudge(event)}
     on.blur={composer.end(:keys_on_start(at))}
   >
@@ -90,12 +90,12 @@ table shift_for(key: Str) -> Int? {
 
 fn handle_near(minute: Minute, width: F64) -> Size? {
   nearest = try @movements.all[1..].min_by(it => (it.start - minute).abs())
-  if width * percent((nearest.start - minute).abs()) / 100.0 > reach { return none }
+  if width * percent_of_evening((nearest.start - minute).abs()) / 100.0 > reach { return none }
   @movements.position_at(nearest.start)
 }
 
-fn percent(minutes: Int) -> F64 { 100.0 * F64(minutes) / F64(evening_minutes) }
+fn percent_of_evening(minutes: Int) -> F64 { 100.0 * F64(minutes) / F64(evening_minutes) }
 
-fn minute_under(event: PointerEvent) -> Minute {
+fn minute_on_ruler(event: PointerEvent) -> Minute {
   (F64(evening_minutes) * event.x / event.width).round().to_int_clamped(0, last_minute)
 }

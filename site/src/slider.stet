@@ -16,7 +16,7 @@ pub view Slider(minute: Minute, span: Span, on.drag: Minute, on.step: Minute, ..
   // has lifted from here, and `is_touched` covers a pen that the browser treats as a touch.
   live pointer = hold<Minute>(
     tap_radius,
-    on.drag: if value.touch or @is_touched { on.drag(minute_under(span, value)) },
+    on.drag: if value.touch or @is_touched { on.drag(minute_on_slider(span, value)) },
     on.cancel: on.drag(value),
   )
 
@@ -42,7 +42,7 @@ pub view Slider(minute: Minute, span: Span, on.drag: Minute, on.step: Minute, ..
   />
 }
 
-fn minute_under(span: Span, event: PointerEvent) -> Minute {
+fn minute_on_slider(span: Span, event: PointerEvent) -> Minute {
   across = (event.x - thumb_width / 2.0) / (event.width - thumb_width)
   span.from + (across * F64(span.length() - 1)).round().to_int_clamped(0, span.length() - 1)
 }

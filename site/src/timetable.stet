@@ -97,14 +97,14 @@ view Row(resident: Resident, troubles: List<Mishap>) {
 }
 
 view Track(resident: Resident, troubles: List<Mishap>) {
-  live drag = dragging(minute_under)
+  live drag = dragging(minute_on_track)
 
   fn press(event: PointerEvent) {
     minutes_in_reach =
       minutes_in(player.passage, reach / event.width).round().to_int_clamped(0, evening_minutes)
     @drag.press(
       event,
-      grip_on_plans(resident, minute_under(event), minutes_in_reach, player.passage),
+      grip_on_plans(resident, minute_on_track(event), minutes_in_reach, player.passage),
     )
   }
 
@@ -118,7 +118,7 @@ view Track(resident: Resident, troubles: List<Mishap>) {
     on.pointercancel={@drag.cancel(event)}
   >
     <Plans resident={resident} troubles={troubles}/>
-    <span class="now" style.left="{percent(player.minute)}%"></span>
+    <span class="now" style.left="{left_percent(player.minute)}%"></span>
   </div>
 }
 
@@ -128,8 +128,8 @@ view Plans(resident: Resident, troubles: List<Mishap>) {
   if player.passage.overlap(arrival, bedtime) is some(shown) {
     <span
       class="stay"
-      style.left="{percent(shown.from)}%"
-      style.right="{100.0 - percent(shown.until)}%"
+      style.left="{left_percent(shown.from)}%"
+      style.right="{100.0 - left_percent(shown.until)}%"
     ></span>
   }
   for i, visit in resident.schedule.visits() key i {
@@ -140,8 +140,8 @@ view Plans(resident: Resident, troubles: List<Mishap>) {
       class.troubled={warning is not none}
       class.began-earlier={visit.from < shown.from}
       class.ends-later={visit.until > shown.until}
-      style.left="{percent(shown.from)}%"
-      style.right="{100.0 - percent(shown.until)}%"
+      style.left="{left_percent(shown.from)}%"
+      style.right="{100.0 - left_percent(shown.until)}%"
       data-tip="Visits floor {visit.host} from {clock_time(visit.from)} to {clock_time(visit.until)}"
     >
       "→{visit.host}"
@@ -153,7 +153,7 @@ view Plans(resident: Resident, troubles: List<Mishap>) {
         class="sign"
         role="img"
         aria-label="Warning: {text}"
-        style.left="{(percent(shown.from) + percent(shown.until)) / 2.0}%"
+        style.left="{(left_percent(shown.from) + left_percent(shown.until)) / 2.0}%"
         data-tip={text}
       >
         "!"
@@ -163,7 +163,7 @@ view Plans(resident: Resident, troubles: List<Mishap>) {
   if player.passage.touches(arrival) {
     <span
       class="handle arrival"
-      style.left="{percent(arrival)}%"
+      style.left="{left_percent(arrival)}%"
       data-tip="Comes home to floor {resident.home} at {clock_time(arrival)}"
     >
       "{resident.home}"
@@ -172,7 +172,7 @@ view Plans(resident: Resident, troubles: List<Mishap>) {
   if player.passage.touches(bedtime) {
     <span
       class="handle bedtime"
-      style.left="{percent(bedtime)}%"
+      style.left="{left_percent(bedtime)}%"
       data-tip="Goes to bed at {clock_time(bedtime)}"
     >
       <Icon name={icons.moon}/>
@@ -180,8 +180,11 @@ view Plans(resident: Resident, troubles: List<Mishap>) {
   }
 }
 
-fn percent(minute: Int) -> F64 {
+// How far along a track this minute is drawn.
+fn left_percent(minute: Int) -> F64 {
   100.0 * F64(time_x(player.passage, minute)) / F64(score_width)
 }
 
-fn minute_under(event: PointerEvent) -> Minute { minute_at(player.passage, event.x / event.width) }
+fn minute_on_track(event: PointerEvent) -> Minute {
+  minute_at(player.passage, event.x / event.width)
+}
