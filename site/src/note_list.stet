@@ -1,7 +1,7 @@
 // The score in words, for searching, and for anyone who can't use the drawing.
 import fields
 import extra/data_table { DataTable, column }
-import ./clock { clock_time }
+import ./clock { Span, clock_time }
 import ./composer
 import ./pitch { Pitch, pitch_name }
 import ./score { Note }
@@ -56,13 +56,16 @@ view Entries() {
   <DataTable table={@table} label="Notes">
     view cell(row, field) {
       match field {
-        "from" if row.until > row.from + 1 => "{clock_time(row.from)} to {clock_time(row.until)}"
-        "from" => "{clock_time(row.from)}"
+        "from" => "{when(Span { from: row.from, until: row.until })}"
         "pitch" => "{pitch_name(row.pitch)}"
         else => "{@table.cell_text(row, field)}"
       }
     }
   </DataTable>
+}
+
+fn when(span: Span) -> Text {
+  if span.length() > 1 { span.times() } else { clock_time(span.from) }
 }
 
 fn entry(number: Int, note: Note) -> Entry {

@@ -1,6 +1,6 @@
 // One resident's plans for the evening. The elevators decide how well they work out.
 import json { Json }
-import ./clock { Minute, last_minute }
+import ./clock { Minute, Span, last_minute }
 import ./floors { Apartment }
 
 // Plans are at least this many minutes apart, so that each can be seen and grabbed.
@@ -16,6 +16,8 @@ pub data Schedule { times: List<Minute>, hosts: List<Apartment> = [] }
 pub Schedule is Json
 
 pub data Visit { host: Apartment, from: Minute, until: Minute }
+
+pub fn Visit.span(self) -> Span { Span { from: @from, until: @until } }
 
 // Where someone means to be.
 pub type Plan = out | stay_in | visit(Apartment) | sleep

@@ -1,5 +1,5 @@
 // Every note of an evening, with who caused it and why. It's read off the beats that are played.
-import ./clock { Minute, evening_minutes }
+import ./clock { Minute, Span, evening_minutes, spans_where }
 import ./floors { Floor, floor_phrase, lobby, on_floor }
 import ./house { House }
 import ./music { Beat, Ring, WindowNote, beat_at, beats_of, is_lit }
@@ -22,7 +22,7 @@ pub data Note {
   story: Text,
 }
 
-pub fn Note.involves(self, who: Size) -> Bool { @cause == who or @company.has(who) }
+pub fn Note.span(self) -> Span { Span { from: @from, until: @until } }
 
 pub fn write_score(house: House, scenes: [Scene]) -> List<Note> {
   require scenes.size <= evening_minutes
@@ -192,45 +192,30 @@ fn stop_story(house: House, before: Scene, scene: Scene, ring: Ring) -> Text {
   }
 }
 
-pub data Stay { from: Int, until: Int }
-
 // The stretches in which a resident keeps their window's note sounding.
-pub fn stays_at_home(scenes: [Scene], who: Size) -> List<Stay> {
-  claim every stay in result {
-    0 <= stay.from < stay.until <= scenes.size
-      and every minute in stay.from..stay.until { scenes[minute].places.get(who) == :home }
+pub fn spans_at_home(scenes: [Scene], who: Size) -> List<Span> {
+  require scenes.size <= evening_minutes
+  claim every span in result {
+    0 <= span.from < span.until <= scenes.size
+      and every minute in span.from..span.until { scenes[minute].places.get(who) == :home }
   }
 
   claim every minute, scene in scenes {
     if scene.places.get(who) == :home {
-      any stay in result { stay.from <= minute < stay.until }
+      any span in result { span.from <= minute < span.until }
     }
   }
 
   claim every i in 1..result.size { result[i - 1].until < result[i].from }
 
-  var stays = List<Stay>()
-  for minute, scene in scenes {
-    invariant every stay in stays {
-      0 <= stay.from < stay.until <= minute
-        and every earlier in stay.from..stay.until { scenes[earlier].places.get(who) == :home }
-    }
-
-    if scene.places[who] != :home { continue }
-    if stays.last()?.until == minute {
-      stays[stays.size - 1].until += 1
-    } else {
-      stays.push(Stay { from: minute, until: minute + 1 })
-    }
-  }
-
-  stays
+  spans_where(0, scenes.size, minute => scenes[minute].places[who] == :home)
 }
 
 // The rest of this file says what the claims about the score mean.
 
-// A struck note is one of its minute's rings, whose caller is its cause. A held note lasts from
-// when its window is lit until that goes dark, or until midnight.
+// A struck note is one of its minute's rings, whose caller is its cause. A held note begins when
+// its window is lit or takes a new pitch, and lasts until that goes dark or takes another, or until
+// midnight.
 spec fn is_played(note: Note, beats: [Beat]) -> Bool {
   if not (0 < note.from < note.until <= beats.size) { return false }
   match note.voice {

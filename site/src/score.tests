@@ -62,9 +62,9 @@ test "a stop that's shared names the others too" {
   expect chimes[1].cause == 0 and chimes[1].company.is_empty()
 }
 
-test "a resident's stays at home end when they call a car or go to bed" {
-  stays = stays_at_home(play_out(two_neighbors()), 0)
-  expect stays == [Stay { from: 15, until: 60 }, Stay { from: 104, until: 300 }]
+test "a resident's times at home end when they call a car or go to bed" {
+  spans = spans_at_home(play_out(two_neighbors()), 0)
+  expect spans == [Span { from: 15, until: 60 }, Span { from: 104, until: 300 }]
 }
 
 test "a held note names whoever lit it, and not a housemate who's out or asleep" {

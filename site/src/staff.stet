@@ -1,5 +1,5 @@
 // The score, drawn with a line for each floor and time running to the right.
-import ./clock { Span, clock_time, first_hour, whole_evening }
+import ./clock { Span, clock_time, first_hour, spans_where, whole_evening }
 import ./composer
 import ./floors { Floor, lobby, top_floor }
 import ./layout {
@@ -8,7 +8,7 @@ import ./layout {
 }
 import ./pitch { pitch_name }
 import ./player
-import ./score { Note, stays_at_home }
+import ./score { Note, spans_at_home }
 import ./selection
 
 const height = stage_height - roof_y
@@ -117,7 +117,7 @@ view Windows() {
   live breaks = List.filled_by(top_floor + 1, floor => pitch_changes(floor))
 
   for i, note in composer.notes.filter(it => it.voice == :window) key i {
-    shown = player.passage.overlap(note.from, note.until) else continue
+    shown = player.passage.overlap(note.span()) else continue
     (left, right) = layout.pieces(player.passage, shown, @breaks[note.floor])[0]
     <rect
       class="held"
@@ -131,12 +131,12 @@ view Windows() {
   }
   for who, resident in composer.house.residents {
     <g class="threads" class.dim={selection.leaves_out([who])} style.--hue="{resident.hue()}">
-      for i, stay in stays_at_home(composer.scenes, who) key i {
-        shown = player.passage.overlap(stay.from, stay.until) else continue
+      for i, span in spans_at_home(composer.scenes, who) key i {
+        shown = player.passage.overlap(span) else continue
         pieces = layout.pieces(player.passage, shown, @breaks[resident.home])
         <path
           d={pieces.map(((left, right)) => "M {left} {thread_y(who)} H {right}").join(" ")}
-          data-tip="{clock_time(stay.from)} to {clock_time(stay.until)} · {resident.name} is home"
+          data-tip="{span.times()} · {resident.name} is home"
         />
       }
     </g>
@@ -191,17 +191,11 @@ view Routes() {
 
 // The stretches of the passage in which a car isn't parked.
 fn shifts(car: Size) -> List<Span> {
-  var found = List<Span>()
-  for minute in player.passage.from..player.passage.until {
-    if composer.scenes[minute].is_parked(composer.house, minute, car) { continue }
-    if found.last()?.until == minute {
-      found[found.size - 1].until += 1
-    } else {
-      found.push(Span { from: minute, until: minute + 1 })
-    }
-  }
-
-  found
+  spans_where(
+    player.passage.from,
+    player.passage.until,
+    minute => not composer.scenes[minute].is_parked(composer.house, minute, car),
+  )
 }
 
 view Chimes() {

@@ -1,6 +1,6 @@
 // Everyone's plans, on the same hours as the score.
 import icons { Icon }
-import ./clock { Minute, clock_time, evening_minutes }
+import ./clock { Minute, Span, clock_time, evening_minutes }
 import ./composer
 import ./dragging { dragging }
 import ./grip { grip_on_plans }
@@ -125,7 +125,7 @@ view Track(resident: Resident, troubles: List<Mishap>) {
 view Plans(resident: Resident, troubles: List<Mishap>) {
   (arrival, bedtime) = (resident.schedule.arrival(), resident.schedule.bedtime())
 
-  if player.passage.overlap(arrival, bedtime) is some(shown) {
+  if player.passage.overlap(Span { from: arrival, until: bedtime }) is some(shown) {
     <span
       class="stay"
       style.left="{left_percent(shown.from)}%"
@@ -133,7 +133,7 @@ view Plans(resident: Resident, troubles: List<Mishap>) {
     ></span>
   }
   for i, visit in resident.schedule.visits() key i {
-    shown = player.passage.overlap(visit.from, visit.until) else continue
+    shown = player.passage.overlap(visit.span()) else continue
     warning = troubles.first_where(it => it.visits.has(visit))?.warning
     <span
       class="visit"
@@ -142,7 +142,7 @@ view Plans(resident: Resident, troubles: List<Mishap>) {
       class.ends-later={visit.until > shown.until}
       style.left="{left_percent(shown.from)}%"
       style.right="{100.0 - left_percent(shown.until)}%"
-      data-tip="Visits floor {visit.host} from {clock_time(visit.from)} to {clock_time(visit.until)}"
+      data-tip="Visits floor {visit.host} from {visit.span().times()}"
     >
       "→{visit.host}"
     </span>

@@ -4,22 +4,21 @@ import ./composer
 import ./floors { on_floor }
 import ./place { Place }
 import ./player
-import ./score { stays_at_home }
+import ./score { spans_at_home }
 
 // `who` is a position among the house's residents.
 pub view Whereabouts(who: Size) {
-  live stays = stays_at_home(composer.scenes, who)
-    .map(stay => "{clock_time(stay.from)} to {clock_time(stay.until)}")
+  live lit_times = spans_at_home(composer.scenes, who).map(span => span.times())
 
   <div class="muted">
     <p class="whereabouts">
       "At {clock_time(player.minute)}: {describe(player.scene.places[who])}"
     </p>
     <p class="stays">
-      if @stays.is_empty() {
+      if @lit_times.is_empty() {
         "Never lights the window"
       } else {
-        "Keeps the window lit: {@stays.join(", ")}"
+        "Keeps the window lit: {@lit_times.join(", ")}"
       }
     </p>
   </div>
