@@ -22,7 +22,7 @@ pub view Dispatcher() {
           aria-pressed={player.settings.policy == policy}
           on.click={composer.change_settings(player.minute, it => it.policy = policy)}
         >
-          <Sketch stops={first_stops(composer.house, player.span, policy)}/>
+          <Sketch stops={first_stops(composer.house, player.movement_span, policy)}/>
           {policy.label}
         </button>
       }

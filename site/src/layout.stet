@@ -17,34 +17,34 @@ pub const right_wall = 430
 pub const shaft_width = 42
 const landing_width = 58
 
-pub const passage_width = 720
+pub const drawn_width = 720
 const score_margin = 10
-pub const score_width = passage_width + 2 * score_margin
+pub const score_width = drawn_width + 2 * score_margin
 
-// The passage that's shown fills the score, however long it is.
-pub fn time_x(passage: Span, minute: Int) -> Int {
-  score_margin + (minute - passage.from) * passage_width / passage.length()
+// The stretch that's in view fills the score, however long it is.
+pub fn time_x(in_view: Span, minute: Int) -> Int {
+  score_margin + (minute - in_view.from) * drawn_width / in_view.length()
 }
 
 // How many minutes this share of the score's width stands for.
-pub fn minutes_in(passage: Span, share: F64) -> F64 {
-  share * F64(score_width * passage.length()) / F64(passage_width)
+pub fn minutes_in(in_view: Span, share: F64) -> F64 {
+  share * F64(score_width * in_view.length()) / F64(drawn_width)
 }
 
 // `across` runs from 0 at the score's left edge to 1 at its right. At or beyond an edge, the minute
-// may be outside the passage.
-pub fn minute_at(passage: Span, across: F64) -> Minute {
-  minutes = minutes_in(passage, across - F64(score_margin) / F64(score_width))
-  (F64(passage.from) + minutes).round().to_int_clamped(0, last_minute)
+// may be out of view.
+pub fn minute_at(in_view: Span, across: F64) -> Minute {
+  minutes = minutes_in(in_view, across - F64(score_margin) / F64(score_width))
+  (F64(in_view.from) + minutes).round().to_int_clamped(0, last_minute)
 }
 
-// The passage's start, and the round times whose labels have room between that and its end.
-pub fn bar_lines(passage: Span) -> List<Int> {
-  step = [5, 15, 30].first_where(it => passage.length() <= 6 * it) else 60
-  var minutes: List<Int> = [passage.from]
-  for minute in passage.from..passage.until {
-    room = min(minute - passage.from, passage.until - minute)
-    if minute % step == 0 and 10 * room >= passage.length() { minutes.push(minute) }
+// The first minute in view, and the round times whose labels have room between that and the end.
+pub fn bar_lines(in_view: Span) -> List<Int> {
+  step = [5, 15, 30].first_where(it => in_view.length() <= 6 * it) else 60
+  var minutes: List<Int> = [in_view.from]
+  for minute in in_view.from..in_view.until {
+    room = min(minute - in_view.from, in_view.until - minute)
+    if minute % step == 0 and 10 * room >= in_view.length() { minutes.push(minute) }
   }
 
   minutes
@@ -55,11 +55,11 @@ pub const break_margin = 5
 
 // Cuts a band or a thread at those minutes, and returns each piece's left and right. A short piece
 // gives up only half its width, so that it can still be seen.
-pub fn pieces(passage: Span, shown: Span, breaks: [Int]) -> List<(Int, Int)> {
+pub fn pieces(in_view: Span, shown: Span, breaks: [Int]) -> List<(Int, Int)> {
   ends: List<Int> =
     [shown.from] + breaks.filter(it => shown.from < it < shown.until) + [shown.until]
   List.filled_by(ends.size - 1, at => {
-    (left, right) = (time_x(passage, ends[at]), time_x(passage, ends[at + 1]))
+    (left, right) = (time_x(in_view, ends[at]), time_x(in_view, ends[at + 1]))
     margin = min(break_margin, (right - left) / 2)
     (
       if breaks.has(ends[at]) { left + margin } else { left },

@@ -23,11 +23,11 @@ pub live scene = composer.scenes[@minute]
 
 // The movement that the clock is in.
 pub live movement_at = composer.house.movements.position_at(@minute)
-pub live span = composer.house.movements.span(@movement_at)
+pub live movement_span = composer.house.movements.span(@movement_at)
 pub live settings = composer.house.movements.all[@movement_at].settings
 
-// What Play repeats, and what the score, the timetable and the time slider span.
-pub live passage = if @is_looping { @span } else { whole_evening }
+// What the score, the timetable and the time slider show, which is also what Play repeats.
+pub live in_view = if @is_looping { @movement_span } else { whole_evening }
 
 pub fn seek(minute: Minute) { @position = minute }
 
@@ -41,7 +41,7 @@ pub fn set_looping(is_on: Bool) { @is_looping = is_on }
 
 pub fn toggle() {
   @is_playing = not @is_playing
-  if @is_playing { sound(@position else @passage.from) } else { darken_windows() }
+  if @is_playing { sound(@position else @in_view.from) } else { darken_windows() }
 }
 
 // Rings one floor, unless that would put a stray note in the music.
@@ -66,6 +66,6 @@ task keep_time {
     now = Clock.monotonic()
     due = if now - due < beat_length { due + beat_length } else { now + beat_length }
     await sleep(due - now)
-    sound(if @is_cued { @minute } else { @passage.after(@minute) })
+    sound(if @is_cued { @minute } else { @in_view.after(@minute) })
   }
 }

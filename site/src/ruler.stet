@@ -40,8 +40,8 @@ pub view Ruler() {
   >
     <span
       class="current"
-      style.left="{percent_of_evening(player.span.from)}%"
-      style.width="{percent_of_evening(player.span.length())}%"
+      style.left="{percent_of_evening(player.movement_span.from)}%"
+      style.width="{percent_of_evening(player.movement_span.length())}%"
     ></span>
     <span class="clock-hand" style.left="{percent_of_evening(player.minute)}%"></span>
     for at in 1..@movements.all.size { <Handle at={at}/> }

@@ -3,7 +3,7 @@ import ./clock { Span, clock_time, first_hour, spans_where, whole_evening }
 import ./composer
 import ./floors { Floor, lobby, top_floor }
 import ./layout {
-  break_margin, ceiling_y, floor_height, ground_y, middle_y, minute_at, passage_width, roof_y,
+  break_margin, ceiling_y, floor_height, ground_y, middle_y, minute_at, drawn_width, roof_y,
   score_width, stage_height, time_x,
 }
 import ./pitch { pitch_name }
@@ -52,12 +52,12 @@ pub view Staff() {
   </svg>
 }
 
-fn x_of(minute: Int) -> Int { time_x(player.passage, minute) }
+fn x_of(minute: Int) -> Int { time_x(player.in_view, minute) }
 
-// The clock stays in the passage, or a drag past its edge would loop one movement after another.
+// The clock stays in view, or a drag past the edge would loop one movement after another.
 fn seek_to(event: PointerEvent) {
-  minute = minute_at(player.passage, event.x / event.width)
-  player.seek(minute.clamp(player.passage.from, player.passage.until - 1))
+  minute = minute_at(player.in_view, event.x / event.width)
+  player.seek(minute.clamp(player.in_view.from, player.in_view.until - 1))
 }
 
 view Paper() {
@@ -70,19 +70,19 @@ view Paper() {
       height={floor_height - 1}
     />
   }
-  for minute in layout.bar_lines(player.passage) {
+  for minute in layout.bar_lines(player.in_view) {
     <path class="bar-line" d="M {x_of(minute)} {roof_y} V {ground_y + 18}"/>
     <text class="hour" x={x_of(minute) + 5} y={ground_y + 17}>
-      if player.passage == whole_evening {
+      if player.in_view == whole_evening {
         "{first_hour + minute / 60} pm"
       } else {
         "{clock_time(minute)}"
       }
     </text>
   }
-  if player.passage != whole_evening {
-    <text class="hour last" x={x_of(player.passage.until)} y={ground_y + 17}>
-      {clock_time(player.passage.until)}
+  if player.in_view != whole_evening {
+    <text class="hour last" x={x_of(player.in_view.until)} y={ground_y + 17}>
+      {clock_time(player.in_view.until)}
     </text>
   }
   for at in 0..composer.house.movements.all.size { <Section at={at}/> }
@@ -92,14 +92,14 @@ view Paper() {
 view Section(at: Size) {
   movement = composer.house.movements.all.get(at) else return
 
-  if not player.passage.has(movement.start) { return }
+  if not player.in_view.has(movement.start) { return }
 
   (left, right) = (x_of(movement.start), x_of(composer.house.movements.span(at).until))
 
   if at > 0 {
     <path class="movement-line" d="M {left} {roof_y} V {ground_y}"/>
   }
-  for x in left..=right - name_width by passage_width / 3 {
+  for x in left..=right - name_width by drawn_width / 3 {
     for floor in lobby..=top_floor {
       <text class="line-name" x={x + 12} y={ceiling_y(floor) + 40}>
         {pitch_name(movement.settings.pitches[floor])}
@@ -117,8 +117,8 @@ view Windows() {
   live breaks = List.filled_by(top_floor + 1, floor => pitch_changes(floor))
 
   for i, note in composer.notes.filter(it => it.voice == :window) key i {
-    shown = player.passage.overlap(note.span()) else continue
-    (left, right) = layout.pieces(player.passage, shown, @breaks[note.floor])[0]
+    shown = player.in_view.overlap(note.span()) else continue
+    (left, right) = layout.pieces(player.in_view, shown, @breaks[note.floor])[0]
     <rect
       class="held"
       x={left}
@@ -132,8 +132,8 @@ view Windows() {
   for who, resident in composer.house.residents {
     <g class="threads" class.dim={selection.leaves_out([who])} style.--hue="{resident.hue()}">
       for i, span in spans_at_home(composer.scenes, who) key i {
-        shown = player.passage.overlap(span) else continue
-        pieces = layout.pieces(player.passage, shown, @breaks[resident.home])
+        shown = player.in_view.overlap(span) else continue
+        pieces = layout.pieces(player.in_view, shown, @breaks[resident.home])
         <path
           d={pieces.map(((left, right)) => "M {left} {thread_y(who)} H {right}").join(" ")}
           data-tip="{span.times()} · {resident.name} is home"
@@ -151,13 +151,13 @@ view Windows() {
   }
 }
 
-// The minutes within the passage at which one of a floor's held notes gives way to another.
+// The minutes in view at which one of a floor's held notes gives way to another.
 fn pitch_changes(floor: Floor) -> List<Int> {
   held = composer.notes.filter(it => it.voice == :window and it.floor == floor)
   var minutes = List<Int>()
   for at in 1..held.size {
     from = held[at].from
-    if held[at - 1].until == from and player.passage.from < from < player.passage.until {
+    if held[at - 1].until == from and player.in_view.from < from < player.in_view.until {
       minutes.push(from)
     }
   }
@@ -189,18 +189,18 @@ view Routes() {
   }
 }
 
-// The stretches of the passage in which a car isn't parked.
+// The stretches in view in which a car isn't parked.
 fn shifts(car: Size) -> List<Span> {
   spans_where(
-    player.passage.from,
-    player.passage.until,
+    player.in_view.from,
+    player.in_view.until,
     minute => not composer.scenes[minute].is_parked(composer.house, minute, car),
   )
 }
 
 view Chimes() {
   for i, note in composer.notes key i {
-    if not player.passage.has(note.from) { continue }
+    if not player.in_view.has(note.from) { continue }
     car = note.car else continue
     resident = composer.house.residents[note.cause]
     <g
@@ -225,7 +225,7 @@ view Chimes() {
 // Says who caused the latest chime.
 pub view Caption() {
   live latest = composer.notes.last_where(
-    note => note.voice == :chime and player.passage.from <= note.from <= player.minute
+    note => note.voice == :chime and player.in_view.from <= note.from <= player.minute
   )
 
   <div class="caption">
@@ -237,7 +237,7 @@ pub view Caption() {
           <small>"Sharing the stop: {composer.house.names_of(note.company)}"</small>
         }
       </div>
-    } else if player.passage.from > 0 {
+    } else if player.in_view.from > 0 {
       <p>"No chime yet in this movement."</p>
     } else {
       <p>"The house is quiet."</p>

@@ -59,7 +59,7 @@ view Card(at: Size, movement: Movement) {
 
 // Says which movement the controls beside it show and change.
 pub view WhichMovement() {
-  <p class="scope">"Movement {player.movement_at + 1}, {player.span.times()}"</p>
+  <p class="scope">"Movement {player.movement_at + 1}, {player.movement_span.times()}"</p>
 }
 
 fn split(minute: Minute) {

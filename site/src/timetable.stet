@@ -101,10 +101,10 @@ view Track(resident: Resident, troubles: List<Mishap>) {
 
   fn press(event: PointerEvent) {
     minutes_in_reach =
-      minutes_in(player.passage, reach / event.width).round().to_int_clamped(0, evening_minutes)
+      minutes_in(player.in_view, reach / event.width).round().to_int_clamped(0, evening_minutes)
     @drag.press(
       event,
-      grip_on_plans(resident, minute_on_track(event), minutes_in_reach, player.passage),
+      grip_on_plans(resident, minute_on_track(event), minutes_in_reach, player.in_view),
     )
   }
 
@@ -125,7 +125,7 @@ view Track(resident: Resident, troubles: List<Mishap>) {
 view Plans(resident: Resident, troubles: List<Mishap>) {
   (arrival, bedtime) = (resident.schedule.arrival(), resident.schedule.bedtime())
 
-  if player.passage.overlap(Span { from: arrival, until: bedtime }) is some(shown) {
+  if player.in_view.overlap(Span { from: arrival, until: bedtime }) is some(shown) {
     <span
       class="stay"
       style.left="{left_percent(shown.from)}%"
@@ -133,7 +133,7 @@ view Plans(resident: Resident, troubles: List<Mishap>) {
     ></span>
   }
   for i, visit in resident.schedule.visits() key i {
-    shown = player.passage.overlap(visit.span()) else continue
+    shown = player.in_view.overlap(visit.span()) else continue
     warning = troubles.first_where(it => it.visits.has(visit))?.warning
     <span
       class="visit"
@@ -160,7 +160,7 @@ view Plans(resident: Resident, troubles: List<Mishap>) {
       </span>
     }
   }
-  if player.passage.touches(arrival) {
+  if player.in_view.touches(arrival) {
     <span
       class="handle arrival"
       style.left="{left_percent(arrival)}%"
@@ -169,7 +169,7 @@ view Plans(resident: Resident, troubles: List<Mishap>) {
       "{resident.home}"
     </span>
   }
-  if player.passage.touches(bedtime) {
+  if player.in_view.touches(bedtime) {
     <span
       class="handle bedtime"
       style.left="{left_percent(bedtime)}%"
@@ -182,9 +182,9 @@ view Plans(resident: Resident, troubles: List<Mishap>) {
 
 // How far along a track this minute is drawn.
 fn left_percent(minute: Int) -> F64 {
-  100.0 * F64(time_x(player.passage, minute)) / F64(score_width)
+  100.0 * F64(time_x(player.in_view, minute)) / F64(score_width)
 }
 
 fn minute_on_track(event: PointerEvent) -> Minute {
-  minute_at(player.passage, event.x / event.width)
+  minute_at(player.in_view, event.x / event.width)
 }

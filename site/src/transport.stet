@@ -35,7 +35,7 @@ pub view Transport() {
       aria-label="Time"
       aria-valuetext={@time}
       minute={player.minute}
-      span={player.passage}
+      span={player.in_view}
       on.drag={player.seek(value)}
       on.step={player.seek(value)}
     />

@@ -19,20 +19,20 @@ pub view Pitches() {
 
 view PitchList(floor: Floor) {
   // The start of this list's movement, which is the clock's unless the list has stayed open.
-  var start = player.span.from
+  var start = player.movement_span.from
 
   // No event says that a list has closed.
   task follow_clock {
-    restart on player.span.from
+    restart on player.movement_span.from
 
-    while @start != player.span.from and may_be_open(floor) { await sleep(50ms) }
-    @start = player.span.from
+    while @start != player.movement_span.from and may_be_open(floor) { await sleep(50ms) }
+    @start = player.movement_span.from
   }
 
   fn tune(pitch: Pitch) {
     composer.change_settings(@start, it => it.pitches[floor] = pitch)
     player.audition(floor, pitch)
-    @start = player.span.from
+    @start = player.movement_span.from
   }
 
   <select
@@ -41,7 +41,7 @@ view PitchList(floor: Floor) {
     class.chiming={player.scene.cars.any(car => car.is_open_at(floor))}
     style.top="{100.0 * F64(middle_y(floor)) / F64(stage_height)}%"
     value={composer.house.settings_at(@start).pitches[floor]}
-    on.pointerdown={if event.target_is_self { @start = player.span.from }}
+    on.pointerdown={if event.target_is_self { @start = player.movement_span.from }}
     on.change={tune(value)}
   >
     for choice in reverse lowest_pitch..=highest_pitch {
