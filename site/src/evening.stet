@@ -18,14 +18,8 @@ pub fn play_out(house: House) -> List<Scene> {
     every car: Int { riders(scene.places, car) <= house.capacity }
   }
 
-  // Nobody waits for a car that the house doesn't have, or rides in one.
-  claim every scene in result {
-    every place in scene.places {
-      if place.trip() is some(trip) { trip.car < house.shafts() }
-    }
-  }
-
-  // Everyone's car is one of those of the minute in which they sent for it.
+  // Everyone's car is one of those of the minute in which they sent for it. So it has a shaft, by
+  // the claims of `House.shafts`.
   claim every scene in result {
     every place in scene.places {
       if place.trip() is some(trip) { trip.car < house.settings_at(trip.since).cars }

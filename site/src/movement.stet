@@ -4,6 +4,8 @@ import ./dispatch { Policy }
 import ./floors { top_floor }
 import ./pitch { Pitch, Tuning, pitches_of }
 
+// The claims below say 8 and 15 in the owner's own numbers, and not by these names, so that a slip
+// in a constant fails a proof.
 pub const most_movements = 8
 pub const shortest_movement = 15
 pub const most_cars = 3
