@@ -14,6 +14,29 @@ test "the page opens on the supper, with its first chord lit" {
   expect tab.texts(css(".census")) == ["12 asleep"] and tab.count(css(".room.lit")) == 0
 }
 
+test "the first evening in README.md has the notes that are listed there"
+    with Speaker = Listener {} {
+  tab = open_tab("/")
+  for target in ["Evenings", "Empty house", "Move someone in"] { tab.click(target) }
+  tab.type("Lives on", "Floor 5")
+  for target in ["Move someone in", "Add a visit"] { tab.click(target) }
+  tab.type("Visit 1 is to", "Floor 5")
+  for target in ["Play", "Show the list"] { tab.click(target) }
+  expect tab.texts(css("tbody tr")) == [
+    "6:06 F3 chime Ada Ada catches car 1 in the lobby",
+    "6:12 C5 chime Ada Ada rides car 1 home to floor 5",
+    "6:12 F3 chime Bruno Bruno catches car 2 in the lobby",
+    "6:12 to 11:50 C5 window Ada Ada lights the window on floor 5",
+    "6:14 C4 chime Bruno Bruno rides car 2 home to floor 1",
+    "6:14 to 8:36 C4 window Bruno Bruno lights the window on floor 1",
+    "8:41 C4 chime Bruno Bruno catches car 1 on floor 1",
+    "8:46 C5 chime Bruno Bruno rides car 1 to visit floor 5",
+    "9:22 C5 chime Bruno Bruno catches car 1 on floor 5",
+    "9:27 C4 chime Bruno Bruno rides car 1 home to floor 1",
+    "9:27 to 11:46 C4 window Bruno Bruno lights the window on floor 1",
+  ]
+}
+
 test "an evening plays from six o'clock, and loops after a minute" with Speaker = Listener {} {
   tab = open_tab("/")
   tab.click("Play")
