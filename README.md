@@ -70,16 +70,17 @@ for every house.
 - **The score has just the notes that are played,** once each, in order of time, and each with its
   cause. A held note lasts for just as long as its window is lit at that pitch.
 - **Every minute belongs to exactly one movement,** whose settings rule it, and the movements keep
-  their limits. A split is refused, changing nothing, exactly when it would break one. A join
-  removes just that movement, and new settings go to just one movement's minutes. Moving a start
-  changes nothing else, and stops short only at the 15-minute limit.
+  their limits. A split starts a movement at its minute, and is refused, changing nothing, exactly
+  when it would break one. A join removes just that movement, and new settings go to just one
+  movement's minutes. Moving a start changes nothing else, and stops short only at the limit.
 - **Splitting changes no scene or beat,** and new settings change none before their movement.
 
 Three smaller things are proved too. Moving one of a resident's times leaves the others alone, and
 stops short only at another plan or an end of the evening. Keeping an evening puts it in the list, a
 deletion removes at most one entry and is asked about first, a renaming changes at most one name,
-and every other entry keeps its house, number and name. The functions that find who shared a stop,
-and when each resident is at home, give the right answers.
+and every other entry keeps its house, number and name. Two helpers find just those who shared a
+stop, and just the minutes when a resident is home and awake. That those reach the right note or
+thread is only tested.
 
 That a schedule's times are in order, and that nobody visits their own floor, is checked at each
 change, and when a save or a link is read.
@@ -99,12 +100,12 @@ they cover playing or drawing, or say that the code never panics.
 - **Saving, other tabs, kept evenings and links** are tested with storage that fills and empties,
   and two scripts try a real browser's. That includes that a renaming or a deletion goes to the
   evening that you chose, and that older saves, links and examples open as they did.
-- **Undo, dragging and touch** are tested in Chromium, whose touches are emulated. No test uses a
-  real phone.
+- **Undo, dragging and touch** are tested through the page. The touches are Chromium's emulated
+  ones, and no test uses a real phone.
 - **The rest of the music** is tested, too. That's which car people choose, how ties are broken,
-  that whoever a car stops for gets on or off, each note's story and company, and that a split or a
-  later change leaves the score itself the same. Checksums of 35 scores show that older evenings
-  sound as they used to.
+  that people arrive, that whoever a car stops for gets on or off, each note's story, and that a
+  split or a later change leaves the score itself the same. Checksums of 35 scores show that older
+  evenings sound as they used to.
 - **What the page shows** is read back by tests, as are its warnings, its threads and the example
   above. They also try each control and key, and use the page at random to look for panics.
 
@@ -219,8 +220,8 @@ except that one with an unsaved edit stays with its own evening.
 **Your work is kept before it's replaced.** Unless it's an unchanged example, it goes into the
 **Evenings** menu in these two cases.
 
-- You open another evening. If there's no room to keep yours, the page asks first. "Keep mine" or
-  Escape leaves it open, and after "Open anyway" only Undo brings it back.
+- You open another evening after working on this one. If there's no room to keep yours, the page
+  asks first. "Keep mine" or Escape leaves it open, and after "Open anyway" only Undo brings it back.
 - An edit would wipe out an evening that another tab has saved and this one hasn't shown. If there's
   no room to keep that, it stays the saved one, even after "Open anyway", and the edit isn't saved.
 

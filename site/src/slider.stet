@@ -1,5 +1,6 @@
 // A slider for a time. The browser's own jumps to a finger as soon as that lands, even to scroll,
-// so this one leaves it only the mouse and the keys.
+// so this one leaves it only the mouse and the keys. It takes hold as every drag does, but doesn't
+// use dragging.stet, since its time may be the clock's, which is no part of the house.
 import ./clock { Minute, Span }
 import ./hand { hold, tap_radius }
 
