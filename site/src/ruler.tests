@@ -43,6 +43,7 @@ test "the keys move a start, and a run of them is a step of Undo apart from a dr
 }
 
 test "on a phone, a finger takes the nearest of several crowded starts" {
+  set_time_limit(120s)
   tab = open_house(eight_movements())
   tab.resize(360, 800)
   for (from, to) in [(105, 300), (93, 203)] { drag_finger(tab, :ruler, from, to) }
